@@ -1,0 +1,61 @@
+// Ranked ballots, and which pile a ballot belongs in.
+
+// The chart gives each candidate a color, and more than ten can't be told apart.
+pub const max_candidates = 10
+pub const max_stack = 10_000_000
+
+// A candidate's number. It says nothing about their place in any list.
+pub type Id = Int where 0 <= it < max_candidates
+
+pub type StackSize = Int where 1 <= it <= max_stack, "Enter a whole number from 1 to 10,000,000."
+
+// Ballots that are all marked the same way. The first choice comes first in `ranking`.
+pub data Stack { ranking: List<Id>, ballots: StackSize }
+
+// Where a ballot lies during a round. It's exhausted once all of its choices have been eliminated.
+pub type Pile = candidate(Id) | exhausted
+
+// A ballot that ranks nobody is blank. It's set aside before the count, and isn't called exhausted.
+pub fn Stack.is_valid(self) -> Bool {
+  claim result == (@ranking.size > 0)
+
+  not @ranking.is_empty()
+}
+
+pub spec fn ballots_of(stacks: [Stack]) -> Int { stacks.sum(stack => Int(stack.ballots)) }
+
+pub fn total(stacks: [Stack]) -> Int {
+  claim result == ballots_of(stacks)
+
+  stacks.sum(stack => Int(stack.ballots))
+}
+
+// A ballot counts for its highest choice who is still standing.
+pub fn pile_for(ranking: [Id], standing: [Id]) -> Pile {
+  claim (result is :exhausted) == every choice in ranking { not standing.has(choice) }
+  claim if result is :candidate(holder) {
+    standing.has(holder) and any rank in 0..ranking.size {
+      ranking[rank] == holder and every higher in 0..rank { not standing.has(ranking[higher]) }
+    }
+  }
+
+  for choice in ranking {
+    if standing.has(choice) { return :candidate(choice) }
+  }
+
+  :exhausted
+}
+
+pub spec fn ballots_in(pile: Pile, stacks: [Stack], standing: [Id]) -> Int {
+  stacks.sum(stack => if pile_for(stack.ranking, standing) == pile {
+    Int(stack.ballots)
+  } else {
+    0
+  })
+}
+
+test "a ballot skips everyone who has been eliminated" {
+  expect pile_for([2, 0, 3, 1], [0, 1, 2, 3]) == :candidate(2)
+  expect pile_for([2, 0, 3, 1], [1, 3]) == :candidate(3)
+  expect pile_for([2, 0], [1, 3]) == :exhausted
+}

@@ -1,0 +1,65 @@
+// Sorting the ballots into piles for one round.
+import ./ballots { Id, Pile, Stack, ballots_in, ballots_of, max_candidates, pile_for }
+
+// `votes` is indexed by a candidate's Id, and is 0 for anyone who isn't standing.
+pub data Tally { standing: List<Id>, votes: List<Int>, exhausted: Int }
+  where votes.size == max_candidates
+
+// Whether this is the true count of those ballots.
+pub spec fn Tally.is_count_of(self, stacks: [Stack]) -> Bool {
+  @exhausted == ballots_in(:exhausted, stacks, @standing)
+    and every id: Id { @votes[id] == ballots_in(:candidate(id), stacks, @standing) }
+}
+
+pub fn Tally.of(stacks: [Stack], standing: [Id]) -> Tally {
+  claim result.standing == standing and result.is_count_of(stacks)
+  claim result.votes.sum() + result.exhausted == ballots_of(stacks)
+  claim every id: Id {
+    result.votes[id] >= 0 and (standing.has(id) or result.votes[id] == 0)
+  }
+
+  var votes = List.filled(max_candidates, 0), exhausted = 0
+  for at, stack in stacks {
+    invariant exhausted == ballots_in(:exhausted, stacks[..at], standing)
+    invariant every id: Id {
+      votes[id] == ballots_in(:candidate(id), stacks[..at], standing)
+    }
+
+    match pile_for(stack.ranking, standing) {
+      :candidate(id) => votes[id] += stack.ballots
+      :exhausted => exhausted += stack.ballots
+    }
+  }
+
+  Tally { standing, votes, exhausted }
+}
+
+pub fn Tally.size_of(self, pile: Pile) -> Int {
+  match pile {
+    :candidate(id) => @votes[id]
+    :exhausted => @exhausted
+  }
+}
+
+// The ballots that still count for someone.
+pub fn Tally.in_play(self) -> Int { @votes.sum() }
+
+// The fewest votes that are more than half of the ballots in play.
+pub fn Tally.majority(self) -> Int {
+  claim if @in_play() >= 0 { 2 * result > @in_play() and 2 * (result - 1) <= @in_play() }
+
+  @in_play() / 2 + 1
+}
+
+test "every ballot lands in exactly one pile" {
+  stacks = [
+    Stack { ranking: [0, 1], ballots: 5 },
+    Stack { ranking: [2, 3, 1], ballots: 3 },
+    Stack { ranking: [3, 2], ballots: 2 },
+    Stack { ranking: [1], ballots: 4 },
+  ]
+
+  tally = Tally.of(stacks, [0, 1])
+  expect tally.votes[..4] == [5, 7, 0, 0] and tally.exhausted == 2
+  expect tally.in_play() == 12 and tally.majority() == 7
+}
