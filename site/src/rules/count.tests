@@ -1,14 +1,5 @@
 import ./ballots { max_candidates }
-
-const comeback: List<Stack> = [
-  Stack { ranking: [0], ballots: 40 },
-  Stack { ranking: [1], ballots: 35 },
-  Stack { ranking: [2, 3, 1], ballots: 12 },
-  Stack { ranking: [2], ballots: 5 },
-  Stack { ranking: [3, 2, 0], ballots: 3 },
-  Stack { ranking: [3, 1], ballots: 5 },
-  Stack { ranking: [], ballots: 7 },
-]
+import ./samples { FewBallots, FewId, comeback, stacks_from }
 
 test "a candidate who starts second can win" {
   count = Count.of([0, 1, 2, 3], comeback, []) else panic("there are ballots")
@@ -37,14 +28,6 @@ test "a count waits at a tie, and goes on as the decision says" (loser: Bool) {
   eliminated: Id = if loser { 1 } else { 2 }
   decision = Decision { tie, eliminated, reason: "Coin toss", recorded_at: Clock.now() }
   expect Count.of([0, 1, 2], stacks, [decision])?.winner() == 3 - eliminated
-}
-
-// Few candidates and small stacks make ties and skipped choices common.
-type FewId = Int where 0 <= it < 5
-type FewBallots = Int where 1 <= it <= 4
-
-fn stacks_from(marked: [(List<FewId>, FewBallots)]) -> List<Stack> {
-  marked.map(((ranking, ballots)) => Stack { ranking: ranking.map(id => Id(id)), ballots })
 }
 
 // Counts as people would at a table: every paper is separate, and a loser is struck off each one.

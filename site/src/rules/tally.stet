@@ -34,6 +34,9 @@ pub fn Tally.of(stacks: [Stack], standing: [Id]) -> Tally {
   Tally { standing, votes, exhausted }
 }
 
+// Every pile that a ballot could be in.
+pub fn Tally.piles(self) -> List<Pile> { @standing.map(id => Pile.candidate(id)) + [:exhausted] }
+
 pub fn Tally.size_of(self, pile: Pile) -> Int {
   match pile {
     :candidate(id) => @votes[id]
