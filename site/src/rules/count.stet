@@ -39,11 +39,18 @@ pub fn Count.of(candidates: [Id], entered: [Stack], decisions: [Decision]) -> Co
       }
   }
 
+  claim if result is some(count) {
+    every round in count.rounds {
+      every id in round.tally.standing { candidates.has(id) }
+    }
+  }
+
   stacks = entered.filter(stack => stack.is_valid())
   if stacks.is_empty() { return none }
 
   var rounds = List<Round>(), standing = candidates.list()
   loop {
+    invariant every id in standing { candidates.has(id) }
     invariant if rounds.is_empty() {
       standing == candidates
     } else {

@@ -1,13 +1,14 @@
 // How a round ends: someone wins, someone is eliminated, or a tie waits for a decision.
+import json { Json }
 import ./ballots { Id, max_candidates }
 import ./tally { Tally }
 
 // A tie for last place. `round` counts from 0, and `candidates` is in the order of their Ids, so
 // that the same tie is recognized however the candidates are listed.
-pub data Tie { round: Size, candidates: List<Id>, votes: Int }
+pub data Tie is Json { round: Size, candidates: List<Id>, votes: Int }
 
 // A decision settles only the very tie that it was recorded for.
-pub data Decision { tie: Tie, eliminated: Id, reason: Text, recorded_at: Moment }
+pub data Decision is Json { tie: Tie, eliminated: Id, reason: Text, recorded_at: Moment }
   where tie.candidates.has(eliminated)
 
 pub type Outcome = won(Id) | came_last(Id) | decided(Decision) | paused(Tie)

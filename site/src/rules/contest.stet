@@ -1,0 +1,163 @@
+// What the staff have entered: the candidates, the ballots and the decisions on ties.
+import json { Json }
+import unicode
+import ./ballots { Id, Stack, StackSize, max_candidates }
+import ./count { Count }
+import ./outcome { Decision, Tie }
+
+pub const max_name_length = 40
+
+pub type Name = Text where not it.is_blank()
+
+pub data Candidate is Json { key id: Id, name: Name }
+
+// `ballots` says how many were marked with each ranking. These claims are also checked whenever a
+// contest is read from a file or from storage.
+pub type Contest {
+  pub title: Text,
+  pub readonly candidates: List<Candidate> = [],
+  pub readonly ballots: Map<List<Id>, StackSize> = Map(),
+  pub readonly decisions: List<Decision> = [],
+}
+  // allow(slow-guard): There are only ten Ids, so a longer list fails at once.
+  claim every i, a in @candidates {
+    every j, b in @candidates { i == j or a.id != b.id }
+  }
+  // allow(slow-guard): The inner loops are over at most ten candidates.
+  claim every ranking, _ in @ballots { are_known(ranking, @candidates) and has_no_repeats(ranking) }
+  // allow(slow-guard): The same goes for this one.
+  claim every decision in @decisions { are_known(decision.tie.candidates, @candidates) }
+  // With two decisions on one tie, their order in this list would settle it.
+  // allow(slow-guard): Decisions are entered by hand, so there are few.
+  claim every i, a in @decisions {
+    every j, b in @decisions { i == j or a.tie != b.tie }
+  }
+
+pub Contest is Json
+
+pub table Refusal | message: Str {
+  no_name         | "Give the candidate a name."
+  long_name       | "Keep the name to 40 characters."
+  reserved_mark   | "A name can't have “>” in it, since that separates the choices on a ballot."
+  name_taken      | "Another candidate already has that name."
+  field_full      | "A contest can have up to 10 candidates."
+  no_such_person  | "That candidate is no longer in the contest."
+  ranked_twice    | "A ballot can rank each candidate only once."
+  stack_too_large | "No more than 10,000,000 ballots can be marked the same way."
+  tie_not_open    | "That tie is no longer waiting for a decision."
+}
+
+fn are_known(ids: [Id], candidates: [Candidate]) -> Bool {
+  ids.all(id => candidates.any(candidate => candidate.id == id))
+}
+
+pub fn has_no_repeats(ranking: [Id]) -> Bool {
+  claim result == every later in 0..ranking.size { not ranking[..later].has(ranking[later]) }
+
+  for later in 0..ranking.size {
+    if ranking[..later].has(ranking[later]) { return false }
+  }
+
+  true
+}
+
+pub fn Contest.new(title: Str) -> Contest { Contest { title } }
+
+pub fn Contest.has(self, id: Id) -> Bool { @candidates.any(candidate => candidate.id == id) }
+
+pub fn Contest.name_of(self, id: Id) -> Text {
+  @candidates.first_where(candidate => candidate.id == id)?.name
+    else panic("there's no such candidate")
+}
+
+pub fn Contest.stacks(self) -> List<Stack> {
+  @ballots.map((ranking, ballots) => Stack { ranking, ballots })
+}
+
+pub fn Contest.blank_ballots(self) -> Int { @ballots.get(List<Id>()) else 0 }
+
+pub fn Contest.count(self) -> Count? {
+  Count.of(@candidates.map(candidate => candidate.id), @stacks(), @decisions)
+}
+
+fn Contest.checked_name(self, id: Id, typed: Str) -> Name {
+  name = Name.of(unicode.trim(typed)) else fail Refusal.no_name
+  if name.char_count() > max_name_length { fail Refusal.long_name }
+  if name.has('>') { fail Refusal.reserved_mark }
+  key = unicode.name_key(name)
+  if @candidates.any(other => other.id != id and unicode.name_key(other.name) == key) {
+    fail Refusal.name_taken
+  }
+
+  name
+}
+
+fn Contest.unused_id(self) -> Id? {
+  for id in 0..max_candidates {
+    if not @has(id) { return id }
+  }
+
+  none
+}
+
+pub fn Contest.add_candidate(edit self, typed: Str) {
+  id = @unused_id() else fail Refusal.field_full
+  @candidates.push(Candidate { id, name: @checked_name(id, typed) })
+}
+
+pub fn Contest.rename(edit self, id: Id, typed: Str) {
+  at = @candidates.find_where(candidate => candidate.id == id) else fail Refusal.no_such_person
+  @candidates[at].name = @checked_name(id, typed)
+}
+
+// Strikes the candidate from every ballot. One that ranked nobody else becomes blank.
+pub fn Contest.remove_candidate(edit self, id: Id) {
+  claim if fails { identical(self, old self) }
+
+  var rest = Contest {
+    title: @title,
+    candidates: @candidates.filter(candidate => candidate.id != id),
+    decisions: @decisions.filter(decision => not decision.tie.candidates.has(id)),
+  }
+
+  for ranking, ballots in @ballots { rest.add_ballots(ranking.filter(it => it != id), ballots) }
+  self = rest
+}
+
+// Adds to any ballots that are already marked this way.
+pub fn Contest.add_ballots(edit self, ranking: List<Id>, more: StackSize) {
+  claim if fails { identical(self, old self) }
+  claim if succeeds {
+    (@ballots.get(ranking) else 0) == (old @ballots.get(ranking) else 0) + more
+  }
+
+  size = StackSize.of((@ballots.get(ranking) else 0) + more) else fail Refusal.stack_too_large
+  @set_ballots(ranking, size)
+}
+
+pub fn Contest.set_ballots(edit self, ranking: List<Id>, size: StackSize) {
+  if not are_known(ranking, @candidates) { fail Refusal.no_such_person }
+  if not has_no_repeats(ranking) { fail Refusal.ranked_twice }
+  @ballots[ranking] = size
+}
+
+pub fn Contest.remove_ballots(edit self, ranking: List<Id>) {
+  @ballots.retain((other, _) => other != ranking)
+}
+
+// Only the tie that the count is waiting on can be decided, and only once.
+pub fn Contest.record(edit self, decision: Decision) {
+  claim @decisions == if succeeds { old @decisions + [decision] } else { old @decisions }
+
+  count = @count() else fail Refusal.tie_not_open
+  if count.open_tie() != decision.tie { fail Refusal.tie_not_open }
+  prove every id in decision.tie.candidates {
+    count.rounds[count.last_round()].tally.standing.has(id)
+  }
+
+  @decisions.push(decision)
+}
+
+pub fn Contest.withdraw_decision(edit self, tie: Tie) {
+  @decisions.retain(decision => decision.tie != tie)
+}

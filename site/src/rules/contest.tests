@@ -1,0 +1,91 @@
+import ./ballots { total }
+import ./samples { FewBallots, FewId }
+
+fn three_way() -> Contest {
+  var contest = Contest("Test")
+  for name in ["Ann", "Bo", "Cy"] { contest.add_candidate(name) }
+  contest.add_ballots([0], 5)
+  contest.add_ballots([1, 2], 3)
+  contest.add_ballots([2], 3)
+  contest
+}
+
+fn against(id: Id, contest: Contest) -> Decision {
+  tie = contest.count()?.open_tie() else panic("there's a tie")
+  Decision { tie, eliminated: id, reason: "Coin toss", recorded_at: Clock.now() }
+}
+
+test "names are trimmed, and have to differ" {
+  var contest = three_way()
+  expect contest.add_candidate(" ANN ") fails :name_taken
+  expect contest.add_candidate("\u{a0}") fails :no_name
+  expect contest.add_candidate("A > B") fails :reserved_mark
+  expect contest.add_candidate("x".repeat(41)) fails :long_name
+  expect contest.rename(1, "cy") fails :name_taken
+  contest.rename(0, " ANN ")
+  expect contest.name_of(0) == "ANN"
+}
+
+test "an eleventh candidate is refused" {
+  var contest = Contest("Test")
+  for n in 0..10 { contest.add_candidate("Number {n}") }
+  expect contest.add_candidate("One more") fails :field_full
+}
+
+test "ballots that are marked alike share a stack" {
+  var contest = three_way()
+  contest.add_ballots([1, 2], 4)
+  expect contest.stacks().map(stack => Int(stack.ballots)) == [5, 7, 3]
+  expect contest.add_ballots([1, 2], 10_000_000) fails :stack_too_large
+  expect contest.add_ballots([1, 1], 1) fails :ranked_twice
+  expect contest.add_ballots([7], 1) fails :no_such_person
+}
+
+test "a removed candidate is struck from the ballots and the decisions" {
+  var contest = three_way()
+  contest.record(against(1, contest))
+  contest.remove_candidate(2)
+  expect contest.stacks().map(stack => stack.ranking) == [[0], [1], []]
+  expect contest.blank_ballots() == 3 and contest.decisions.is_empty()
+}
+
+test "removing a candidate loses no ballot" (marked: List<(List<FewId>, FewBallots)>, id: FewId) {
+  var contest = Contest("Test")
+  for n in 0..5 { contest.add_candidate("Number {n}") }
+  for (ranking, ballots) in marked {
+    contest.add_ballots(Set.of(ranking).map(it => Id(it)), ballots)
+  }
+
+  contest.remove_candidate(id)
+  expect total(contest.stacks()) == marked.sum(it => Int(it.1))
+}
+
+test "a tie is decided once, until that decision is withdrawn" {
+  var contest = three_way()
+  (first, second) = (against(1, contest), against(2, contest))
+  contest.record(first)
+  expect contest.record(second) fails :tie_not_open
+  expect contest.count()?.winner() == 2
+  contest.withdraw_decision(first.tie)
+  contest.record(second)
+  expect contest.count()?.winner() == 0
+}
+
+test "a saved contest that breaks the rules isn't read" {
+  var contest = three_way()
+  contest.record(against(1, contest))
+  saved = json.encode(contest)
+  expect json.try_decode<Contest>(saved) == contest
+
+  decision = json.encode(contest.decisions[0])
+  for (good, bad) in [
+    ("[[1,2],3]", "[[1,7],3]"),
+    ("[[1,2],3]", "[[1,1],3]"),
+    ("[[1,2],3]", "[[1,2],0]"),
+    ("[[1,2],3]", "[[0],3]"),
+    (`"eliminated":1`, `"eliminated":0`),
+    (decision[..], "{decision},{decision}"),
+  ] {
+    expect saved.contains(good) and json.try_decode<Contest>(saved.replace(good, bad)) is none
+  }
+}
