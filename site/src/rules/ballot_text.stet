@@ -1,0 +1,73 @@
+// Ballots as people type or paste them, with a line such as "120: Okafor > Reyes" for each stack.
+import unicode
+import ./ballots { Id, StackSize }
+import ./contest { Contest, Refusal }
+
+pub data Problem { message: Text }
+pub data BadLine { number: Int, message: Text }
+
+// Adds every line's ballots and returns how many there were. If any line is wrong, it adds none.
+pub fn add_lines(edit contest: Contest, text: Str) -> Int {
+  claim if fails { identical(contest, old contest) }
+
+  var updated = contest, added = 0
+  for index, line in text.lines() {
+    if unicode.trim(line).is_empty() { continue }
+    added += add_line(edit updated, line) catch e {
+      message = match e {
+        Problem(problem) => problem.message
+        Refusal(refusal) => Text(refusal.message)
+      }
+
+      fail BadLine { number: index + 1, message }
+    }
+  }
+
+  contest = updated
+  added
+}
+
+fn add_line(edit contest: Contest, line: Str) -> Int {
+  (size, choices) = split_size(line)
+  var ranking = List<Id>()
+  if not unicode.trim(choices).is_empty() {
+    for name in choices.split('>') { ranking.push(find_candidate(contest, unicode.trim(name))) }
+  }
+
+  contest.add_ballots(ranking, size)
+  size
+}
+
+// A line that doesn't begin with a number is one ballot.
+fn split_size(line: Str) -> (StackSize, Str) {
+  (before, some(choices)) = line.cut(':') else return (1, line)
+  if before.bytes.all(byte => not byte.is_digit()) { return (1, line) }
+
+  written = unicode.trim(before)
+  number = written.replace(",", "").to_int() else 0
+
+  // Commas have to be in their places, so that "1,5" isn't taken for fifteen.
+  is_plain = not written.has(',') or number.with_commas() == written
+  if is_plain and StackSize.of(number) is some(size) { return (size, choices) }
+  fail Problem { message: "“{written}” isn't a whole number from 1 to 10,000,000." }
+}
+
+// One word of a name is enough, if it fits only one candidate.
+fn find_candidate(contest: Contest, name: Str) -> Id {
+  if name.is_empty() { fail Problem { message: "A name is missing beside a “>”." } }
+
+  key = unicode.name_key(name)
+  if contest.candidates.first_where(it => unicode.name_key(it.name) == key) is some(exact) {
+    return exact.id
+  }
+
+  matches = contest.candidates.filter(it => {
+    it.name.words().list().any(word => unicode.name_key(word) == key)
+  })
+
+  match matches[..] {
+    [only] => only.id
+    [] => fail Problem { message: "No candidate is called “{name}”." }
+    else => fail Problem { message: "“{name}” could be {matches.map(it => it.name).join(" or ")}." }
+  }
+}

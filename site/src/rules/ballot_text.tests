@@ -1,0 +1,34 @@
+fn field() -> Contest {
+  var contest = Contest("Test")
+  for name in ["Ann Lee", "Bo Lee", "Ann", "Cy Núñez"] { contest.add_candidate(name) }
+  contest
+}
+
+test "lines give a number and a ranking, and either may be left out" {
+  var contest = field()
+  expect add_lines(edit contest, "1,200: ann lee > NÚÑEZ\r\n\n Bo>Ann \n3:\nBo > Ann") == 1205
+  expect contest.stacks().map(it => (it.ranking, Int(it.ballots)))
+    == [([0, 3], 1200), ([1, 2], 2), ([], 3)]
+}
+
+test "one bad line is named, and nothing is added" {
+  for (line, message) in [
+    ("2: Dee", "No candidate is called “Dee”."),
+    ("2: Lee", "“Lee” could be Ann Lee or Bo Lee."),
+    ("2: Bo > > Cy", "A name is missing beside a “>”."),
+    ("2: Bo > Cy > Bo", "A ballot can rank each candidate only once."),
+    ("0: Bo", "“0” isn't a whole number from 1 to 10,000,000."),
+    ("-4: Bo", "“-4” isn't a whole number from 1 to 10,000,000."),
+    ("1,5: Bo", "“1,5” isn't a whole number from 1 to 10,000,000."),
+    ("2.5: Bo", "“2.5” isn't a whole number from 1 to 10,000,000."),
+  ] {
+    var contest = field()
+    expect add_lines(edit contest, "1: Cy\n\n{line}") fails BadLine { number: 3, message }
+    expect contest == field()
+  }
+}
+
+test "any text is read or refused" (text: Text) {
+  var contest = field()
+  _ = add_lines(edit contest, text) catch _ { return }
+}
