@@ -1,0 +1,24 @@
+.scroller { overflow-x: auto; padding-bottom: 0.5rem }
+.rounds { position: relative; height: 2rem }
+.rounds > * { position: absolute; white-space: nowrap }
+.plot { position: relative }
+svg { display: block; width: 100%; height: 100%; overflow: visible }
+
+path { fill: var(--color); transition: opacity 0.35s, fill-opacity 0.15s }
+.carry { fill-opacity: 0.2 }
+.transfer { fill-opacity: 0.72 }
+.spent .stripe { fill-opacity: 0.45 }
+.spent .carry { fill-opacity: 0.12 }
+
+.pile-label {
+  position: absolute;
+  display: flex;
+  gap: 0.35em;
+  padding: 0 0.4rem 1px 0;
+  translate: 0 -100%;
+  font-size: 0.8125rem;
+  line-height: 1.5;
+  white-space: nowrap;
+}
+.pile-label b { font-variant-numeric: tabular-nums }
+.pile-label span { overflow: hidden; text-overflow: ellipsis }
