@@ -9,8 +9,16 @@
   --sheet: light-dark(#fffefb, #201e1b);
 }
 
-body { background: var(--paper) }
+html, body { background: var(--paper) }
+h1, h2, h3, p { overflow-wrap: anywhere }
 main { max-width: 84rem; margin: 0 auto; padding: 1.5rem clamp(1rem, 3vw, 2rem) 4rem }
+
+.eyebrow {
+  color: var(--muted-foreground);
+  font: 600 0.75rem/1.4 var(--font-sans);
+  letter-spacing: 0.07em;
+  text-transform: uppercase;
+}
 
 .color-0 { --color: light-dark(#3569b3, #5f93dc) }
 .color-1 { --color: light-dark(#e2622a, #f07f48) }

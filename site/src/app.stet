@@ -1,9 +1,14 @@
+import widgets/toasts
 import ./store
 import ./views/flow_chart { FlowChart }
+import ./views/summary { Summary }
 
 view Page() {
   <main>
-    <h1>{store.contest.title}</h1>
-    if store.count is some(count) { <FlowChart count={count}/> }
+    if store.count is some(count) {
+      <Summary count={count}/>
+      <FlowChart count={count}/>
+    }
+    <toasts.ToastList/>
   </main>
 }

@@ -1,7 +1,7 @@
 import ../drawing/flow { Block, Flow, Strand }
 import ../rules/count { Count }
 import ../store
-import ../words { bundle_name, pile_name }
+import ../story/words { bundle_name, pile_name }
 import ./colors { bundle_color, pile_color }
 
 // With less room than this for each round, the chart scrolls sideways.

@@ -1,0 +1,89 @@
+// Explains the result in sentences that could be read out as they are.
+import ../rules/ballots { Id }
+import ../rules/contest { Contest }
+import ../rules/count { Count }
+import ../rules/tally { Tally }
+import ./words { counted, names, percent, place }
+
+pub fn headline(contest: Contest, count: Count) -> Text {
+  winner = count.winner() else return "The count is paused on a tie"
+  name = contest.name_of(winner)
+  if count.rounds.size == 1 { return "{name} won on first choices alone" }
+  "{name} started {place(count.rounds[0].tally, winner)} and won"
+}
+
+pub fn explanation(contest: Contest, count: Count) -> Text {
+  if count.open_tie() is some(tie) {
+    return "{names(contest, tie.candidates)} are tied for last in round {tie.round + 1}, with "
+      + "{counted(tie.votes, "vote")} each. No ballot moves until a decision is recorded."
+  }
+
+  winner = count.winner() else panic("a count that isn't paused has a winner")
+  if count.rounds.size == 1 {
+    return "{contest.name_of(winner)} won {the_finish(count, winner)}"
+  }
+
+  "{the_start(contest, count, winner)} {the_transfers(contest, count, winner)} "
+    + "{the_ties(count)}{the_lead(contest, count, winner)} {the_finish(count, winner)}"
+}
+
+fn leaders(tally: Tally) -> List<Id> {
+  tally.standing.filter(id => tally.standing.all(other => tally.votes[other] <= tally.votes[id]))
+}
+
+fn the_start(contest: Contest, count: Count, winner: Id) -> Text {
+  first = count.rounds[0].tally
+  began = "{contest.name_of(winner)} began with {counted(first.votes[winner], "first choice")}"
+  rivals = leaders(first).filter(id => id != winner)
+  if rivals.is_empty() { return "{began}, ahead but short of a majority." }
+  gap = first.votes[rivals[0]] - first.votes[winner]
+  "{began}, {if gap == 0 { "level with" } else { "{gap.with_commas()} behind" }} {names(contest, rivals)}."
+}
+
+fn gain(count: Count, id: Id) -> Int {
+  last = count.elimination_of(id) else count.last_round()
+  count.rounds[last].tally.votes[id] - count.rounds[0].tally.votes[id]
+}
+
+fn the_transfers(contest: Contest, count: Count, winner: Id) -> Text {
+  losers = counted(count.last_round(), "eliminated candidate")
+  added = "Ballots from {losers} added {counted(gain(count, winner), "vote")}"
+  [rival] = leaders(count.rounds[0].tally).filter(id => id != winner)[..] else return "{added}."
+  ending = if count.elimination_of(rival) is some(round) {
+    " and went out in round {round + 1}"
+  } else {
+    ""
+  }
+
+  "{added}, while {contest.name_of(rival)} gained {gain(count, rival).with_commas()}{ending}."
+}
+
+fn the_ties(count: Count) -> Text {
+  settled = count.rounds.count(round => round.outcome is :decided(_))
+  match settled {
+    0 => ""
+    1 => "A recorded decision settled a tie on the way. "
+    else => "Recorded decisions settled {settled} ties on the way. "
+  }
+}
+
+fn the_lead(contest: Contest, count: Count, winner: Id) -> Text {
+  name = contest.name_of(winner)
+  behind = count.rounds.find_last_where(round => leaders(round.tally) != [winner])
+    else return "{name} led in every round, and won"
+  "{name} took the lead in round {behind + 2}, and won"
+}
+
+// Exhausted ballots can leave a winner with no majority of the valid ones, so both shares are
+// given.
+fn the_finish(count: Count, winner: Id) -> Text {
+  last = count.rounds[count.last_round()].tally
+  (votes, in_play) = (last.votes[winner], last.in_play())
+  of_valid = percent(votes, count.valid_ballots())
+  if last.exhausted == 0 {
+    return "with {votes.with_commas()} of the {counted(in_play, "valid ballot")} ({of_valid})."
+  }
+
+  "with {votes.with_commas()} of the {counted(in_play, "ballot")} still in play "
+    + "({percent(votes, in_play)}, or {of_valid} of all valid ballots)."
+}

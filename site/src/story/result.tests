@@ -1,0 +1,45 @@
+import ../rules/ballot_text
+
+fn told(lines: Str) -> (Text, Text) {
+  var contest = Contest("Test")
+  for name in ["Ann", "Bo", "Cy", "Di"] {
+    if lines.contains(name) { contest.add_candidate(name) }
+  }
+
+  _ = ballot_text.add_lines(edit contest, lines)
+  count = contest.count() else panic("there are ballots")
+  (headline(contest, count), explanation(contest, count))
+}
+
+test "an outright win" {
+  expect told("3: Ann\n1: Bo")
+    == ("Ann won on first choices alone", "Ann won with 3 of the 4 valid ballots (75.0%).")
+}
+
+test "a leader who wins because other ballots ran out" {
+  (title, text) = told("4: Ann\n3: Bo\n2: Cy")
+  expect title == "Ann started first and won"
+  expect text
+    == "Ann began with 4 first choices, ahead but short of a majority. "
+      + "Ballots from 1 eliminated candidate added 0 votes. Ann led in every round, and won "
+      + "with 4 of the 7 ballots still in play (57.1%, or 44.4% of all valid ballots)."
+}
+
+test "a shared lead isn't called a lead" {
+  (title, text) = told("4: Ann\n4: Bo\n1: Cy > Bo")
+  expect title == "Bo started joint first and won"
+  expect text.starts_with("Bo began with 4 first choices, level with Ann.")
+  expect text.contains("Bo took the lead in round 2")
+}
+
+test "an early leader who goes out" {
+  (title, text) = told("10: Ann > Cy\n9: Bo\n8: Cy\n3: Di > Bo\n4: Di > Cy")
+  expect title == "Cy started third and won"
+  expect text.contains("added 14 votes, while Ann gained 0 and went out in round 2.")
+}
+
+test "a paused count names no winner" {
+  expect told("2: Ann\n1: Bo\n1: Cy\n1: Di").1
+    == "Bo, Cy and Di are tied for last in round 1, with 1 vote each. "
+      + "No ballot moves until a decision is recorded."
+}

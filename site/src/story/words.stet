@@ -1,0 +1,50 @@
+// The names that the page gives to piles, bundles and numbers.
+import ../rules/ballots { Id, Pile }
+import ../rules/bundles { Bundle }
+import ../rules/contest { Contest }
+import ../rules/tally { Tally }
+
+pub fn counted(number: Int, noun: Str) -> Text {
+  "{number.with_commas()} {noun}{if number == 1 { "" } else { "s" }}"
+}
+
+pub fn pile_name(contest: Contest, pile: Pile) -> Text {
+  match pile {
+    :candidate(id) => contest.name_of(id)
+    :exhausted => "Exhausted"
+  }
+}
+
+// As in "288 ballots from Jun Tanaka to Sofia Reyes".
+pub fn bundle_name(contest: Contest, bundle: Bundle) -> Text {
+  to = pile_name(contest, bundle.route.to)
+  sender = bundle.from else return "{counted(bundle.ballots, "first choice")} for {to}"
+  leaving = "{counted(bundle.ballots, "ballot")} from {contest.name_of(sender)}"
+  if bundle.route.to == :exhausted { "{leaving} with no choice left" } else { "{leaving} to {to}" }
+}
+
+// As in "Ann, Bo and Cy".
+pub fn names(contest: Contest, ids: [Id]) -> Text {
+  all = ids.map(id => contest.name_of(id))
+  if all.size < 2 { return all.join("") }
+  "{all[..all.size - 1].join(", ")} and {all[all.size - 1]}"
+}
+
+pub fn percent(part: Int, whole: Int) -> Text {
+  require whole > 0
+
+  "{(100.0 * F64(part) / F64(whole)).to_fixed(1)}%"
+}
+
+const ordinals: List<Text> = [
+  "first", "second", "third", "fourth", "fifth", "sixth", "seventh", "eighth", "ninth", "tenth",
+]
+
+// As in "second", or "joint second" for a place that's shared.
+pub fn place(tally: Tally, id: Id) -> Text {
+  ahead = tally.standing.count(other => tally.votes[other] > tally.votes[id])
+  level = tally.standing.count(other => tally.votes[other] == tally.votes[id])
+  if level > 1 { "joint {ordinals[ahead]}" } else { ordinals[ahead] }
+}
+
+expect counted(1, "ballot") == "1 ballot" and counted(1200, "ballot") == "1,200 ballots"
