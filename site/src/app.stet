@@ -1,13 +1,11 @@
 import widgets/toasts
 import ./store
-import ./views/flow_chart { FlowChart }
-import ./views/summary { Summary }
+import ./views/explorer { Explorer }
 
 view Page() {
   <main>
     if store.count is some(count) {
-      <Summary count={count}/>
-      <FlowChart count={count}/>
+      <Explorer count={count}/>
     }
     <toasts.ToastList/>
   </main>

@@ -1,6 +1,7 @@
 .scroller { overflow-x: auto; padding-bottom: 0.5rem }
 .rounds { position: relative; height: 2rem }
-.rounds > * { position: absolute; white-space: nowrap }
+.rounds button { position: absolute; white-space: nowrap }
+.rounds [aria-pressed="true"] { background: var(--foreground); color: var(--sheet) }
 .plot { position: relative }
 svg { display: block; width: 100%; height: 100%; overflow: visible }
 
@@ -9,6 +10,8 @@ path { fill: var(--color); transition: opacity 0.35s, fill-opacity 0.15s }
 .transfer { fill-opacity: 0.72 }
 .spent .stripe { fill-opacity: 0.45 }
 .spent .carry { fill-opacity: 0.12 }
+path.later { opacity: 0.1 }
+.pile-label.later { opacity: 0.4 }
 
 .pile-label {
   position: absolute;
@@ -19,6 +22,7 @@ path { fill: var(--color); transition: opacity 0.35s, fill-opacity 0.15s }
   font-size: 0.8125rem;
   line-height: 1.5;
   white-space: nowrap;
+  transition: opacity 0.35s;
 }
 .pile-label b { font-variant-numeric: tabular-nums }
 .pile-label span { overflow: hidden; text-overflow: ellipsis }

@@ -1,4 +1,5 @@
-import ../drawing/flow { Block, Flow, Strand }
+import ../drawing/flow { Block, Flow, Piece, Strand }
+import ../focus
 import ../rules/count { Count }
 import ../store
 import ../story/words { bundle_name, pile_name }
@@ -14,7 +15,14 @@ pub view FlowChart(count: Count) {
     <div class="chart" style.min-width="{count.rounds.size * least_column_pixels}px">
       <div class="rounds">
         for round in 0..count.rounds.size {
-          <span style.left="{@flow.left_of(round)}%">"Round {round + 1}"</span>
+          <button
+            class="small ghost"
+            aria-pressed={round == focus.round}
+            style.left="{@flow.left_of(round)}%"
+            on.click={focus.show_round(round)}
+          >
+            "Round {round + 1}"
+          </button>
         }
       </div>
       <div class="plot" style.height="{@flow.height}px">
@@ -40,14 +48,24 @@ view StrandShape(strand: Strand) {
     aria-label={bundle_name(store.contest, strand.bundle)}
   >
     for i, piece in strand.pieces key i {
-      <path class={piece.part.name} d={piece.shape.outline()}/>
+      <path
+        class={piece.part.name}
+        class.later={is_later(strand, piece)}
+        d={piece.shape.outline()}
+      />
     }
   </g>
+}
+
+// A round's own transfers are drawn with it, as far as the stripes where they land.
+fn is_later(strand: Strand, piece: Piece) -> Bool {
+  piece.round > focus.round + (if piece.round == strand.bundle.route.round { 1 } else { 0 })
 }
 
 view PileLabel(block: Block, width: F64) {
   <div
     class="pile-label color-{pile_color(block.pile)}"
+    class.later={block.round > focus.round}
     data-round={block.round + 1}
     style.left="{block.left}%"
     style.top="{block.top}px"
