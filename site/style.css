@@ -22,6 +22,8 @@ main { max-width: 84rem; margin: 0 auto; padding: 1.5rem clamp(1rem, 3vw, 2rem) 
   text-transform: uppercase;
 }
 
+.dot { flex: none; width: 0.65rem; height: 0.65rem; border-radius: 50%; background: var(--color) }
+
 .color-0 { --color: light-dark(#3569b3, #5f93dc) }
 .color-1 { --color: light-dark(#e2622a, #f07f48) }
 .color-2 { --color: light-dark(#14998a, #2fb9a8) }

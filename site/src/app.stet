@@ -1,4 +1,5 @@
 import widgets/toasts
+import widgets/tooltips
 import ./store
 import ./views/explorer { Explorer }
 
@@ -8,5 +9,6 @@ view Page() {
       <Explorer count={count}/>
     }
     <toasts.ToastList/>
+    <tooltips.Tooltips/>
   </main>
 }

@@ -1,4 +1,6 @@
 // What the person is looking at. None of it is saved, and none of it changes the count.
+import ./rules/bundles { Route }
+import ./rules/trail { Trail }
 import ./store
 
 // The time that a replay spends on each round.
@@ -6,7 +8,9 @@ const round_time = 2500ms
 
 // With none, the page shows the last round, whichever that is.
 var chosen_round: Size? = none
+var routes = List<Route>()
 
+pub live trail = if store.count is some(count) { Trail.of(count, @routes) } else { none }
 pub live last_round: Size = store.count?.last_round() else 0
 pub live round: Size = min(@chosen_round else @last_round, @last_round)
 pub live is_replaying = replay.running
@@ -30,4 +34,28 @@ pub action replay() {
 
 pub fn toggle_replay() {
   if @is_replaying { replay.stop() } else { replay() }
+}
+
+// Follows a bundle of the full count.
+pub fn follow(route: Route) {
+  @routes = [route]
+  turn_to_drawing()
+}
+
+// Follows a bundle among the ballots that are in view.
+pub fn narrow(route: Route) {
+  @routes.push_unique(route)
+  turn_to_drawing()
+}
+
+// Keeps only the first bundles of the trail.
+pub fn back_to(depth: Size) {
+  @routes.truncate(depth)
+  turn_to_drawing()
+}
+
+// The control that was used may have gone, and on a phone the drawing may be off the screen.
+fn turn_to_drawing() {
+  replay.stop()
+  Window.focus("toolbar")
 }

@@ -1,5 +1,5 @@
 // Says what happened in a round, and why.
-import ../rules/ballots { Stack, total }
+import ../rules/ballots { total }
 import ../rules/bundles { Bundle, follow }
 import ../rules/contest { Contest }
 import ../rules/count { Count, Round }
@@ -36,8 +36,9 @@ pub fn round_story(contest: Contest, round: Round) -> Text {
 }
 
 // Says how many of a bundle's ballots passed over someone who was already out, if any did.
-pub fn skip_note(contest: Contest, count: Count, stacks: [Stack], bundle: Bundle) -> Text? {
-  skipping = follow(count, stacks, bundle.route).filter(it => not bundle.skipped_by(it).is_empty())
+pub fn skip_note(contest: Contest, count: Count, bundle: Bundle) -> Text? {
+  skipping =
+    follow(count, count.stacks, bundle.route).filter(it => not bundle.skipped_by(it).is_empty())
   if skipping.is_empty() { return none }
   skipped = Set.of(skipping.flat_map(it => bundle.skipped_by(it))).map(id => contest.name_of(id))
   "{total(skipping).with_commas()} skipped {skipped.join(" or ")}, already out"

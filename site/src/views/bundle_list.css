@@ -11,3 +11,4 @@
 .bundle b { font-variant-numeric: tabular-nums }
 .meter { grid-column: 1 / -1; min-width: 2px; height: 5px; border-radius: 3px; background: var(--color) }
 small { grid-column: 1 / -1; color: var(--muted-foreground) }
+.bundle:hover { background: color-mix(in srgb, var(--color) 12%, transparent) }

@@ -4,11 +4,31 @@ import ../rules/count { Count }
 import ./flow_chart { FlowChart }
 import ./round_panel { RoundPanel }
 import ./summary { Summary }
+import ./toolbar { TrailBar }
+import ./trail_panel { TrailPanel }
 
 pub view Explorer(count: Count) {
   <Summary count={count}/>
-  <section class="sheet stage">
-    <div class="drawing"><FlowChart count={count}/></div>
-    <aside class="panel"><RoundPanel count={count} number={focus.round}/></aside>
+  <section class="sheet stage" aria-label="Explorer">
+    <div id="toolbar" class="toolbar" tabindex="-1">
+      if focus.trail is some(trail) { <TrailBar trail={trail}/> }
+    </div>
+    if focus.trail is some(trail) {
+      <div class="drawing" key={trail.bundles}>
+        <FlowChart count={count} stacks={trail.stacks} is_following={true}/>
+        <p class="hint">
+          "Only these ballots are drawn. Pick a ribbon to follow just that part of them."
+        </p>
+      </div>
+      <aside class="panel" key={trail.bundles}><TrailPanel count={count} trail={trail}/></aside>
+    } else {
+      <div class="drawing">
+        <FlowChart count={count} stacks={count.stacks} is_following={false}/>
+        <p class="hint">
+          "Pick a ribbon to follow its ballots. Each has the color of the candidate that it came from."
+        </p>
+      </div>
+      <aside class="panel"><RoundPanel count={count} number={focus.round}/></aside>
+    }
   </section>
 }

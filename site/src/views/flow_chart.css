@@ -1,11 +1,18 @@
 .scroller { overflow-x: auto; padding-bottom: 0.5rem }
 .rounds { position: relative; height: 2rem }
-.rounds button { position: absolute; white-space: nowrap }
+.rounds > div { position: absolute; white-space: nowrap }
 .rounds [aria-pressed="true"] { background: var(--foreground); color: var(--sheet) }
 .plot { position: relative }
 svg { display: block; width: 100%; height: 100%; overflow: visible }
 
-path { fill: var(--color); transition: opacity 0.35s, fill-opacity 0.15s }
+.strand { outline: none; cursor: pointer; transition: opacity 0.2s }
+svg:has(.strand:is(:hover, :focus-visible)) .strand:not(:hover, :focus-visible) { opacity: 0.4 }
+.strand:is(:hover, :focus-visible) :is(.carry, .transfer) { fill-opacity: 0.85 }
+.strand:focus-visible path { stroke: var(--foreground); stroke-width: 1.5px; opacity: 1 }
+
+/* The unseen stroke makes a thin transfer easier to hit. */
+.transfer { stroke: transparent; stroke-width: 6px }
+path { vector-effect: non-scaling-stroke; fill: var(--color); transition: opacity 0.35s, fill-opacity 0.15s }
 .carry { fill-opacity: 0.2 }
 .transfer { fill-opacity: 0.72 }
 .spent .stripe { fill-opacity: 0.45 }
@@ -26,3 +33,11 @@ path.later { opacity: 0.1 }
 }
 .pile-label b { font-variant-numeric: tabular-nums }
 .pile-label span { overflow: hidden; text-overflow: ellipsis }
+
+@media (prefers-reduced-motion: no-preference) {
+  svg, .moving .transfer { animation: pour 0.8s ease-out }
+}
+@keyframes pour {
+  from { clip-path: inset(0 100% 0 0) }
+  to { clip-path: inset(0) }
+}

@@ -1,5 +1,6 @@
-import ../drawing/flow { Block, Flow, Piece, Strand }
+import ../drawing/flow { Block, Flow, Strand }
 import ../focus
+import ../rules/ballots { Stack }
 import ../rules/count { Count }
 import ../store
 import ../story/words { bundle_name, pile_name }
@@ -8,64 +9,87 @@ import ./colors { bundle_color, pile_color }
 // With less room than this for each round, the chart scrolls sideways.
 const least_column_pixels = 132
 
-pub view FlowChart(count: Count) {
-  live flow = Flow.of(count, count.stacks, 320.0, true)
+// How thick all of the ballots in view are, in pixels.
+const full_thickness = 320.0
+const followed_thickness = 240.0
+
+pub view FlowChart(count: Count, stacks: [Stack], is_following: Bool) {
+  live thickness = if is_following { followed_thickness } else { full_thickness }
+  live flow = Flow.of(count, stacks, @thickness, not is_following)
+
+  // Followed ballots are always shown to the end of their journey.
+  live reached = if is_following { count.last_round() } else { focus.round }
 
   <div class="scroller">
     <div class="chart" style.min-width="{count.rounds.size * least_column_pixels}px">
       <div class="rounds">
         for round in 0..count.rounds.size {
-          <button
-            class="small ghost"
-            aria-pressed={round == focus.round}
-            style.left="{@flow.left_of(round)}%"
-            on.click={focus.show_round(round)}
-          >
-            "Round {round + 1}"
-          </button>
+          <div style.left="{@flow.left_of(round)}%">
+            if is_following {
+              <span class="eyebrow">"Round {round + 1}"</span>
+            } else {
+              <button
+                class="small"
+                aria-pressed={round == @reached}
+                on.click={focus.show_round(round)}
+              >
+                "Round {round + 1}"
+              </button>
+            }
+          </div>
         }
       </div>
       <div class="plot" style.height="{@flow.height}px">
         <svg
           viewBox="0 0 100 {@flow.height}"
           preserveAspectRatio="none"
+          role="group"
           aria-label="Flow of ballots"
         >
-          for strand in @flow.strands key strand.bundle.route { <StrandShape strand={strand}/> }
+          for strand in @flow.strands key strand.bundle.route {
+            <StrandShape strand={strand} reached={@reached}/>
+          }
         </svg>
         for block in @flow.blocks key (block.round, block.pile) {
-          <PileLabel block={block} width={@flow.column_width}/>
+          <PileLabel block={block} width={@flow.column_width} is_later={block.round > @reached}/>
         }
       </div>
     </div>
   </div>
 }
 
-view StrandShape(strand: Strand) {
+view StrandShape(strand: Strand, reached: Size) {
+  live name = bundle_name(store.contest, strand.bundle)
+  live route = strand.bundle.route
+
   <g
     class="strand color-{bundle_color(strand.bundle)}"
-    class.spent={strand.bundle.route.to == :exhausted}
-    aria-label={bundle_name(store.contest, strand.bundle)}
+    class.spent={@route.to == :exhausted}
+    class.moving={@route.round == reached + 1}
+    role="button"
+    tabindex="0"
+    aria-label={@name}
+    on.click={focus.narrow(@route)}
+    on.keydown.enter={focus.narrow(@route)}
+    on.keydown.space.prevent={focus.narrow(@route)}
   >
     for i, piece in strand.pieces key i {
+      // A round's own transfers are drawn with it, as far as the stripes where they land.
+      limit = if piece.round == @route.round { reached + 1 } else { reached }
       <path
         class={piece.part.name}
-        class.later={is_later(strand, piece)}
+        class.later={piece.round > limit}
         d={piece.shape.outline()}
+        data-tip={@name}
       />
     }
   </g>
 }
 
-// A round's own transfers are drawn with it, as far as the stripes where they land.
-fn is_later(strand: Strand, piece: Piece) -> Bool {
-  piece.round > focus.round + (if piece.round == strand.bundle.route.round { 1 } else { 0 })
-}
-
-view PileLabel(block: Block, width: F64) {
+view PileLabel(block: Block, width: F64, is_later: Bool) {
   <div
     class="pile-label color-{pile_color(block.pile)}"
-    class.later={block.round > focus.round}
+    class.later={is_later}
     data-round={block.round + 1}
     style.left="{block.left}%"
     style.top="{block.top}px"

@@ -1,3 +1,4 @@
+header p { align-self: center }
 header { display: flex; align-items: center; justify-content: space-between }
 .stepper { display: flex; gap: 0.25rem }
 

@@ -24,13 +24,13 @@ pub view RoundPanel(count: Count, number: Size) {
       <p class="story">"There are no ballots to move."</p>
     } else {
       <h3 class="eyebrow">"Where those ballots go"</h3>
-      <BundleList count={count} stacks={count.stacks} bundles={leaving} end={:receiver}/>
+      <BundleList count={count} bundles={leaving} end={:receiver}/>
     }
   }
   if @round.outcome is :won(winner) {
     arrived = arrivals(count, count.stacks, :candidate(winner), number)
     <h3 class="eyebrow">"Where those votes came from"</h3>
-    <BundleList count={count} stacks={count.stacks} bundles={arrived} end={:sender}/>
+    <BundleList count={count} bundles={arrived} end={:sender}/>
   }
   <dl class="ledger">
     <div><dt>"for candidates"</dt><dd>{@round.tally.in_play().with_commas()}</dd></div>

@@ -2,7 +2,6 @@
 .summary > * { flex: 1 1 30rem; min-width: 0 }
 h1 { margin: 0.15rem 0 0.5rem; font-size: clamp(1.7rem, 3.2vw, 2.4rem); line-height: 1.1 }
 .explanation { max-width: 44rem; color: var(--muted-foreground); line-height: 1.55 }
-.explanation button { gap: 0.25rem; vertical-align: middle }
 
 .bar { position: relative; display: flex; gap: 1px; height: 2rem; margin: 1.6rem 0 0.6rem }
 .bar > span { flex-basis: 0; min-width: 2px; background: var(--color) }
@@ -17,6 +16,8 @@ h1 { margin: 0.15rem 0 0.5rem; font-size: clamp(1.7rem, 3.2vw, 2.4rem); line-hei
 }
 
 .terms { display: flex; flex-wrap: wrap; gap: 0.25rem 0.5rem; margin: 0; padding: 0; list-style: none }
-.terms li { flex: 1 1 auto; padding-left: 0.5rem; border-left: 3px solid var(--color) }
+.terms li { flex: 1 1 auto; border-left: 3px solid var(--color) }
+.terms button { display: block; width: 100%; padding: 0 0.5rem; border-radius: 0; text-align: start }
+.terms button:hover { background: color-mix(in srgb, var(--color) 14%, transparent) }
 .terms b { display: block; font-size: 1.125rem; line-height: 1.25 }
 .terms small { color: var(--muted-foreground) }

@@ -1,6 +1,6 @@
 // The result in words, beside the sum that makes up the winner's total.
-import icons { Icon }
 import widgets/toasts
+import ../focus
 import ../rules/ballots { Id }
 import ../rules/bundles { arrivals }
 import ../rules/count { Count }
@@ -29,7 +29,7 @@ pub view Summary(count: Count) {
         <span id="explanation">{@text}</span>
         " "
         <button class="link" aria-label="Copy the explanation" on.click={copy_text()}>
-          <Icon name={icons.clipboard_copy}/>"Copy"
+          "Copy"
         </button>
       </p>
     </div>
@@ -55,17 +55,23 @@ view Assembly(count: Count, winner: Id) {
     <ol class="terms">
       for bundle in @parts key bundle.route {
         <li class="color-{bundle_color(bundle)}">
-          <b>
-            if bundle.from is not none { "+" } {bundle.ballots.with_commas()}
-          </b>
-          " "
-          <small>
-            if bundle.from is some(sender) {
-              {store.contest.name_of(sender)}
-            } else {
-              "first choices"
-            }
-          </small>
+          <button
+            class="plain"
+            data-tip="Follow these ballots"
+            on.click={focus.follow(bundle.route)}
+          >
+            <b>
+              if bundle.from is not none { "+" } {bundle.ballots.with_commas()}
+            </b>
+            " "
+            <small>
+              if bundle.from is some(sender) {
+                {store.contest.name_of(sender)}
+              } else {
+                "first choices"
+              }
+            </small>
+          </button>
         </li>
       }
     </ol>

@@ -1,0 +1,55 @@
+import test_tabs { css, open_tab }
+
+with test_tabs
+
+const tanaka_to_reyes = "288 ballots from Jun Tanaka to Sofia Reyes"
+const lind_to_reyes = "600 ballots from Erik Lind to Sofia Reyes"
+
+test "following a bundle keeps just its ballots in view, to where they finished or ran out" {
+  tab = open_tab("/")
+  tab.press_in(lind_to_reyes, "enter")
+  expect tab.texts(css(".panel h2")) == [lind_to_reyes]
+  expect tab.texts(css(".pile-label")) == [
+    "433 Erik Lind", "167 Mae Brandt", "600 Erik Lind", "600 Erik Lind", "600 Sofia Reyes",
+    "433 Imani Okafor", "167 Exhausted",
+  ]
+
+  expect tab.texts(css(".finishes span:not(.dot)")) == ["Imani Okafor", "Ran out of choices"]
+  expect tab.texts(css(".finishes b")) == ["433", "167"]
+  expect tab.texts(css(".finishes small")) == ["72.2%", "27.8%"]
+  expect tab.texts(css(".marked b")) == ["433", "167"]
+  expect tab.texts(css(".marked .final, .marked .ran-out")) == ["Imani Okafor", "ran out"]
+}
+
+test "a trail can be narrowed, and retraced" {
+  tab = open_tab("/")
+  tab.press_in(lind_to_reyes, "enter")
+  for _ in 0..2 {
+    tab.press_in("433 ballots from Sofia Reyes to Imani Okafor", "enter")
+  }
+
+  expect tab.texts(css(".crumbs li")) == ["Erik Lind → Sofia Reyes", "Sofia Reyes → Imani Okafor"]
+  expect tab.texts(css(".finishes b")) == ["433"]
+  tab.click("Erik Lind → Sofia Reyes")
+  expect tab.texts(css(".finishes b")) == ["433", "167"]
+  tab.click("Stop following")
+  expect tab.texts(css(".pile-label")).has("5,710 Imani Okafor") and tab.is_focused(css("#toolbar"))
+}
+
+test "a part of the winner's total is followed whole, whatever was being followed" {
+  tab = open_tab("/")
+  tab.press_in(tanaka_to_reyes, "enter")
+  tab.click("+1,786 Sofia Reyes")
+  expect tab.texts(css(".marked b")) == ["758", "433", "307", "288"]
+  expect tab.texts(css(".marked .skipped")) == ["Jun Tanaka skipped"]
+}
+
+test "a bundle from an early round is shown to the end, and the round is kept" {
+  tab = open_tab("/")
+  tab.click("Round 2")
+  tab.click("Follow {tanaka_to_reyes}")
+  expect tab.count(css(".later")) == 0
+    and tab.texts(css(".pile-label")).last() == "288 Imani Okafor"
+  tab.click("Stop following")
+  expect tab.count(css(".later")) > 0 and tab.is_visible("Jun Tanaka is eliminated")
+}
