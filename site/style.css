@@ -35,3 +35,24 @@ main { max-width: 84rem; margin: 0 auto; padding: 1.5rem clamp(1rem, 3vw, 2rem) 
 .color-8 { --color: light-dark(#8f6444, #b88c69) }
 .color-9 { --color: light-dark(#ad2838, #dc5564) }
 .color-10 { --color: light-dark(#98928a, #837d75) }
+
+/* Both drawings are a stretched picture of bundles, with labels laid over it. */
+.plot { position: relative }
+.plot > svg { display: block; width: 100%; height: 100%; overflow: visible }
+.plot > svg:has(.strand:is(:hover, :focus-visible)) .strand:not(:hover, :focus-visible) { opacity: 0.4 }
+
+.strand { outline: none; cursor: pointer; transition: opacity 0.2s }
+.strand path { fill: var(--color); vector-effect: non-scaling-stroke; transition: opacity 0.35s, fill-opacity 0.15s }
+.plot .strand:is(:hover, :focus-visible) :is(.carry, .transfer) { fill-opacity: 0.85 }
+.plot .strand:focus-visible path { stroke: var(--foreground); stroke-width: 1.5px; opacity: 1 }
+
+/* The unseen stroke makes a thin transfer easier to hit. */
+.strand .transfer { fill-opacity: 0.68; stroke: transparent; stroke-width: 6px }
+
+@media (prefers-reduced-motion: no-preference) {
+  .plot > svg { animation: pour 0.8s ease-out }
+}
+@keyframes pour {
+  from { clip-path: inset(0 100% 0 0) }
+  to { clip-path: inset(0) }
+}

@@ -1,4 +1,5 @@
 // What the person is looking at. None of it is saved, and none of it changes the count.
+import ./rules/ballots { Pile }
 import ./rules/bundles { Route }
 import ./rules/trail { Trail }
 import ./store
@@ -8,6 +9,7 @@ const round_time = 2500ms
 
 // With none, the page shows the last round, whichever that is.
 var chosen_round: Size? = none
+pub var centered: Pile? = none
 var routes = List<Route>()
 
 pub live trail = if store.count is some(count) { Trail.of(count, @routes) } else { none }
@@ -34,6 +36,13 @@ pub action replay() {
 
 pub fn toggle_replay() {
   if @is_replaying { replay.stop() } else { replay() }
+}
+
+// With none, it goes back to the whole count.
+pub fn center(pile: Pile?) {
+  @centered = pile
+  @routes.clear()
+  turn_to_drawing()
 }
 
 // Follows a bundle of the full count.

@@ -17,3 +17,10 @@ pub fn Ribbon.outline(self) -> Text {
 pub fn level(left: F64, right: F64, y: F64, thickness: F64) -> Ribbon {
   Ribbon { left, from_y: y, right, to_y: y, thickness }
 }
+
+pub fn Ribbon.mirrored(self) -> Ribbon {
+  Ribbon { ..self, left: 100.0 - @right, from_y: @to_y, right: 100.0 - @left, to_y: @from_y }
+}
+
+// Halfway down its left end.
+pub fn Ribbon.middle_y(self) -> F64 { @from_y + @thickness / 2.0 }

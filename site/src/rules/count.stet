@@ -1,5 +1,5 @@
 // The whole count, round by round.
-import ./ballots { Id, Stack, ballots_of, total }
+import ./ballots { Id, Pile, Stack, ballots_of, total }
 import ./outcome { Decision, Outcome, Tie }
 import ./tally { Tally }
 
@@ -90,4 +90,10 @@ pub fn Count.open_tie(self) -> Tie? {
 // The round at whose end a candidate went out.
 pub fn Count.elimination_of(self, id: Id) -> Size? {
   try @rounds.find_where(round => round.outcome.eliminated() == id)
+}
+
+// The last round in which a pile was counted.
+pub fn Count.last_round_of(self, pile: Pile) -> Size {
+  :candidate(id) = pile else return @last_round()
+  @elimination_of(id) else @last_round()
 }

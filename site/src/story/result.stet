@@ -41,7 +41,7 @@ fn the_start(contest: Contest, count: Count, winner: Id) -> Text {
 }
 
 fn gain(count: Count, id: Id) -> Int {
-  last = count.elimination_of(id) else count.last_round()
+  last = count.last_round_of(:candidate(id))
   count.rounds[last].tally.votes[id] - count.rounds[0].tally.votes[id]
 }
 

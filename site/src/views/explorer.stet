@@ -2,16 +2,22 @@
 import ../focus
 import ../rules/count { Count }
 import ./flow_chart { FlowChart }
+import ./hub_chart { HubChart }
+import ./pile_panel { PilePanel }
 import ./round_panel { RoundPanel }
 import ./summary { Summary }
-import ./toolbar { TrailBar }
+import ./toolbar { CenterBar, TrailBar }
 import ./trail_panel { TrailPanel }
 
 pub view Explorer(count: Count) {
   <Summary count={count}/>
   <section class="sheet stage" aria-label="Explorer">
     <div id="toolbar" class="toolbar" tabindex="-1">
-      if focus.trail is some(trail) { <TrailBar trail={trail}/> }
+      if focus.trail is some(trail) {
+        <TrailBar trail={trail}/>
+      } else {
+        <CenterBar count={count}/>
+      }
     </div>
     if focus.trail is some(trail) {
       <div class="drawing" key={trail.bundles}>
@@ -21,11 +27,19 @@ pub view Explorer(count: Count) {
         </p>
       </div>
       <aside class="panel" key={trail.bundles}><TrailPanel count={count} trail={trail}/></aside>
+    } else if focus.centered is some(pile) {
+      <div class="drawing" key={pile}>
+        <HubChart count={count} pile={pile}/>
+        <p class="hint">
+          "Pick a ribbon to follow its ballots, or a name to center that candidate."
+        </p>
+      </div>
+      <aside class="panel"><PilePanel count={count} pile={pile}/></aside>
     } else {
       <div class="drawing">
         <FlowChart count={count} stacks={count.stacks} is_following={false}/>
         <p class="hint">
-          "Pick a ribbon to follow its ballots. Each has the color of the candidate that it came from."
+          "Pick a ribbon to follow its ballots, or a name to center that candidate. Ballots have the color of whoever passed them on."
         </p>
       </div>
       <aside class="panel"><RoundPanel count={count} number={focus.round}/></aside>

@@ -1,13 +1,16 @@
+import icons { Icon }
 import ../drawing/flow { Block, Flow, Strand }
 import ../focus
-import ../rules/ballots { Stack }
+import ../rules/ballots { Id, Stack }
 import ../rules/count { Count }
+import ../rules/outcome { Outcome }
 import ../store
 import ../story/words { bundle_name, pile_name }
-import ./colors { bundle_color, pile_color }
+import ./bundle_shape { BundleShape }
+import ./colors { pile_color }
 
 // With less room than this for each round, the chart scrolls sideways.
-const least_column_pixels = 132
+const least_column_pixels = 150
 
 // How thick all of the ballots in view are, in pixels.
 const full_thickness = 320.0
@@ -51,7 +54,12 @@ pub view FlowChart(count: Count, stacks: [Stack], is_following: Bool) {
           }
         </svg>
         for block in @flow.blocks key (block.round, block.pile) {
-          <PileLabel block={block} width={@flow.column_width} is_later={block.round > @reached}/>
+          <PileLabel
+            block={block}
+            outcome={count.rounds[block.round].outcome}
+            width={@flow.column_width}
+            is_later={block.round > @reached}
+          />
         }
       </div>
     </div>
@@ -59,19 +67,13 @@ pub view FlowChart(count: Count, stacks: [Stack], is_following: Bool) {
 }
 
 view StrandShape(strand: Strand, reached: Size) {
-  live name = bundle_name(store.contest, strand.bundle)
   live route = strand.bundle.route
+  live name = bundle_name(store.contest, strand.bundle)
 
-  <g
-    class="strand color-{bundle_color(strand.bundle)}"
+  <BundleShape
+    bundle={strand.bundle}
     class.spent={@route.to == :exhausted}
     class.moving={@route.round == reached + 1}
-    role="button"
-    tabindex="0"
-    aria-label={@name}
-    on.click={focus.narrow(@route)}
-    on.keydown.enter={focus.narrow(@route)}
-    on.keydown.space.prevent={focus.narrow(@route)}
   >
     for i, piece in strand.pieces key i {
       // A round's own transfers are drawn with it, as far as the stripes where they land.
@@ -83,20 +85,40 @@ view StrandShape(strand: Strand, reached: Size) {
         data-tip={@name}
       />
     }
-  </g>
+  </BundleShape>
 }
 
-view PileLabel(block: Block, width: F64, is_later: Bool) {
-  <div
-    class="pile-label color-{pile_color(block.pile)}"
+// Only the first round's labels are stops for the Tab key, since the others repeat them.
+view PileLabel(block: Block, outcome: Outcome, width: F64, is_later: Bool) {
+  live name = pile_name(store.contest, block.pile)
+
+  <button
+    class="plain pile-label color-{pile_color(block.pile)}"
     class.later={is_later}
     data-round={block.round + 1}
+    data-tip="Center {@name}"
+    tabindex={if block.round == 0 { 0 } else { -1 }}
     style.left="{block.left}%"
     style.top="{block.top}px"
     style.max-width="min({width}%, {100.0 - block.left}%)"
+    on.click={focus.center(block.pile)}
   >
+    if block.pile is :candidate(id) { <Mark id={id} outcome={outcome}/> }
     <b>{block.ballots.with_commas()}</b>
     " "
-    <span>{pile_name(store.contest, block.pile)}</span>
-  </div>
+    <span class="name">{@name}</span>
+  </button>
+}
+
+// A pile's stripes have their senders' colors, so this shows its own, and how its round ended.
+view Mark(id: Id, outcome: Outcome) {
+  if outcome == :won(id) {
+    <span class="mark" role="img" aria-label="Wins"><Icon name={icons.check}/></span>
+  } else if outcome.eliminated() == id {
+    <span class="mark" role="img" aria-label="Eliminated"><Icon name={icons.x}/></span>
+  } else if outcome is :paused(tie) and tie.candidates.has(id) {
+    <span class="mark" role="img" aria-label="Tied"><Icon name={icons.pause}/></span>
+  } else {
+    <span class="dot"></span>
+  }
 }

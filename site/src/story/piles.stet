@@ -1,0 +1,32 @@
+// Tells the story of one pile, from the first round to its last.
+import ../rules/ballots { Pile }
+import ../rules/contest { Contest }
+import ../rules/count { Count }
+import ./words { counted, percent, place }
+
+pub fn pile_story(contest: Contest, count: Count, pile: Pile) -> Text {
+  :candidate(id) = pile else return exhausted_story(count)
+  first = count.rounds[0].tally
+  gained = count.rounds[count.last_round_of(pile)].tally.votes[id] - first.votes[id]
+  "{contest.name_of(id)} started {place(first, id)} with {counted(first.votes[id], "first choice")}, "
+    + "and gained {counted(gained, "vote")} from transfers."
+}
+
+fn exhausted_story(count: Count) -> Text {
+  exhausted = count.rounds[count.last_round()].tally.exhausted
+  "A ballot is exhausted when everyone it ranks has been eliminated. That happened to "
+    + "{counted(exhausted, "ballot")}, or {percent(exhausted, count.valid_ballots())} of the valid ones."
+}
+
+// How things ended for a pile, as in "Eliminated in round 2".
+pub fn ending(count: Count, pile: Pile) -> Text {
+  :candidate(id) = pile else return "Counted for nobody"
+  if count.elimination_of(id) is some(round) { return "Eliminated in round {round + 1}" }
+  last = count.rounds[count.last_round()]
+  match last.outcome {
+    :won(winner) if winner == id => "Won in round {count.rounds.size}"
+    :won(_) => "Finished {place(last.tally, id)}"
+    :paused(tie) if tie.candidates.has(id) => "Tied for last"
+    else => "Still standing"
+  }
+}
