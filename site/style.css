@@ -11,7 +11,7 @@
 
 html, body { background: var(--paper) }
 h1, h2, h3, p { overflow-wrap: anywhere }
-main { max-width: 84rem; margin: 0 auto; padding: 1.5rem clamp(1rem, 3vw, 2rem) 4rem }
+.page { max-width: 84rem; margin: 0 auto; padding: 0 clamp(1rem, 3vw, 2rem) 4rem }
 
 .sheet { border: 1px solid var(--border); border-radius: 0.75rem; background: var(--sheet) }
 

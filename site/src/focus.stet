@@ -9,13 +9,27 @@ const round_time = 2500ms
 
 // With none, the page shows the last round, whichever that is.
 var chosen_round: Size? = none
-pub var centered: Pile? = none
+var chosen_pile: Pile? = none
 var routes = List<Route>()
+
+// A candidate can be removed while they're in the center.
+pub live centered: Pile? = match @chosen_pile {
+  some(:candidate(id)) if not store.contest.has(id) => none
+  else => @chosen_pile
+}
 
 pub live trail = if store.count is some(count) { Trail.of(count, @routes) } else { none }
 pub live last_round: Size = store.count?.last_round() else 0
 pub live round: Size = min(@chosen_round else @last_round, @last_round)
 pub live is_replaying = replay.running
+
+// In a different count, the same round or bundle would mean different ballots.
+task start_over {
+  restart on store.count
+
+  replay.stop()
+  (@chosen_round, @chosen_pile, @routes) = (none, none, [])
+}
 
 pub fn show_round(round: Int) {
   replay.stop()
@@ -40,7 +54,7 @@ pub fn toggle_replay() {
 
 // With none, it goes back to the whole count.
 pub fn center(pile: Pile?) {
-  @centered = pile
+  @chosen_pile = pile
   @routes.clear()
   turn_to_drawing()
 }

@@ -1,0 +1,45 @@
+import test_tabs { css, open_tab, wait }
+import ./steps { choose, headline }
+
+with test_tabs
+
+test "a contest lasts through a reload" {
+  tab = open_tab("/")
+  choose(tab, "A crowded field")
+  tab.reload()
+  expect headline(tab) == "Cleo Park started third and won"
+}
+
+test "opening a contest can be undone and redone" {
+  tab = open_tab("/")
+  expect tab.is_disabled("Undo")
+  choose(tab, "A crowded field")
+  tab.click("Undo")
+  expect headline(tab) == "Imani Okafor started second and won" and tab.is_disabled("Undo")
+  tab.click("Redo")
+  expect headline(tab) == "Cleo Park started third and won" and tab.is_disabled("Redo")
+}
+
+test "another tab's change shows, and can't be undone from here" {
+  (here, there) = (open_tab("/"), open_tab("/"))
+  choose(here, "A crowded field")
+  here.click("Hana Roy")
+  choose(there, "A win from second place")
+  wait(1s)
+  expect here.is_visible("Imani Okafor wins") and here.is_disabled("Undo")
+}
+
+test "a new count drops the bundle that was being followed" {
+  tab = open_tab("/")
+  tab.click("+1,786 Sofia Reyes")
+  expect tab.is_visible("Stop following")
+  choose(tab, "A crowded field")
+  expect not tab.is_visible("Stop following") and tab.is_visible("Cleo Park wins")
+}
+
+test "a damaged save is reported" {
+  tab = open_tab("/")
+  tab.store(:local, "contest", `{"title":"x","ballots":[[[3],1]]}`)
+  tab.reload()
+  expect tab.has_text(css(".alert"), "couldn't be read")
+}

@@ -1,0 +1,45 @@
+// The bar along the top of the page.
+import icons { Icon }
+import widgets/menus
+import widgets/toasts
+import ../examples { Example }
+import ../rules/contest { Contest }
+import ../store
+
+pub view Masthead() {
+  <header class="masthead">
+    <span class="name"><Icon name={icons.split}/>"Where the Votes Went"</span>
+    <div class="tools">
+      <button
+        class="ghost icon"
+        aria-label="Undo"
+        data-tip="Undo"
+        disabled={not store.can_undo}
+        on.click={store.undo()}
+      >
+        <Icon name={icons.undo_2}/>
+      </button>
+      <button
+        class="ghost icon"
+        aria-label="Redo"
+        data-tip="Redo"
+        disabled={not store.can_redo}
+        on.click={store.redo()}
+      >
+        <Icon name={icons.redo_2}/>
+      </button>
+      <menus.Menu>
+        view label() { "Contests" <Icon name={icons.chevron_down}/> }
+        for example in Example.all {
+          <menus.MenuItem on.click={open(example.contest())}>{example.label}</menus.MenuItem>
+        }
+      </menus.Menu>
+    </div>
+  </header>
+}
+
+fn open(contest: Contest) {
+  if contest == store.contest { return }
+  store.replace_with(contest)
+  toasts.show("Opened “{contest.title}”. Undo brings back the one before.")
+}
