@@ -30,7 +30,7 @@ pub fn round_story(contest: Contest, round: Round) -> Text {
     }
     :paused(tie) => {
       "{needed}, and nobody has that. {names(contest, tie.candidates)} have "
-        + "{tie.votes.with_commas()} each."
+        + "{tie.votes.with_commas()} each. The votes can't separate them, so someone has to decide."
     }
   }
 }

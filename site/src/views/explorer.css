@@ -18,7 +18,7 @@
   padding: 1rem 1.25rem;
   border-left: 1px solid var(--border);
 }
-.panel :global(h2) { margin: 0; font-family: var(--font-heading); font-size: 1.45rem; line-height: 1.2 }
+.panel :global(h2) { font-size: 1.45rem; line-height: 1.2 }
 .panel :global(h3) { margin: 0.5rem 0 -0.5rem }
 .panel :global(.story) { margin-top: 0.35rem; color: var(--muted-foreground); line-height: 1.5 }
 

@@ -1,6 +1,7 @@
 // The screen that explains a count.
 import ../focus
 import ../rules/count { Count }
+import ./decision_log { DecisionLog }
 import ./flow_chart { FlowChart }
 import ./hub_chart { HubChart }
 import ./pile_panel { PilePanel }
@@ -45,4 +46,5 @@ pub view Explorer(count: Count) {
       <aside class="panel"><RoundPanel count={count} number={focus.round}/></aside>
     }
   </section>
+  <DecisionLog/>
 }

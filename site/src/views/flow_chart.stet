@@ -117,7 +117,7 @@ view Mark(id: Id, outcome: Outcome) {
   } else if outcome.eliminated() == id {
     <span class="mark" role="img" aria-label="Eliminated"><Icon name={icons.x}/></span>
   } else if outcome is :paused(tie) and tie.candidates.has(id) {
-    <span class="mark" role="img" aria-label="Tied"><Icon name={icons.pause}/></span>
+    <span class="mark" role="img" aria-label="Tied"><Icon name={icons.equal}/></span>
   } else {
     <span class="dot"></span>
   }

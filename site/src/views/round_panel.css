@@ -14,3 +14,5 @@ header { display: flex; align-items: center; justify-content: space-between }
 .ledger div { display: flex; flex-direction: column-reverse; text-align: end }
 .ledger dd { margin: 0; font-weight: 600; font-variant-numeric: tabular-nums }
 .ledger dt { color: var(--muted-foreground); font-size: 0.75rem; font-weight: 400 }
+
+blockquote { margin: 0; padding-left: 0.75rem; border-left: 3px solid var(--border); overflow-wrap: anywhere }

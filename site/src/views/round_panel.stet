@@ -18,6 +18,7 @@ pub view RoundPanel(count: Count, number: Size) {
     <h2>{round_title(store.contest, @round)}</h2>
     <p class="story">{round_story(store.contest, @round)}</p>
   </div>
+  if @round.outcome is :decided(decision) { <blockquote>{decision.reason}</blockquote> }
   if @round.outcome.eliminated() is some(loser) {
     leaving = departures(count, count.stacks, loser)
     if leaving.is_empty() {

@@ -1,4 +1,5 @@
-// The result in words, beside the sum that makes up the winner's total.
+// The result in words, beside the sum that makes up the winner's total, or the tie that's in the
+// way.
 import widgets/toasts
 import ../focus
 import ../rules/ballots { Id }
@@ -7,6 +8,7 @@ import ../rules/count { Count }
 import ../store
 import ../story/result { explanation, headline }
 import ./colors { bundle_color }
+import ./tie_form { TieForm }
 
 pub view Summary(count: Count) {
   live title = headline(store.contest, count)
@@ -34,6 +36,7 @@ pub view Summary(count: Count) {
       </p>
     </div>
     if count.winner() is some(winner) { <Assembly count={count} winner={winner}/> }
+    if count.open_tie() is some(tie) { <TieForm key={tie} tie={tie}/> }
   </section>
 }
 

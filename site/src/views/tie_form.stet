@@ -1,0 +1,71 @@
+// Asks for a decision on the tie that has paused the count. Nobody is chosen to begin with, since
+// a default would be list order by another name.
+import icons { Icon }
+import unicode
+import widgets/toasts
+import ../rules/ballots { Id }
+import ../rules/outcome { Decision, Tie }
+import ../store
+
+pub view TieForm(tie: Tie) {
+  var chosen: Id? = none
+  var reason = ""
+  var problem = ""
+
+  fn submit() {
+    loser = @chosen else {
+      @problem = "Choose who is eliminated."
+      return
+    }
+
+    if unicode.trim(@reason).is_empty() {
+      @problem = "Say how it was decided, for the record."
+      return
+    }
+
+    record(tie, loser, unicode.trim(@reason))
+  }
+
+  fn draw_lots() {
+    record(
+      tie,
+      tie.candidates[Random.below(tie.candidates.size)],
+      "Lots drawn at random by this page",
+    )
+  }
+
+  <form class="sheet" aria-label="Decide the tie" on.submit={submit()} on.input={@problem = ""}>
+    <fieldset>
+      <legend>"Who is eliminated in round {tie.round + 1}?"</legend>
+      for id in tie.candidates {
+        <label class="color-{id}">
+          <input type="radio" name="loser" checked={@chosen == id} on.change={@chosen = id}/>
+          {store.contest.name_of(id)}
+        </label>
+      }
+    </fieldset>
+    <div class="row">
+      <input
+        aria-label="How it was decided"
+        placeholder="How it was decided, such as a coin toss"
+        maxlength="200"
+        value={edit @reason}
+      />
+      <button class="primary">"Record decision"</button>
+      <button type="button" data-tip="Picks one at random, and records that" on.click={draw_lots()}>
+        <Icon name={icons.dices}/>"Draw lots"
+      </button>
+    </div>
+    if @problem != "" { <p class="danger" role="alert">{@problem}</p> }
+  </form>
+}
+
+fn record(tie: Tie, eliminated: Id, reason: Str) {
+  decision = Decision { tie, eliminated, reason, recorded_at: Clock.now() }
+  store.change(it => it.record(decision)) catch refusal {
+    toasts.show(refusal.message, kind: :error)
+    return
+  }
+
+  toasts.show("Recorded: {store.contest.name_of(eliminated)} is eliminated.")
+}

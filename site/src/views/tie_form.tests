@@ -1,0 +1,77 @@
+import test_tabs { BrowserTab, css, open_tab, role, wait }
+import ../steps { choose, headline }
+
+with test_tabs
+
+fn open_tie() -> BrowserTab {
+  tab = open_tab("/")
+  choose(tab, "A tie that decides it")
+  tab
+}
+
+fn decide(tab: BrowserTab, loser: Str) {
+  tab.click(role(:radio, loser))
+  tab.type("How it was decided", "Coin toss")
+  tab.click("Record decision")
+}
+
+test "a tie pauses the count, with nobody chosen" {
+  tab = open_tie()
+  expect headline(tab) == "The count is paused on a tie"
+  expect tab.texts(css("fieldset label")) == ["Cormorant", "Dauntless"]
+  expect tab.count(css("input:checked")) == 0
+  expect tab.texts(css(".rounds button")) == ["Round 1", "Round 2"]
+  expect tab.texts(css(".ledger dd")) == ["386", "+ 4", "= 390"]
+}
+
+test "a decision needs a candidate and a reason" {
+  tab = open_tie()
+  tab.click("Record decision")
+  expect tab.is_visible("Choose who is eliminated.")
+  tab.click(role(:radio, "Dauntless"))
+  tab.type("How it was decided", "  ")
+  tab.click("Record decision")
+  expect tab.is_visible("Say how it was decided, for the record.")
+  expect headline(tab) == "The count is paused on a tie"
+}
+
+test "the decision is kept, and withdrawing it lets the other one be made" {
+  tab = open_tie()
+  decide(tab, "Cormorant")
+  tab.reload()
+  expect headline(tab) == "Dauntless started fourth and won"
+  expect tab.texts(css(".terms b")) == ["67", "+12", "+52", "+50"]
+  expect tab.texts(css(".log b, .log .reason")) == ["Round 2: Cormorant eliminated.", "Coin toss"]
+  tab.click("Withdraw the decision against Cormorant in round 2")
+  expect tab.count(css("input:checked")) == 0
+  decide(tab, "Dauntless")
+  expect headline(tab) == "Albatross started first and won"
+}
+
+test "drawing lots can go either way, and is recorded" {
+  tab = open_tie()
+  var results = Set<Text>()
+  for _ in 0..12 {
+    tab.click("Draw lots")
+    expect tab.texts(css(".log .reason")) == ["Lots drawn at random by this page"]
+    results.add(headline(tab))
+    tab.click("Undo")
+  }
+
+  expect results.size == 2
+}
+
+test "two tabs can't both decide one tie" {
+  here = open_tie()
+  paused = here.stored(:local, "contest")
+  decide(here, "Cormorant")
+  decided = here.stored(:local, "contest")
+
+  // The other tab's decision is saved just before this one's, which hasn't heard of it yet.
+  here.store(:local, "contest", paused)
+  wait(1s)
+  here.store(:local, "contest", decided, is_heard: false)
+  decide(here, "Dauntless")
+  expect here.is_visible("That tie is no longer waiting for a decision.")
+  expect here.stored(:local, "contest") == decided
+}
