@@ -1,6 +1,9 @@
+import widgets/tabs
 import widgets/toasts
 import widgets/tooltips
+import ./focus
 import ./store
+import ./views/editor { Editor }
 import ./views/explorer { Explorer }
 import ./views/masthead { Masthead }
 
@@ -13,9 +16,22 @@ view Page() {
           "The contest that was saved in this browser couldn't be read, so this is an example."
         </p>
       }
-      if store.count is some(count) { <Explorer count={count}/> }
+      <tabs.Panel id="screens">
+        match focus.screen {
+          :count => if store.count is some(count) { <Explorer count={count}/> } else { <NoCount/> }
+          :ballots => <Editor/>
+        }
+      </tabs.Panel>
     </main>
     <toasts.ToastList/>
     <tooltips.Tooltips/>
+  </div>
+}
+
+view NoCount() {
+  <div class="empty">
+    <h1>"Nothing to count yet"</h1>
+    <p>"Name the candidates and mark some ballots, or open an example from the Contests menu."</p>
+    <button class="primary" on.click={focus.show(:ballots)}>"Start entering"</button>
   </div>
 }

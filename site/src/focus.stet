@@ -7,6 +7,13 @@ import ./store
 // The time that a replay spends on each round.
 const round_time = 2500ms
 
+pub table Screen | label: Str {
+  count          | "The count"
+  ballots        | "Enter ballots"
+}
+
+pub var screen = Screen.count
+
 // With none, the page shows the last round, whichever that is.
 var chosen_round: Size? = none
 var chosen_pile: Pile? = none
@@ -29,6 +36,11 @@ task start_over {
 
   replay.stop()
   (@chosen_round, @chosen_pile, @routes) = (none, none, [])
+}
+
+pub fn show(screen: Screen) {
+  replay.stop()
+  @screen = screen
 }
 
 pub fn show_round(round: Int) {

@@ -7,3 +7,12 @@ pub fn choose(tab: BrowserTab, item: Str) {
 }
 
 pub fn headline(tab: BrowserTab) -> Text { tab.texts(css("h1")).join("") }
+
+// Leaves the tab on the screen for entering ballots.
+pub fn start_contest(tab: BrowserTab, names: [Str]) {
+  choose(tab, "New, empty contest")
+  for name in names {
+    tab.type("New candidate", name)
+    tab.click("Add candidate")
+  }
+}

@@ -1,14 +1,26 @@
 // The bar along the top of the page.
 import icons { Icon }
 import widgets/menus
+import widgets/tabs
 import widgets/toasts
 import ../examples { Example }
+import ../focus { Screen }
 import ../rules/contest { Contest }
 import ../store
 
 pub view Masthead() {
   <header class="masthead">
     <span class="name"><Icon name={icons.split}/>"Where the Votes Went"</span>
+    <tabs.Tabs
+      id="screens"
+      class="screens"
+      aria-label="Screens"
+      items={Screen.all}
+      selected={focus.screen}
+      on.select={focus.show(value)}
+    >
+      view label(screen) { {screen.label} }
+    </tabs.Tabs>
     <div class="tools">
       <button
         class="ghost icon"
@@ -33,6 +45,8 @@ pub view Masthead() {
         for example in Example.all {
           <menus.MenuItem on.click={open(example.contest())}>{example.label}</menus.MenuItem>
         }
+        <hr/>
+        <menus.MenuItem on.click={start_empty()}>"New, empty contest"</menus.MenuItem>
       </menus.Menu>
     </div>
   </header>
@@ -42,4 +56,9 @@ fn open(contest: Contest) {
   if contest == store.contest { return }
   store.replace_with(contest)
   toasts.show("Opened “{contest.title}”. Undo brings back the one before.")
+}
+
+fn start_empty() {
+  open(Contest("Untitled contest"))
+  focus.show(:ballots)
 }

@@ -1,6 +1,6 @@
 .summary { display: flex; flex-wrap: wrap; gap: 1.25rem 3rem; align-items: end }
 .summary > :global(*) { flex: 1 1 30rem; min-width: 0 }
-h1 { margin: 0.15rem 0 0.5rem; font-size: clamp(1.7rem, 3.2vw, 2.4rem); line-height: 1.1 }
+h1 { margin: 0.15rem 0 0.5rem; }
 .explanation { max-width: 44rem; color: var(--muted-foreground); line-height: 1.55 }
 
 .bar { position: relative; display: flex; gap: 1px; height: 2rem; margin: 1.6rem 0 0.6rem }

@@ -1,0 +1,45 @@
+import test_tabs { css, open_tab }
+import ../steps { headline, start_contest }
+
+with test_tabs
+
+test "an empty contest says what to do" {
+  tab = open_tab("/")
+  start_contest(tab, [])
+  expect tab.is_disabled("See the count")
+  tab.click("The count")
+  expect headline(tab) == "Nothing to count yet"
+  tab.click("Start entering")
+  expect tab.is_visible("New candidate")
+}
+
+test "a name that's taken is refused, and stays in the field to be mended" {
+  tab = open_tab("/")
+  start_contest(tab, ["Ann", "ann"])
+  expect tab.is_visible("Another candidate already has that name.")
+  expect tab.value("New candidate") == "ann" and tab.count(css(".pane li input")) == 1
+}
+
+test "a candidate can be renamed, but not to nothing" {
+  tab = open_tab("/")
+  tab.click("Enter ballots")
+  tab.type("Name of Imani Okafor", "Imani Cole")
+  tab.press("enter")
+  expect headline(tab) == "Imani Cole started second and won"
+  tab.type("Name of Imani Cole", " ")
+  tab.press("enter")
+  expect tab.is_visible("Give the candidate a name.")
+    and tab.value("Name of Imani Cole") == "Imani Cole"
+}
+
+test "removing the centered candidate recounts without them" {
+  tab = open_tab("/")
+  tab.click("Sofia Reyes")
+  tab.click("Enter ballots")
+  expect tab.texts(css("#totals")) == ["12,000 valid ballots, and 46 blank set aside"]
+  tab.click("Remove Sofia Reyes")
+  expect tab.texts(css("#totals")) == ["11,738 valid ballots, and 308 blank set aside"]
+  tab.click("See the count")
+  expect tab.texts(css(".pile-label[data-round='1'] b"))
+    == ["4,528", "3,863", "1,377", "1,290", "680"]
+}
