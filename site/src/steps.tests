@@ -16,3 +16,9 @@ pub fn start_contest(tab: BrowserTab, names: [Str]) {
     tab.click("Add candidate")
   }
 }
+
+pub fn cast(tab: BrowserTab, ballots: Int, ranking: [Str]) {
+  for name in ranking { tab.click("Rank {name}") }
+  tab.type("Ballots marked this way", "{ballots}")
+  tab.click("Add ballots")
+}

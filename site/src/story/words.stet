@@ -30,6 +30,10 @@ pub fn names(contest: Contest, ids: [Id]) -> Text {
   "{all[..all.size - 1].join(", ")} and {all[all.size - 1]}"
 }
 
+pub fn ranking_text(contest: Contest, ranking: [Id]) -> Text {
+  if ranking.is_empty() { "blank" } else { ranking.map(id => contest.name_of(id)).join(" > ") }
+}
+
 pub fn percent(part: Int, whole: Int) -> Text {
   require whole > 0
 

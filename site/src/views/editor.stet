@@ -4,12 +4,16 @@ import ../focus
 import ../store
 import ../story/result { headline }
 import ../story/words { counted }
+import ./ballot_paper { BallotPaper }
 import ./candidates { Candidates }
+import ./stack_table { StackTable }
 
 pub view Editor() {
   <Standing/>
   <div class="panes">
     <Candidates/>
+    <BallotPaper key={store.contest.title}/>
+    <StackTable/>
   </div>
 }
 
