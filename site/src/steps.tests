@@ -22,3 +22,9 @@ pub fn cast(tab: BrowserTab, ballots: Int, ranking: [Str]) {
   tab.type("Ballots marked this way", "{ballots}")
   tab.click("Add ballots")
 }
+
+pub fn paste(tab: BrowserTab, lines: Str) {
+  tab.click("Paste ballots")
+  tab.type("One ranking on each line", lines)
+  tab.click("Add these ballots")
+}

@@ -1,6 +1,7 @@
 // The contest, which is saved in the browser. Every change to it can be undone.
 import storage
 import extra/undo
+import widgets/toasts
 import ./examples { Example }
 import ./rules/contest { Contest }
 
@@ -19,17 +20,21 @@ pub live can_undo = @history.can_undo()
 pub live can_redo = @history.can_redo()
 pub live is_unreadable = @saved.is_unreadable
 
-pub fn change<E>(make_change: pure fn(edit Contest) fails E) fails E {
-  before = @saved.change(it => {
+pub fn change<R: Owned, E>(make_change: pure fn(edit Contest) -> R fails E) -> R fails E {
+  (before, answer) = @saved.change(it => {
     was = copy it
-    make_change(edit it)
-    was
+    (was, make_change(edit it))
   })
 
   if before != @contest { @history.record(before) }
+  answer
 }
 
-pub fn replace_with(other: Contest) { change(it => it = other) }
+pub fn open(other: Contest) {
+  if other == @contest { return }
+  change(it => it = other)
+  toasts.show("Opened “{other.title}”. Undo brings back the one before.")
+}
 
 pub fn undo() {
   var restored = copy @contest

@@ -6,6 +6,8 @@ import ../story/result { headline }
 import ../story/words { counted }
 import ./ballot_paper { BallotPaper }
 import ./candidates { Candidates }
+import ./contest_file { FileButtons }
+import ./paste_dialog { PasteButton }
 import ./stack_table { StackTable }
 
 pub view Editor() {
@@ -36,8 +38,12 @@ view Standing() {
         }
       </h1>
     </div>
-    <button disabled={store.count is none} on.click={focus.show(:count)}>
-      "See the count"<Icon name={icons.arrow_right}/>
-    </button>
+    <div class="row">
+      <PasteButton/>
+      <FileButtons/>
+      <button disabled={store.count is none} on.click={focus.show(:count)}>
+        "See the count"<Icon name={icons.arrow_right}/>
+      </button>
+    </div>
   </header>
 }

@@ -2,7 +2,6 @@
 import icons { Icon }
 import widgets/menus
 import widgets/tabs
-import widgets/toasts
 import ../examples { Example }
 import ../focus { Screen }
 import ../rules/contest { Contest }
@@ -43,7 +42,7 @@ pub view Masthead() {
       <menus.Menu>
         view label() { "Contests" <Icon name={icons.chevron_down}/> }
         for example in Example.all {
-          <menus.MenuItem on.click={open(example.contest())}>{example.label}</menus.MenuItem>
+          <menus.MenuItem on.click={store.open(example.contest())}>{example.label}</menus.MenuItem>
         }
         <hr/>
         <menus.MenuItem on.click={start_empty()}>"New, empty contest"</menus.MenuItem>
@@ -52,13 +51,7 @@ pub view Masthead() {
   </header>
 }
 
-fn open(contest: Contest) {
-  if contest == store.contest { return }
-  store.replace_with(contest)
-  toasts.show("Opened “{contest.title}”. Undo brings back the one before.")
-}
-
 fn start_empty() {
-  open(Contest("Untitled contest"))
+  store.open(Contest("Untitled contest"))
   focus.show(:ballots)
 }

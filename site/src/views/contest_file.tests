@@ -1,0 +1,32 @@
+import test_tabs { css, open_tab, wait }
+import ../steps { choose, headline }
+
+with test_tabs
+
+test "a downloaded contest opens in another browser, with its decision" {
+  here = open_tab("/")
+  choose(here, "A tie that decides it")
+  here.click("Draw lots")
+  here.click("Enter ballots")
+  here.click("Download")
+  file = here.downloads()[0]
+  expect file.name == "Naming the new ferry.json"
+
+  there = open_tab("/", browser: "other")
+  there.click("Enter ballots")
+  there.add_file("ferry.json", "application/json", file.body)
+  there.type(css("input[type=file]"), "ferry.json")
+  wait(1s)
+  expect headline(there) == headline(here) and headline(there).ends_with("and won")
+}
+
+test "a file that isn't a contest changes nothing" {
+  for text in ["", `{"title":"A book","pages":3}`, `{"title":"x","ballots":[[[3],1]]}`] {
+    tab = open_tab("/")
+    tab.click("Enter ballots")
+    tab.add_file("other.json", "application/json", text.bytes)
+    tab.type(css("input[type=file]"), "other.json")
+    wait(1s)
+    expect tab.has_text(css(".toast"), "nothing has changed") and tab.is_disabled("Undo")
+  }
+}

@@ -1,0 +1,1 @@
+textarea { min-height: 10rem; max-height: 45vh; font-family: ui-monospace, monospace }
