@@ -6,6 +6,7 @@ import ./flow_chart { FlowChart }
 import ./hub_chart { HubChart }
 import ./pile_panel { PilePanel }
 import ./round_panel { RoundPanel }
+import ./rounds_table { RoundsTable }
 import ./summary { Summary }
 import ./toolbar { CenterBar, TrailBar }
 import ./trail_panel { TrailPanel }
@@ -47,4 +48,9 @@ pub view Explorer(count: Count) {
     }
   </section>
   <DecisionLog/>
+  if focus.trail is some(trail) {
+    <RoundsTable count={count} stacks={trail.stacks} title="The followed ballots, round by round"/>
+  } else {
+    <RoundsTable count={count} stacks={count.stacks} title="All valid ballots, round by round"/>
+  }
 }

@@ -1,0 +1,74 @@
+// The figures behind the drawing: every pile in every round, for the ballots that are in view.
+import fields
+import extra/data_table
+import ../rules/ballots { Pile, Stack }
+import ../rules/count { Count }
+import ../rules/tally { Tally }
+import ../store
+import ../story/words { pile_name }
+import ./colors { pile_color }
+
+// `sizes` stops at the round in which a candidate goes out. The row of totals has no color.
+data Row { name: Text, color: Int?, sizes: List<Int> }
+Row is fields.Fields
+
+pub view RoundsTable(count: Count, stacks: [Stack], title: Str) {
+  live rows = rows_for(count, stacks)
+  live columns = [data_table.column("name", "Pile", sortable: false)]
+    + List.filled_by(count.rounds.size, round => {
+      data_table.column("{round}", "Round {round + 1}", numeric: true, has_data: false)
+    })
+
+  live table = data_table.table(@rows, row => "{row.color else -1}", @columns)
+
+  <section class="sheet figures">
+    <h2>{title}</h2>
+    <data_table.Table table={@table} label={title} cards={false} class="pin-first">
+      view cell(row, field) {
+        if field.to_int() is some(round) {
+          <Figure row={row} round={round}/>
+        } else {
+          <Name row={row}/>
+        }
+      }
+    </data_table.Table>
+  </section>
+}
+
+// The last row adds up the ones above it, so that it can be checked against the valid ballots.
+fn rows_for(count: Count, stacks: [Stack]) -> List<Row> {
+  tallies = count.rounds.map(round => Tally.of(stacks, round.tally.standing))
+  rows = in_finishing_order(count).map(pile => Row {
+    name: pile_name(store.contest, pile),
+    color: pile_color(pile),
+    sizes: tallies[..count.last_round_of(pile) + 1].map(tally => tally.size_of(pile)),
+  })
+
+  totals = List.filled_by(tallies.size, round => rows.sum(row => row.sizes.get(round) else 0))
+  rows + [Row { name: "Total", color: none, sizes: totals }]
+}
+
+fn in_finishing_order(count: Count) -> List<Pile> {
+  count.rounds[0].tally.piles().sorted_by(pile => {
+    last = count.last_round_of(pile)
+    (pile == :exhausted, -last, -count.rounds[last].tally.size_of(pile))
+  })
+}
+
+view Name(row: Row) {
+  if row.color is some(color) {
+    <span class="name color-{color}"><span class="dot"></span>{row.name}</span>
+  } else {
+    <b>{row.name}</b>
+  }
+}
+
+view Figure(row: Row, round: Int) {
+  if row.sizes.get(round) is some(size) {
+    gain = if round == 0 { 0 } else { size - row.sizes[round - 1] }
+    if gain > 0 { <small>"+{gain.with_commas()}"</small> " " }
+    <span class="size" class.total={row.color is none}>{size.with_commas()}</span>
+  } else {
+    <span class="muted">"out"</span>
+  }
+}
