@@ -1,14 +1,23 @@
+import widgets/shortcuts
 import widgets/tabs
 import widgets/toasts
 import widgets/tooltips
+import ./commands
 import ./focus
 import ./store
 import ./views/editor { Editor }
 import ./views/explorer { Explorer }
+import ./views/help { Help }
 import ./views/masthead { Masthead }
 
 view Page() {
-  <div class="page">
+  var listener = shortcuts.Listener()
+
+  fn press(key: KeyEvent) {
+    if @listener.press(key, commands.available) is some(action) { commands.run(action) }
+  }
+
+  <div class="page" on.keydown={press(event)}>
     <Masthead/>
     <main>
       if store.is_unreadable {
@@ -23,6 +32,7 @@ view Page() {
         }
       </tabs.Panel>
     </main>
+    if commands.shows_help { <Help/> }
     <toasts.ToastList/>
     <tooltips.Tooltips/>
   </div>

@@ -2,6 +2,7 @@
 import icons { Icon }
 import widgets/menus
 import widgets/tabs
+import ../commands
 import ../examples { Example }
 import ../focus { Screen }
 import ../rules/contest { Contest }
@@ -38,6 +39,14 @@ pub view Masthead() {
         on.click={store.redo()}
       >
         <Icon name={icons.redo_2}/>
+      </button>
+      <button
+        class="ghost icon"
+        aria-label="Help"
+        data-tip="How the count works"
+        on.click={commands.run(:help)}
+      >
+        <Icon name={icons.circle_question_mark}/>
       </button>
       <menus.Menu>
         view label() { "Contests" <Icon name={icons.chevron_down}/> }

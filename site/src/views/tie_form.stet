@@ -35,7 +35,11 @@ pub view TieForm(tie: Tie) {
   }
 
   <form class="sheet" aria-label="Decide the tie" on.submit={submit()} on.input={@problem = ""}>
-    <fieldset>
+    // The arrows move among these buttons, and mustn't also step through the rounds.
+    <fieldset
+      on.keydown.left={event.stop_propagation()}
+      on.keydown.right={event.stop_propagation()}
+    >
       <legend>"Who is eliminated in round {tie.round + 1}?"</legend>
       for id in tie.candidates {
         <label class="color-{id}">

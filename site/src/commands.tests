@@ -1,0 +1,44 @@
+import test_tabs { css, open_tab, role }
+import ./steps { choose, headline }
+
+with test_tabs
+
+test "the arrows step through the rounds, and stop at the ends" {
+  tab = open_tab("/")
+  for _ in 0..6 { tab.press("left") }
+  tab.press("right")
+  expect tab.is_visible("Jun Tanaka is eliminated")
+}
+
+test "Escape backs out one level at a time" {
+  tab = open_tab("/")
+  tab.click("Erik Lind")
+  tab.press_in("600 ballots from Erik Lind to Sofia Reyes", "enter")
+  tab.press_in("433 first choices for Erik Lind", "space")
+  for title in ["600 ballots from Erik Lind to Sofia Reyes", "Erik Lind", "Imani Okafor wins"] {
+    tab.press("escape")
+    expect tab.texts(css(".panel h2")) == [title]
+  }
+}
+
+test "keys are left to the tie's form, and to the tabs" {
+  tab = open_tab("/")
+  choose(tab, "A tie that decides it")
+  tab.press_in("How it was decided", "p")
+  tab.click(role(:radio, "Dauntless"))
+  tab.press("left")
+  expect tab.is_checked(role(:radio, "Cormorant")) and tab.is_visible("A tie for last place")
+  for _ in 0..2 { tab.press_in(css("[role=tab][aria-selected=true]"), "left") }
+  expect tab.is_visible("A tie for last place")
+}
+
+test "Undo and Help have keys" {
+  tab = open_tab("/")
+  choose(tab, "A crowded field")
+  tab.press("ctrl+z")
+  expect headline(tab) == "Imani Okafor started second and won"
+  tab.press("?")
+  expect tab.count(css("dialog")) == 1
+  tab.click("Close")
+  expect tab.count(css("dialog")) == 0
+}

@@ -1,0 +1,25 @@
+import widgets/dialog
+import widgets/shortcuts
+import ../commands
+
+pub view Help() {
+  <dialog.Dialog aria-label="Help" on.close={commands.close_help()}>
+    <div class="stack">
+      <h2>"How the count works"</h2>
+      <ol>
+        <li>
+          "Each ballot counts for its highest choice who is still standing. Blank ballots are set aside."
+        </li>
+        <li>"A candidate with more than half of the ballots still in play wins."</li>
+        <li>
+          "Otherwise the last candidate is eliminated, and their ballots move on in bundles, skipping "
+          "anyone who is already out. A ballot with no choice left is exhausted."
+        </li>
+        <li>"A tie for last place pauses the count until someone records a decision."</li>
+      </ol>
+      <h2>"Keys"</h2>
+      <shortcuts.Sheet commands={commands.all}/>
+      <button on.click={commands.close_help()}>"Close"</button>
+    </div>
+  </dialog.Dialog>
+}
