@@ -15,7 +15,8 @@ h1, h2, h3, p { overflow-wrap: anywhere }
 h1 { font-size: clamp(1.7rem, 3.2vw, 2.4rem); line-height: 1.1 }
 h2 { margin: 0; font-family: var(--font-heading); font-size: 1.3rem }
 
-.sheet { --background: var(--sheet); border: 1px solid var(--border); border-radius: 0.75rem; background: var(--sheet) }
+.sheet { border: 1px solid var(--border); border-radius: 0.75rem; background: var(--sheet) }
+.sheet :is(tr, th) { --row-background: var(--sheet); background: var(--sheet) }
 
 .eyebrow {
   color: var(--muted-foreground);

@@ -7,13 +7,13 @@ import ../rules/tally { Tally }
 import ./ribbon { Ribbon, level }
 
 // The room above each pile for its label.
-const label_height = 34.0
+const label_height = 36.0
 
 // The share of a column that its piles take up. The ribbons have the rest.
 const pile_share = 0.4
 
 // The last column has no ribbons, and needs only enough room for its labels.
-const last_column_share = 0.8
+const last_column_share = 0.9
 
 pub data Block { round: Size, pile: Pile, ballots: Int, left: F64, top: F64 }
 
@@ -73,6 +73,8 @@ fn piles_in_order(full: Tally, stacks: [Stack], shows_empty: Bool) -> List<(Pile
 }
 
 pub fn Flow.left_of(self, round: Size) -> F64 { F64(round) * @column_width }
+
+pub fn Flow.width_of(self, round: Size) -> F64 { min(@column_width, 100.0 - @left_of(round)) }
 
 fn Flow.right_of(self, round: Size) -> F64 { @left_of(round) + pile_share * @column_width }
 

@@ -8,9 +8,6 @@ const pile_thickness = 220.0
 const least_slot = 52.0
 const slot_gap = 22.0
 
-// The room above the pile for its name.
-const title_height = 64.0
-
 // These are percentages of the width. The right side mirrors the left.
 pub const label_width = 25.0
 const cap_width = 1.5
@@ -26,7 +23,7 @@ pub fn Hub.of(arrivals: [Bundle], departures: [Bundle]) -> Hub {
   thickness = if ballots == 0 { 0.0 } else { pile_thickness }
   scale = thickness / F64(max(ballots, 1))
   fans = max(fan_height(arrivals, scale), fan_height(departures, scale))
-  height = max(fans, pile_thickness + 2.0 * title_height)
+  height = max(fans, pile_thickness + slot_gap)
   pile = level(pile_left, 100.0 - pile_left, (height - thickness) / 2.0, thickness)
   leaving = fan(departures, scale, pile, height).map(spoke => spoke.mirrored())
   Hub { height, pile, arriving: fan(arrivals, scale, pile, height), leaving }

@@ -1,6 +1,7 @@
 .scroller { overflow-x: auto; padding-bottom: 0.5rem }
 .rounds { position: relative; height: 2rem }
-.rounds > div { position: absolute; white-space: nowrap }
+.slot { position: absolute; container-type: inline-size; white-space: nowrap }
+.label-slot { translate: 0 calc(-100% - 1px); pointer-events: none }
 .rounds [aria-pressed="true"] { background: var(--foreground); color: var(--sheet) }
 
 .carry { fill-opacity: 0.2 }
@@ -9,18 +10,18 @@
 path.later { opacity: 0.1 }
 
 .pile-label {
-  position: absolute;
   display: flex;
   gap: 0.3em;
   align-items: center;
-  width: auto;
+  width: fit-content;
+  max-width: 100%;
   padding: 0 0.25rem 0 0;
-  translate: 0 calc(-100% - 1px);
   border-radius: 0.25rem;
-  background: color-mix(in srgb, var(--sheet) 78%, transparent);
+  text-shadow: 0 0 2px var(--sheet), 0 0 3px var(--sheet), 0 0 4px var(--sheet), 0 0 5px var(--sheet);
   font-size: 0.8125rem;
   line-height: 1.6;
   white-space: nowrap;
+  pointer-events: auto;
   transition: opacity 0.35s;
 }
 .pile-label.later { opacity: 0.4 }
@@ -39,6 +40,17 @@ path.later { opacity: 0.1 }
   color: var(--sheet);
 }
 .mark :global(svg) { width: 0.7rem; height: 0.7rem; stroke-width: 4 }
+
+/* In a narrow column, the name goes under the number. */
+@container (max-width: 8.75rem) {
+  .pile-label { display: grid; grid-template-columns: auto 1fr; row-gap: 0; text-align: start; font-size: 0.75rem; line-height: 1.2 }
+  .name { grid-column: 1 / -1 }
+  .mark { width: 0.85rem; height: 0.85rem }
+}
+@container (max-width: 5rem) {
+  .rounds button, .rounds span { padding-inline: 0.3rem; font-size: 0.6875rem; letter-spacing: 0 }
+  .name { font-size: 0.6875rem }
+}
 
 @media (prefers-reduced-motion: no-preference) {
   .moving .transfer { animation: pour 0.8s ease-out }

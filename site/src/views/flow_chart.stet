@@ -10,7 +10,7 @@ import ./bundle_shape { BundleShape }
 import ./colors { pile_color }
 
 // With less room than this for each round, the chart scrolls sideways.
-const least_column_pixels = 150
+const least_column_pixels = 66
 
 // How thick all of the ballots in view are, in pixels.
 const full_thickness = 320.0
@@ -23,21 +23,25 @@ pub view FlowChart(count: Count, stacks: [Stack], is_following: Bool) {
   // Followed ballots are always shown to the end of their journey.
   live reached = if is_following { count.last_round() } else { focus.round }
 
-  <div class="scroller">
-    <div class="chart" style.min-width="{count.rounds.size * least_column_pixels}px">
+  task keep_round_in_sight {
+    restart on @reached
+
+    Window.scroll("flow", (@reached - 2) * least_column_pixels, 0)
+  }
+
+  <div id="flow" class="scroller">
+    <div style.min-width="{count.rounds.size * least_column_pixels}px">
       <div class="rounds">
         for round in 0..count.rounds.size {
-          <div style.left="{@flow.left_of(round)}%">
+          <div
+            class="slot"
+            style.left="{@flow.left_of(round)}%"
+            style.width="{@flow.width_of(round)}%"
+          >
             if is_following {
               <span class="eyebrow">"Round {round + 1}"</span>
             } else {
-              <button
-                class="small"
-                aria-pressed={round == @reached}
-                on.click={focus.show_round(round)}
-              >
-                "Round {round + 1}"
-              </button>
+              <RoundButton round={round}/>
             }
           </div>
         }
@@ -54,16 +58,28 @@ pub view FlowChart(count: Count, stacks: [Stack], is_following: Bool) {
           }
         </svg>
         for block in @flow.blocks key (block.round, block.pile) {
-          <PileLabel
-            block={block}
-            outcome={count.rounds[block.round].outcome}
-            width={@flow.column_width}
-            is_later={block.round > @reached}
-          />
+          <div
+            class="slot label-slot"
+            style.left="{block.left}%"
+            style.top="{block.top}px"
+            style.width="{@flow.width_of(block.round)}%"
+          >
+            <PileLabel
+              block={block}
+              outcome={count.rounds[block.round].outcome}
+              is_later={block.round > @reached}
+            />
+          </div>
         }
       </div>
     </div>
   </div>
+}
+
+view RoundButton(round: Size) {
+  <button class="small" aria-pressed={round == focus.round} on.click={focus.show_round(round)}>
+    "Round {round + 1}"
+  </button>
 }
 
 view StrandShape(strand: Strand, reached: Size) {
@@ -89,7 +105,7 @@ view StrandShape(strand: Strand, reached: Size) {
 }
 
 // Only the first round's labels are stops for the Tab key, since the others repeat them.
-view PileLabel(block: Block, outcome: Outcome, width: F64, is_later: Bool) {
+view PileLabel(block: Block, outcome: Outcome, is_later: Bool) {
   live name = pile_name(store.contest, block.pile)
 
   <button
@@ -98,9 +114,6 @@ view PileLabel(block: Block, outcome: Outcome, width: F64, is_later: Bool) {
     data-round={block.round + 1}
     data-tip="Center {@name}"
     tabindex={if block.round == 0 { 0 } else { -1 }}
-    style.left="{block.left}%"
-    style.top="{block.top}px"
-    style.max-width="min({width}%, {100.0 - block.left}%)"
     on.click={focus.center(block.pile)}
   >
     if block.pile is :candidate(id) { <Mark id={id} outcome={outcome}/> }

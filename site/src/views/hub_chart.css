@@ -1,12 +1,10 @@
-.sides { display: flex; justify-content: space-around; gap: 50% }
-.hub { margin-block: auto }
+header { display: grid; grid-template-columns: 1fr 2fr 1fr; align-items: end }
+header > :first-child { text-align: end }
+.title { display: grid; line-height: 1.25; text-align: center }
+.title b { font: 700 1.9rem/1.1 var(--font-heading) }
+.ending { color: var(--muted-foreground) }
+
 .hub > :not(svg) { position: absolute }
-
-.title, .ending { left: 50%; max-width: 44%; padding: 0.4rem 0; text-align: center; pointer-events: none }
-.title { translate: -50% -100%; line-height: 1.2 }
-.title b { display: block; font: 700 1.6rem/1.1 var(--font-heading) }
-.ending { translate: -50% 0; color: var(--muted-foreground); font-size: 0.8125rem }
-
 .spoke { padding: 0 0.6rem; translate: 0 -50%; line-height: 1.25 }
 .spoke b { font-size: 1.05rem }
 .spoke small { color: var(--muted-foreground); white-space: nowrap }

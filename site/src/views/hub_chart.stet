@@ -15,7 +15,15 @@ pub view HubChart(count: Count, pile: Pile) {
   live leaving = if pile is :candidate(id) { departures(count, count.stacks, id) } else { [] }
   live hub = Hub.of(arrivals(count, count.stacks, pile, @last), @leaving)
 
-  <div class="sides eyebrow"><span>"Arriving"</span><span>"Leaving"</span></div>
+  <header>
+    <span class="eyebrow">"Arriving"</span>
+    <div class="title">
+      <b>{count.rounds[@last].tally.size_of(pile).with_commas()}</b>
+      <span>{pile_name(store.contest, pile)}</span>
+      <small class="ending">{ending(count, pile)}</small>
+    </div>
+    <span class="eyebrow">"Leaving"</span>
+  </header>
   <div class="plot hub" style.height="{@hub.height}px">
     <svg
       viewBox="0 0 100 {@hub.height}"
@@ -37,13 +45,6 @@ pub view HubChart(count: Count, pile: Pile) {
         </BundleShape>
       }
     </svg>
-    <div class="title" style.top="{@hub.pile.from_y}px">
-      <b>{count.rounds[@last].tally.size_of(pile).with_commas()}</b>
-      <span>{pile_name(store.contest, pile)}</span>
-    </div>
-    <div class="ending" style.top="{@hub.pile.from_y + @hub.pile.thickness}px">
-      {ending(count, pile)}
-    </div>
     for spoke in @hub.arriving key spoke.bundle.route {
       <SpokeLabel
         class="arriving"

@@ -1,4 +1,4 @@
-header p { align-self: center }
+header p { margin: auto 0 }
 header { display: flex; align-items: center; justify-content: space-between }
 .stepper { display: flex; gap: 0.25rem }
 
