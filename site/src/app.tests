@@ -1,4 +1,9 @@
+import json
+import random
 import test_tabs { css, open_tab }
+import ./rules/ballots { Id }
+import ./rules/contest { Contest }
+import ./steps { paste, start_contest }
 
 with test_tabs
 
@@ -9,4 +14,76 @@ test "every screen fits a phone" {
     tab.click(step)
     expect not tab.overflows_horizontally(css("html"))
   }
+}
+
+test "random use never breaks the page" {
+  set_time_limit(2m)
+  tab = open_tab("/")
+  tab.click(each("The count", "Enter ballots"))
+  tab.run_random_steps(60)
+}
+
+test "a double click decides one tie, and not the next as well" {
+  tab = open_tab("/")
+  start_contest(tab, ["Ann", "Bo", "Cy", "Di", "Ed"])
+  paste(tab, "1: Ann\n1: Bo")
+  tab.click("See the count")
+  tab.double_click("Draw lots")
+  expect tab.count(css(".log li")) == 1
+}
+
+test "a double click removes one row, and not the one that takes its place" {
+  tab = open_tab("/")
+  start_contest(tab, ["Ann", "Bo", "Cy"])
+  paste(tab, "1: Ann\n2: Bo\n4: Cy")
+  tab.double_click("Remove ballots marked Ann")
+  expect tab.texts(css("#totals")) == ["6 valid ballots"]
+  tab.double_click("Remove Ann")
+  expect tab.count(css(".line")) == 2
+}
+
+test "the smallest contests can be explored" {
+  tab = open_tab("/")
+  start_contest(tab, ["Ann", "Bo"])
+  paste(tab, "Ann")
+  tab.click("See the count")
+  expect tab.texts(css(".pile-label")) == ["1 Ann", "0 Bo"] and tab.is_disabled("Replay")
+  for name in ["Bo", "Exhausted"] {
+    tab.click(name)
+    expect tab.is_visible("No ballots came here.")
+  }
+
+  tab.click("1 first choices")
+  expect tab.texts(css(".panel h2")) == ["1 first choice for Ann"]
+}
+
+// Ten candidates, with each ballot marked at random.
+fn large_contest(ballots: Int) -> Contest {
+  var contest = Contest("Large"), rng = random.new(7)
+  for n in 0..10 {
+    contest.add_candidate("Candidate with the long name number {n}")
+  }
+
+  for _ in 0..ballots {
+    var ranking = List.filled_by(10, id => Id(id))
+    rng.shuffle(edit ranking)
+    ranking.truncate(1 + rng.below(7))
+    contest.add_ballots(ranking, 1 + rng.below(50))
+  }
+
+  contest
+}
+
+test "a full field with thousands of rankings adds up in every round" {
+  set_time_limit(2m)
+  contest = large_contest(5000)
+  valid = contest.stacks().sum(stack => Int(stack.ballots)).with_commas()
+  tab = open_tab("/")
+  tab.store(:local, "contest", json.encode(contest))
+  tab.reload()
+  expect tab.texts(css(".figures .total")) == List.filled(9, valid)
+  tab.click(css(".terms li:first-child button"))
+  expect tab.count(css(".marked b")) == 6
+  tab.click(css(".panel > button"))
+  expect tab.count(css(".marked b")) > 100
 }
