@@ -1,6 +1,7 @@
 // The contest, which is saved in the browser. Every change to it can be undone.
 import storage
 import extra/undo
+import widgets/dialog
 import widgets/toasts
 import ./examples { Example }
 import ./rules/contest { Contest }
@@ -30,8 +31,18 @@ pub fn change<R: Owned, E>(make_change: pure fn(edit Contest) -> R fails E) -> R
   answer
 }
 
+// Undo doesn't outlast a reload, so this asks before it replaces ballots that someone has entered.
 pub fn open(other: Contest) {
   if other == @contest { return }
+  is_own_work = not @contest.ballots.is_empty()
+    and Example.all.all(example => example.contest().ballots != @contest.ballots)
+  if is_own_work {
+    detail = "This browser keeps one contest. To keep these ballots, first download them from “Enter ballots”."
+    if not await dialog.confirm("Replace “{@contest.title}”?", detail: detail, accept: "Replace") {
+      return
+    }
+  }
+
   change(it => it = other)
   toasts.show("Opened “{other.title}”. Undo brings back the one before.")
 }

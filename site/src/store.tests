@@ -1,5 +1,5 @@
 import test_tabs { css, open_tab, wait }
-import ./steps { choose, headline }
+import ./steps { choose, headline, paste, start_contest }
 
 with test_tabs
 
@@ -42,4 +42,24 @@ test "a damaged save is reported" {
   tab.store(:local, "contest", `{"title":"x","ballots":[[[3],1]]}`)
   tab.reload()
   expect tab.has_text(css(".alert"), "couldn't be read")
+}
+
+test "ballots that someone has entered aren't replaced without asking" {
+  tab = open_tab("/")
+  start_contest(tab, ["Ann"])
+  paste(tab, "3: Ann")
+  choose(tab, "A crowded field")
+  tab.click("Cancel")
+  expect headline(tab) == "Ann won on first choices alone"
+  choose(tab, "A crowded field")
+  tab.click("Replace")
+  expect headline(tab) == "Cleo Park started third and won"
+}
+
+test "when storage is full, the page says so and goes on counting" {
+  tab = open_tab("/")
+  tab.set_storage_full(true)
+  choose(tab, "A crowded field")
+  expect headline(tab) == "Cleo Park started third and won"
+  expect tab.screen().contains("be saved")
 }

@@ -31,5 +31,5 @@ action open_file(file: File) {
     return
   }
 
-  store.open(contest)
+  await store.open(contest)
 }

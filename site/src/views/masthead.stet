@@ -51,7 +51,9 @@ pub view Masthead() {
       <menus.Menu>
         view label() { "Contests" <Icon name={icons.chevron_down}/> }
         for example in Example.all {
-          <menus.MenuItem on.click={store.open(example.contest())}>{example.label}</menus.MenuItem>
+          <menus.MenuItem on.click={await store.open(example.contest())}>
+            {example.label}
+          </menus.MenuItem>
         }
         <hr/>
         <menus.MenuItem on.click={start_empty()}>"New, empty contest"</menus.MenuItem>
@@ -60,7 +62,9 @@ pub view Masthead() {
   </header>
 }
 
-fn start_empty() {
-  store.open(Contest("Untitled contest"))
+action start_empty() {
+  skip if running
+
+  await store.open(Contest("Untitled contest"))
   focus.show(:ballots)
 }
