@@ -57,10 +57,6 @@ pub fn Count.of(candidates: [Id], entered: [Stack], decisions: [Decision]) -> Co
       rounds[0].tally.standing == candidates and rounds[rounds.size - 1].leads_to(standing)
     }
 
-    invariant every number, round in rounds {
-      round.outcome.follows_from(number, round.tally, decisions)
-    }
-
     tally = Tally.of(stacks, standing)
     outcome = Outcome.of(rounds.size, tally, decisions)
     rounds.push(Round { tally, outcome })

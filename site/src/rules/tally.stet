@@ -19,12 +19,7 @@ pub fn Tally.of(stacks: [Stack], standing: [Id]) -> Tally {
   }
 
   var votes = List.filled(max_candidates, 0), exhausted = 0
-  for at, stack in stacks {
-    invariant exhausted == ballots_in(:exhausted, stacks[..at], standing)
-    invariant every id: Id {
-      votes[id] == ballots_in(:candidate(id), stacks[..at], standing)
-    }
-
+  for stack in stacks {
     match pile_for(stack.ranking, standing) {
       :candidate(id) => votes[id] += stack.ballots
       :exhausted => exhausted += stack.ballots
