@@ -28,3 +28,10 @@ pub fn paste(tab: BrowserTab, lines: Str) {
   tab.type("One ranking on each line", lines)
   tab.click("Add these ballots")
 }
+
+// Whether some lengths on the screen are in the same proportions as these numbers, to a pixel.
+pub fn is_to_scale(lengths: [F64], numbers: [Int]) -> Bool {
+  if lengths.size != numbers.size { return false }
+  scale = lengths.sum() / F64(numbers.sum())
+  List.filled_by(lengths.size, i => lengths[i] - F64(numbers[i]) * scale).all(it => it.abs() < 1.0)
+}

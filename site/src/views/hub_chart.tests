@@ -1,4 +1,5 @@
 import test_tabs { css, open_tab }
+import ../steps { is_to_scale }
 
 with test_tabs
 
@@ -43,4 +44,18 @@ test "a bundle followed from the center leads back there" {
   expect tab.texts(css(".title span")) == ["Jun Tanaka"]
   tab.click("Whole count")
   expect tab.is_visible("Imani Okafor wins")
+}
+
+test "the centered pile and its history are drawn to scale" {
+  tab = open_tab("/")
+  tab.click("Sofia Reyes")
+  ends = tab.bounding_boxes(css(".hub path:not(.transfer)"))
+  expect is_to_scale(ends.map(it => it.height), [1948, 1948, 288, 288, 600, 600, 1786, 621, 429])
+  expect ends[0].x < ends[1].x < ends[6].x
+
+  bars = tab.bounding_boxes(css(".history .fill"))
+  goals = tab.bounding_boxes(css(".history .goal")).map(it => it.x + it.width - bars[0].x)
+  expect is_to_scale(bars.map(it => it.width) + goals, [
+    1948, 1948, 2236, 2836, 6001, 5964, 5884, 5763,
+  ])
 }

@@ -1,4 +1,5 @@
 import test_tabs { css, open_tab, wait }
+import ../steps { is_to_scale }
 
 with test_tabs
 
@@ -54,4 +55,10 @@ test "choosing a round stops a replay" {
   tab.click("Round 3")
   wait(10s)
   expect tab.is_visible("Erik Lind is eliminated")
+}
+
+test "a round's bundles have bars to scale" {
+  tab = open_tab("/")
+  tab.click("Round 3")
+  expect is_to_scale(tab.bounding_boxes(css(".meter")).map(it => it.width), [640, 600, 186, 241])
 }

@@ -1,4 +1,5 @@
 import test_tabs { css, open_tab }
+import ../steps { is_to_scale }
 
 with test_tabs
 
@@ -20,4 +21,14 @@ test "the winner's total is shown as a sum" {
   expect tab.texts(css(".terms small"))
     == ["first choices", "Mae Brandt", "Jun Tanaka", "Erik Lind", "Sofia Reyes"]
   expect tab.is_visible("5,549 to win")
+}
+
+test "the winner's bar is to scale, and each part has its sender's color" {
+  tab = open_tab("/")
+  expect is_to_scale(tab.bounding_boxes(css(".bar > span")).map(it => it.width), [
+    3105, 92, 541, 186, 1786,
+  ])
+  expect is_to_scale(tab.bounding_boxes(css(".bar, .majority")).map(it => it.width), [5710, 5549])
+  expect tab.texts(css(".terms .color-2 small, .chip.color-2")) == ["Sofia Reyes", "Sofia Reyes"]
+  expect tab.count(css(".bar > .color-2:nth-child(5)")) == 1
 }
