@@ -9,8 +9,8 @@
   border-bottom: 1px solid var(--border);
   outline: none;
 }
-.drawing { display: flex; flex-direction: column; padding: 1rem 1.25rem 0.75rem }
-.hint { margin-top: auto; padding-top: 0.25rem; color: var(--muted-foreground); font-size: 0.8125rem }
+.drawing { display: flex; flex-direction: column; padding: 0.6rem 1.25rem 0.75rem }
+.hint { margin: 0 0 0.6rem; color: var(--muted-foreground); font-size: 0.8125rem }
 .panel {
   display: flex;
   flex-direction: column;

@@ -23,26 +23,26 @@ pub view Explorer(count: Count) {
     </div>
     if focus.trail is some(trail) {
       <div class="drawing" key={trail.bundles}>
-        <FlowChart count={count} stacks={trail.stacks} is_following={true}/>
         <p class="hint">
           "Only these ballots are drawn. Pick a ribbon to follow just that part of them."
         </p>
+        <FlowChart count={count} stacks={trail.stacks} is_following={true}/>
       </div>
       <aside class="panel" key={trail.bundles}><TrailPanel count={count} trail={trail}/></aside>
     } else if focus.centered is some(pile) {
       <div class="drawing" key={pile}>
-        <HubChart count={count} pile={pile}/>
         <p class="hint">
           "Pick a ribbon to follow its ballots, or a name to center that candidate."
         </p>
+        <HubChart count={count} pile={pile}/>
       </div>
       <aside class="panel"><PilePanel count={count} pile={pile}/></aside>
     } else {
       <div class="drawing">
-        <FlowChart count={count} stacks={count.stacks} is_following={false}/>
         <p class="hint">
           "Pick a ribbon to follow its ballots, or a name to center that candidate. Ballots have the color of whoever passed them on."
         </p>
+        <FlowChart count={count} stacks={count.stacks} is_following={false}/>
       </div>
       <aside class="panel"><RoundPanel count={count} number={focus.round}/></aside>
     }
