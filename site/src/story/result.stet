@@ -46,8 +46,8 @@ fn gain(count: Count, id: Id) -> Int {
 }
 
 fn the_transfers(contest: Contest, count: Count, winner: Id) -> Text {
-  losers = counted(count.last_round(), "eliminated candidate")
-  added = "Ballots from {losers} added {counted(gain(count, winner), "vote")}"
+  span = counted(count.last_round(), "elimination")
+  added = "Over {span}, transfers added {counted(gain(count, winner), "vote")}"
   [rival] = leaders(count.rounds[0].tally).filter(id => id != winner)[..] else return "{added}."
   ending = if count.elimination_of(rival) is some(round) {
     " and went out in round {round + 1}"

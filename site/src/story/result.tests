@@ -21,7 +21,7 @@ test "a leader who wins because other ballots ran out" {
   expect title == "Ann started first and won"
   expect text
     == "Ann began with 4 first choices, ahead but short of a majority. "
-      + "Ballots from 1 eliminated candidate added 0 votes. Ann led in every round, and won "
+      + "Over 1 elimination, transfers added 0 votes. Ann led in every round, and won "
       + "with 4 of the 7 ballots still in play (57.1%, or 44.4% of all valid ballots)."
 }
 

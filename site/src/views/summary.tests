@@ -5,8 +5,8 @@ with test_tabs
 
 test "the first screen explains the win, and the explanation can be copied" {
   tab = open_tab("/")
-  text = "Imani Okafor began with 3,105 first choices, 802 behind Victor Hale. Ballots from 4 "
-    + "eliminated candidates added 2,605 votes, while Victor Hale gained 1,479. Imani Okafor took "
+  text = "Imani Okafor began with 3,105 first choices, 802 behind Victor Hale. Over 4 "
+    + "eliminations, transfers added 2,605 votes, while Victor Hale gained 1,479. Imani Okafor took "
     + "the lead in round 5, and won with 5,710 of the 11,096 ballots still in play (51.5%, or "
     + "47.6% of all valid ballots)."
   expect tab.texts(css("h1")) == ["Imani Okafor started second and won"]
