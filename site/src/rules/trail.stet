@@ -16,6 +16,12 @@ pub fn Trail.of(count: Count, routes: [Route]) -> Trail? {
     }
   }
 
+  // It doesn't give up on routes that some ballot took.
+  spec are_usable = not routes.is_empty() and routes.all(route => route.round < count.rounds.size)
+  claim if are_usable and result is none {
+    every stack in count.stacks { not routes.all(route => route.carries(count, stack)) }
+  }
+
   if routes.is_empty() or routes.any(route => route.round >= count.rounds.size) { return none }
 
   var bundles = List<Bundle>(), stacks = count.stacks
