@@ -14,6 +14,12 @@ pub data Decision is Json { tie: Tie, eliminated: Id, reason: Text, recorded_at:
 pub type Outcome = won(Id) | came_last(Id) | decided(Decision) | paused(Tie)
 
 pub fn Outcome.eliminated(self) -> Id? {
+  // Other claims rest on this function, so it has its own. Nobody goes out while a tie waits, and
+  // a decision removes the candidate that it names.
+  claim (result is none) == (self is :won(_) | :paused(_))
+  claim if self is :came_last(loser) { result == loser }
+  claim if self is :decided(decision) { result == decision.eliminated }
+
   match self {
     :came_last(id) => id
     :decided(decision) => decision.eliminated
@@ -58,6 +64,12 @@ pub fn Outcome.of(round: Size, tally: Tally, decisions: [Decision]) -> Outcome {
 
   // Whatever else happens, nobody goes out while someone with fewer votes stays in.
   claim if result.eliminated() is some(loser) { is_last(loser, tally) }
+
+  // Nor does anyone go out in place of a rival with as many votes, unless a decision names them.
+  claim if result.eliminated() is some(loser) {
+    (every rival in tally.standing { rival == loser or tally.votes[rival] > tally.votes[loser] })
+      or any decision in decisions { decision.tie.round == round and decision.eliminated == loser }
+  }
 
   if tally.standing.first_where(id => 2 * tally.votes[id] > tally.in_play()) is some(winner) {
     return :won(winner)
