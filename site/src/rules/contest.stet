@@ -1,7 +1,7 @@
 // What the staff have entered: the candidates, the ballots and the decisions on ties.
 import json { Json }
 import unicode
-import ./ballots { Id, Stack, StackSize, max_candidates }
+import ./ballots { Id, Stack, StackSize, ballots_of, max_candidates }
 import ./count { Count }
 import ./outcome { Decision, Tie }
 
@@ -63,21 +63,60 @@ pub fn has_no_repeats(ranking: [Id]) -> Bool {
 
 pub fn Contest.new(title: Str) -> Contest { Contest { title } }
 
-pub fn Contest.has(self, id: Id) -> Bool { @candidates.any(candidate => candidate.id == id) }
+pub fn Contest.has(self, id: Id) -> Bool {
+  claim result == any candidate in @candidates { candidate.id == id }
+
+  @candidates.any(candidate => candidate.id == id)
+}
 
 pub fn Contest.name_of(self, id: Id) -> Text {
+  claim every candidate in @candidates { candidate.id != id or result == candidate.name }
+
   @candidates.first_where(candidate => candidate.id == id)?.name
     else panic("there's no such candidate")
 }
 
 pub fn Contest.stacks(self) -> List<Stack> {
+  // There's one stack for each ranking that was entered, with the number that was entered.
+  claim result.size == @ballots.size
+  claim every stack: Stack {
+    result.has(stack) == (@ballots.get(stack.ranking) == stack.ballots)
+  }
+
   @ballots.map((ranking, ballots) => Stack { ranking, ballots })
 }
 
 pub fn Contest.blank_ballots(self) -> Int { @ballots.get(List<Id>()) else 0 }
 
 pub fn Contest.count(self) -> Count? {
+  claim (result is none) == every ranking, _ in @ballots { ranking.is_empty() }
+
+  // The count has every candidate, every ballot that isn't blank, and every decision.
+  claim if result is some(count) {
+    count.stacks == @stacks().filter(stack => not stack.ranking.is_empty())
+      and (every id: Id { count.rounds[0].tally.standing.has(id) == @has(id) })
+      and every round in count.rounds { round.outcome.heeds(@decisions) }
+  }
+
+  // No ballot that was entered goes missing, and none is made up.
+  claim (result?.valid_ballots() else 0) + @blank_ballots() == @ballots.values().sum(n => Int(n))
+
+  spec stacks = @stacks()
+  prove ballots_of(stacks) == @ballots.values().sum(n => Int(n))
+  proof only_blanks_are_set_aside(stacks, @blank_ballots())
   Count.of(@candidates.map(candidate => candidate.id), @stacks(), @decisions)
+}
+
+proof fn only_blanks_are_set_aside(stacks: [Stack], blank: Int) {
+  require every i, a in stacks {
+    every j, b in stacks { i == j or a.ranking != b.ranking }
+  }
+
+  require every stack in stacks { stack.is_valid() or stack.ballots == blank }
+  claim ballots_of(stacks) - ballots_of(stacks.filter(stack => stack.is_valid()))
+    == if stacks.all(stack => stack.is_valid()) { 0 } else { blank }
+
+  if stacks.size > 0 { only_blanks_are_set_aside(stacks[..stacks.size - 1], blank) }
 }
 
 fn Contest.checked_name(self, id: Id, typed: Str) -> Name {

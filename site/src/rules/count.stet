@@ -1,6 +1,6 @@
 // The whole count, round by round.
 import ./ballots { Id, Pile, Stack, ballots_of, total }
-import ./outcome { Decision, Outcome, Tie }
+import ./outcome { Decision, Outcome, Tie, has_majority }
 import ./tally { Tally }
 
 pub data Round { tally: Tally, outcome: Outcome }
@@ -15,6 +15,8 @@ pub type Count { pub readonly stacks: List<Stack>, pub readonly rounds: List<Rou
   }
   // Each ballot counts for its highest choice who is still standing.
   claim every round in @rounds { round.tally.is_count_of(@stacks) }
+  // Each round ends as its own figures say.
+  claim every number, round in @rounds { round.outcome.fits(number, round.tally) }
   // One candidate leaves at the end of each round, and nobody comes back.
   claim every next in 1..@rounds.size { @rounds[next - 1].leads_to(@rounds[next].tally.standing) }
   // The count goes on until someone wins or a tie pauses it.
@@ -34,9 +36,7 @@ pub fn Count.of(candidates: [Id], entered: [Stack], decisions: [Decision]) -> Co
   claim if result is some(count) {
     count.stacks == entered.filter(stack => stack.is_valid())
       and count.rounds[0].tally.standing == candidates
-      and every number, round in count.rounds {
-        round.outcome.follows_from(number, round.tally, decisions)
-      }
+      and every round in count.rounds { round.outcome.heeds(decisions) }
   }
 
   claim if result is some(count) {
@@ -74,17 +74,39 @@ pub fn Count.valid_ballots(self) -> Int {
 pub fn Count.last_round(self) -> Size { @rounds.size - 1 }
 
 pub fn Count.winner(self) -> Id? {
+  // The page names whoever has a majority in the last round, and otherwise names nobody.
+  claim every id: Id {
+    (result == id) == has_majority(id, @rounds[@rounds.size - 1].tally)
+  }
+
   :won(winner) = @rounds[@last_round()].outcome else return none
   winner
 }
 
 pub fn Count.open_tie(self) -> Tie? {
+  // A count with no winner always asks for a decision, and asks about the tie that stopped it.
+  spec last = @rounds[@rounds.size - 1]
+  claim (result is none) == (@winner() is not none)
+  claim if result is some(tie) {
+    last.outcome == :paused(tie) and tie.is_for_last_place(@rounds.size - 1, last.tally)
+  }
+
   :paused(tie) = @rounds[@last_round()].outcome else return none
   tie
 }
 
 // The round at whose end a candidate went out.
 pub fn Count.elimination_of(self, id: Id) -> Size? {
+  claim if result is some(round) {
+    round + 1 < @rounds.size
+      and @rounds[round].tally.standing.has(id)
+      and not @rounds[round + 1].tally.standing.has(id)
+  }
+
+  claim if result is none {
+    every round in @rounds { round.outcome.eliminated() != id }
+  }
+
   try @rounds.find_where(round => round.outcome.eliminated() == id)
 }
 

@@ -27,7 +27,7 @@ pub fn Outcome.eliminated(self) -> Id? {
   }
 }
 
-spec fn has_majority(id: Id, tally: Tally) -> Bool {
+pub spec fn has_majority(id: Id, tally: Tally) -> Bool {
   tally.standing.has(id) and 2 * tally.votes[id] > tally.votes.sum()
 }
 
@@ -35,7 +35,7 @@ spec fn is_last(id: Id, tally: Tally) -> Bool {
   tally.standing.has(id) and every other in tally.standing { tally.votes[id] <= tally.votes[other] }
 }
 
-spec fn Tie.is_for_last_place(self, round: Size, tally: Tally) -> Bool {
+pub spec fn Tie.is_for_last_place(self, round: Size, tally: Tally) -> Bool {
   @round == round
     and @candidates.size >= 2
     and (every i in 1..@candidates.size { @candidates[i - 1] < @candidates[i] })
@@ -44,23 +44,28 @@ spec fn Tie.is_for_last_place(self, round: Size, tally: Tally) -> Bool {
 }
 
 // The rules for ending a round. None of them looks at anyone's place in a list.
-pub spec fn Outcome.follows_from(self, round: Size, tally: Tally, decisions: [Decision]) -> Bool {
+pub spec fn Outcome.fits(self, round: Size, tally: Tally) -> Bool {
   is_open = every id: Id { not has_majority(id, tally) }
   match self {
     :won(winner) => has_majority(winner, tally)
     :came_last(loser) => is_open and every id: Id { is_last(id, tally) == (id == loser) }
-    :decided(decision) => {
-      is_open and decision.tie.is_for_last_place(round, tally) and decisions.has(decision)
-    }
-    :paused(tie) => {
-      is_open and tie.is_for_last_place(round, tally) and decisions.all(it => it.tie != tie)
-    }
+    :decided(decision) => is_open and decision.tie.is_for_last_place(round, tally)
+    :paused(tie) => is_open and tie.is_for_last_place(round, tally)
+  }
+}
+
+// A tie is settled by a decision that was recorded for it, and pauses only if there's none.
+pub spec fn Outcome.heeds(self, decisions: [Decision]) -> Bool {
+  match self {
+    :won(_) | :came_last(_) => true
+    :decided(decision) => decisions.has(decision)
+    :paused(tie) => decisions.all(it => it.tie != tie)
   }
 }
 
 pub fn Outcome.of(round: Size, tally: Tally, decisions: [Decision]) -> Outcome {
   require not tally.standing.is_empty()
-  claim result.follows_from(round, tally, decisions)
+  claim result.fits(round, tally) and result.heeds(decisions)
 
   // Whatever else happens, nobody goes out while someone with fewer votes stays in.
   claim if result.eliminated() is some(loser) { is_last(loser, tally) }
