@@ -11,6 +11,18 @@ pub data Tie is Json { round: Size, candidates: List<Id>, votes: Int }
 pub data Decision is Json { tie: Tie, eliminated: Id, reason: Text, recorded_at: Moment }
   where tie.candidates.has(eliminated)
 
+// Picks who goes out. Each tied candidate has one lot, and there's one draw among all of the lots,
+// so a place in the list protects nobody.
+pub fn Tie.draw_lots(self) -> Id {
+  require not @candidates.is_empty()
+  claim Random.below.calls.size == 1
+  claim any Random.below(lots) returned drawn {
+    lots == @candidates.size and result == @candidates[drawn]
+  }
+
+  @candidates[Random.below(@candidates.size)]
+}
+
 pub type Outcome = won(Id) | came_last(Id) | decided(Decision) | paused(Tie)
 
 pub fn Outcome.eliminated(self) -> Id? {

@@ -33,3 +33,9 @@ test "a decision settles its own tie and no other" {
   expect Outcome.of(0, tally_of([0, 1, 2], [4, 5, 4]), [decision]) is :paused(_)
   expect Outcome.of(0, tally_of([0, 1, 2], [3, 3, 3]), [decision]) is :paused(_)
 }
+
+test "lots fall about equally on everyone who is tied" {
+  tie = Tie { round: 0, candidates: [1, 4, 6, 9], votes: 3 }
+  drawn = List.filled_by(4000, _ => tie.draw_lots())
+  for id in tie.candidates { expect 850 < drawn.count(it => it == id) < 1150 }
+}

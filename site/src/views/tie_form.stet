@@ -27,11 +27,7 @@ pub view TieForm(tie: Tie) {
   }
 
   fn draw_lots() {
-    record(
-      tie,
-      tie.candidates[Random.below(tie.candidates.size)],
-      "Lots drawn at random by this page",
-    )
+    record(tie, tie.draw_lots(), "Lots drawn at random by this page")
   }
 
   <form class="sheet" aria-label="Decide the tie" on.submit={submit()} on.input={@problem = ""}>

@@ -1,5 +1,5 @@
 import test_tabs { BrowserTab, css, open_tab, role, wait }
-import ../steps { choose, headline }
+import ../steps { choose, headline, paste, start_contest }
 
 with test_tabs
 
@@ -59,6 +59,41 @@ test "drawing lots can go either way, and is recorded" {
   }
 
   expect results.size == 2
+}
+
+// Ann leads, and the other four are tied for last.
+fn open_four_way_tie() -> BrowserTab {
+  tab = open_tab("/")
+  start_contest(tab, ["Bo", "Ann", "Cy", "Di", "Ed"])
+  paste(tab, "2: Ann\nBo\nCy\nDi\nEd")
+  tab.click("See the count")
+  tab
+}
+
+test "lots can fall on any of four who are tied, and on nobody else" {
+  tab = open_four_way_tie()
+  var losers = Set<Text>()
+  for _ in 0..40 {
+    tab.click("Draw lots")
+    for name in tab.texts(css(".pile-label:has([aria-label=Eliminated]) .name")) {
+      losers.add(name)
+    }
+
+    tab.click("Undo")
+  }
+
+  expect losers == Set<Text>.of(["Bo", "Cy", "Di", "Ed"])
+}
+
+test "whoever is chosen goes out, and the next tie starts with nobody chosen" {
+  tab = open_four_way_tie()
+  tied: List<Text> = ["Bo", "Cy", "Di", "Ed"]
+  loser = tied[each(0..4)]
+  decide(tab, loser)
+  expect tab.texts(css(".pile-label:has([aria-label=Eliminated]) .name")) == [loser]
+  expect tab.texts(css("fieldset label")) == tied.filter(name => name != loser)
+  expect tab.texts(css("legend")) == ["Who is eliminated in round 2?"]
+  expect tab.count(css("input:checked")) == 0 and tab.value("How it was decided") == ""
 }
 
 test "two tabs can't both decide one tie" {
