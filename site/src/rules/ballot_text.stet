@@ -9,6 +9,8 @@ pub data BadLine { number: Int, message: Text }
 // Adds every line's ballots and returns how many there were. If any line is wrong, it adds none.
 pub fn add_lines(edit contest: Contest, text: Str) -> Int {
   claim if fails { identical(contest, old contest) }
+  claim if succeeds { contest.all_ballots() == old contest.all_ballots() + result }
+  claim contest.candidates == old contest.candidates and contest.decisions == old contest.decisions
 
   var updated = contest, added = 0
   for index, line in text.lines() {

@@ -32,6 +32,10 @@ pub type Contest {
   claim every i, a in @decisions {
     every j, b in @decisions { i == j or a.tie != b.tie }
   }
+  // No other change makes a decision or loses one, including any that's added later.
+  claim every method except [record, withdraw_decision, remove_candidate] {
+    @decisions == old @decisions
+  }
 
 pub Contest is Json
 
@@ -48,6 +52,10 @@ pub table Refusal | message: Str {
 }
 
 fn are_known(ids: [Id], candidates: [Candidate]) -> Bool {
+  claim result == every id in ids {
+    any candidate in candidates { candidate.id == id }
+  }
+
   ids.all(id => candidates.any(candidate => candidate.id == id))
 }
 
@@ -76,6 +84,9 @@ pub fn Contest.name_of(self, id: Id) -> Text {
     else panic("there's no such candidate")
 }
 
+// Blank ones are included.
+pub spec fn Contest.all_ballots(self) -> Int { @ballots.values().sum(n => Int(n)) }
+
 pub fn Contest.stacks(self) -> List<Stack> {
   // There's one stack for each ranking that was entered, with the number that was entered.
   claim result.size == @ballots.size
@@ -99,10 +110,10 @@ pub fn Contest.count(self) -> Count? {
   }
 
   // No ballot that was entered goes missing, and none is made up.
-  claim (result?.valid_ballots() else 0) + @blank_ballots() == @ballots.values().sum(n => Int(n))
+  claim (result?.valid_ballots() else 0) + @blank_ballots() == @all_ballots()
 
   spec stacks = @stacks()
-  prove ballots_of(stacks) == @ballots.values().sum(n => Int(n))
+  prove ballots_of(stacks) == @all_ballots()
   proof only_blanks_are_set_aside(stacks, @blank_ballots())
   Count.of(@candidates.map(candidate => candidate.id), @stacks(), @decisions)
 }
@@ -152,6 +163,18 @@ pub fn Contest.rename(edit self, id: Id, typed: Str) {
 // Strikes the candidate from every ballot. One that ranked nobody else becomes blank.
 pub fn Contest.remove_candidate(edit self, id: Id) {
   claim if fails { identical(self, old self) }
+  claim if succeeds {
+    @candidates == old @candidates.filter(candidate => candidate.id != id)
+      and @decisions == old @decisions.filter(decision => not decision.tie.candidates.has(id))
+  }
+
+  // Nobody loses their ballot, or their other choices.
+  claim @all_ballots() == old @all_ballots()
+  claim if succeeds {
+    every ranking, ballots in old @ballots {
+      (@ballots.get(ranking.filter(it => it != id)) else 0) >= ballots
+    }
+  }
 
   var rest = Contest {
     title: @title,
@@ -168,25 +191,42 @@ pub fn Contest.add_ballots(edit self, ranking: List<Id>, more: StackSize) {
   claim if fails { identical(self, old self) }
   claim if succeeds {
     (@ballots.get(ranking) else 0) == (old @ballots.get(ranking) else 0) + more
+      and @all_ballots() == old @all_ballots() + more
   }
+
+  claim @differs_only_at(ranking, old self)
 
   size = StackSize.of((@ballots.get(ranking) else 0) + more) else fail Refusal.stack_too_large
   @set_ballots(ranking, size)
 }
 
 pub fn Contest.set_ballots(edit self, ranking: List<Id>, size: StackSize) {
+  claim succeeds == (ranking.all(id => @has(id)) and has_no_repeats(ranking))
+  claim if fails { identical(self, old self) } else { @ballots.get(ranking) == size }
+  claim @differs_only_at(ranking, old self)
+
   if not are_known(ranking, @candidates) { fail Refusal.no_such_person }
   if not has_no_repeats(ranking) { fail Refusal.ranked_twice }
   @ballots[ranking] = size
 }
 
 pub fn Contest.remove_ballots(edit self, ranking: List<Id>) {
+  claim not @ballots.has(ranking) and @differs_only_at(ranking, old self)
+
   @ballots.retain((other, _) => other != ranking)
+}
+
+spec fn Contest.differs_only_at(self, ranking: List<Id>, before: Contest) -> Bool {
+  identical(self, Contest { ..before, ballots: @ballots }) and every other: List<Id> {
+    other == ranking or @ballots.get(other) == before.ballots.get(other)
+  }
 }
 
 // Only the tie that the count is waiting on can be decided, and only once.
 pub fn Contest.record(edit self, decision: Decision) {
   claim @decisions == if succeeds { old @decisions + [decision] } else { old @decisions }
+  claim succeeds == (old @count()?.open_tie() == decision.tie)
+  claim identical(self, Contest { ..old self, decisions: @decisions })
 
   count = @count() else fail Refusal.tie_not_open
   if count.open_tie() != decision.tie { fail Refusal.tie_not_open }
@@ -198,5 +238,12 @@ pub fn Contest.record(edit self, decision: Decision) {
 }
 
 pub fn Contest.withdraw_decision(edit self, tie: Tie) {
+  // Every other decision stays in the log, whether or not it still applies.
+  claim every decision: Decision {
+    @decisions.has(decision) == (old @decisions.has(decision) and decision.tie != tie)
+  }
+
+  claim identical(self, Contest { ..old self, decisions: @decisions })
+
   @decisions.retain(decision => decision.tie != tie)
 }

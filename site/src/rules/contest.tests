@@ -71,6 +71,21 @@ test "a tie is decided once, until that decision is withdrawn" {
   expect contest.count()?.winner() == 0
 }
 
+test "a decision that has lapsed outlasts another in its round, and applies again with its tie" {
+  var contest = three_way()
+  lapsed = against(1, contest)
+  contest.record(lapsed)
+  contest.set_ballots([1, 2], 4)
+  contest.set_ballots([2], 4)
+  current = against(2, contest)
+  contest.record(current)
+  contest.withdraw_decision(current.tie)
+  expect contest.decisions == [lapsed] and contest.count()?.open_tie() == current.tie
+  contest.set_ballots([1, 2], 3)
+  contest.set_ballots([2], 3)
+  expect contest.count()?.winner() == 2
+}
+
 test "a saved contest that breaks the rules isn't read" {
   var contest = three_way()
   contest.record(against(1, contest))

@@ -37,4 +37,12 @@ test "a decision lapses when its tie changes, and is asked for again" {
   expect tab.texts(css(".log .badge")) == ["No longer applies"]
   tab.click("Draw lots")
   expect tab.count(css(".log li")) == 2 and tab.count(css(".log .badge")) == 1
+
+  // Both are for round 2, and withdrawing either one leaves the other.
+  for (withdrawn, kept, lapsed) in [(2, 79, 1), (1, 80, 0)] {
+    tab.click(css(".log li:nth-child({withdrawn}) button"))
+    expect tab.count(css(".log li")) == 1 and tab.count(css(".log .badge")) == lapsed
+    expect tab.has_text(css(".log small"), "Cormorant and Dauntless had {kept} votes each.")
+    tab.click("Undo")
+  }
 }
