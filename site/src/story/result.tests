@@ -1,4 +1,5 @@
 import ../rules/ballot_text
+import ../rules/outcome { Decision, Tie }
 
 fn told(lines: Str) -> (Text, Text) {
   var contest = Contest("Test")
@@ -42,4 +43,40 @@ test "a paused count names no winner" {
   expect told("2: Ann\n1: Bo\n1: Cy\n1: Di").1
     == "Bo, Cy and Di are tied for last in round 1, with 1 vote each. "
       + "No ballot moves until a decision is recorded."
+}
+
+fn decide(edit contest: Contest, tie: Tie) {
+  contest.record(Decision {
+    tie,
+    eliminated: tie.candidates[0],
+    reason: "Coin toss",
+    recorded_at: Clock.now(),
+  })
+}
+
+// Ann has two votes, and wins once all but one of her rivals, who have one each, are decided
+// against. There's one more round before those, and a decision that has lapsed, so neither the
+// number of eliminations nor the size of the log is the number of ties.
+fn told_after_ties(ties: Int) -> Text {
+  var contest = Contest("Test")
+  for name in ["Ann", "Nil"] { contest.add_candidate(name) }
+  for rival in 0..=ties { contest.add_candidate("Rival {rival}") }
+  _ = ballot_text.add_lines(edit contest, "2: Ann\n2: Rival 0")
+  decide(edit contest, contest.count()?.open_tie() else panic("those with no votes are tied"))
+  for rival in 0..=ties { contest.set_ballots([2 + rival], 1) }
+  while contest.count()?.open_tie() is some(tie) { decide(edit contest, tie) }
+  explanation(contest, contest.count() else panic("there are ballots"))
+}
+
+test "the explanation counts the ties that were settled on the way" {
+  ties = each(1..=7)
+  settled = if ties == 1 {
+    "A recorded decision settled a tie"
+  } else {
+    "Recorded decisions settled {ties} ties"
+  }
+
+  expect told_after_ties(ties).contains(
+    "Over {ties + 1} eliminations, transfers added 0 votes. {settled} on the way. Ann led"
+  )
 }
