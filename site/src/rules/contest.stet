@@ -3,9 +3,10 @@ import json { Json }
 import unicode
 import ./ballots { Id, Stack, StackSize, ballots_of, max_candidates }
 import ./count { Count }
+import ./labels {
+  is_label, look_of, max_name_length, max_reason_length, max_title_length, shows_nothing,
+}
 import ./outcome { Decision, Tie }
-
-pub const max_name_length = 40
 
 pub type Name = Text where not it.is_blank()
 
@@ -14,7 +15,7 @@ pub data Candidate is Json { key id: Id, name: Name }
 // `ballots` says how many were marked with each ranking. These claims are also checked whenever a
 // contest is read from a file or from storage.
 pub type Contest {
-  pub title: Text,
+  pub readonly title: Text,
   pub readonly candidates: List<Candidate> = [],
   pub readonly ballots: Map<List<Id>, StackSize> = Map(),
   pub readonly decisions: List<Decision> = [],
@@ -40,6 +41,8 @@ pub type Contest {
 pub Contest is Json
 
 pub table Refusal | message: Str {
+  no_title        | "Give the contest a title."
+  long_title      | "Keep the title to 80 characters."
   no_name         | "Give the candidate a name."
   long_name       | "Keep the name to 40 characters."
   reserved_mark   | "A name can't have “>” in it, since that separates the choices on a ballot."
@@ -49,6 +52,8 @@ pub table Refusal | message: Str {
   ranked_twice    | "A ballot can rank each candidate only once."
   stack_too_large | "No more than 10,000,000 ballots can be marked the same way."
   tie_not_open    | "That tie is no longer waiting for a decision."
+  no_reason       | "Say how it was decided, for the record."
+  long_reason     | "Keep the reason to 200 characters."
 }
 
 fn are_known(ids: [Id], candidates: [Candidate]) -> Bool {
@@ -130,12 +135,23 @@ proof fn only_blanks_are_set_aside(stacks: [Stack], blank: Int) {
   if stacks.size > 0 { only_blanks_are_set_aside(stacks[..stacks.size - 1], blank) }
 }
 
+pub fn Contest.set_title(edit self, typed: Str) {
+  claim identical(self, Contest { ..old self, title: @title })
+  claim if fails { @title == old @title } else { @title == unicode.trim(typed) }
+
+  title = unicode.trim(typed)
+  if shows_nothing(title) { fail Refusal.no_title }
+  if title.char_count() > max_title_length { fail Refusal.long_title }
+  @title = title
+}
+
 fn Contest.checked_name(self, id: Id, typed: Str) -> Name {
   name = Name.of(unicode.trim(typed)) else fail Refusal.no_name
+  if shows_nothing(name) { fail Refusal.no_name }
   if name.char_count() > max_name_length { fail Refusal.long_name }
   if name.has('>') { fail Refusal.reserved_mark }
-  key = unicode.name_key(name)
-  if @candidates.any(other => other.id != id and unicode.name_key(other.name) == key) {
+  look = look_of(name)
+  if @candidates.any(other => other.id != id and look_of(other.name) == look) {
     fail Refusal.name_taken
   }
 
@@ -222,12 +238,15 @@ spec fn Contest.differs_only_at(self, ranking: List<Id>, before: Contest) -> Boo
   }
 }
 
-// Only the tie that the count is waiting on can be decided, and only once.
+// Only the tie that the count is waiting on can be decided, and only once. It takes a reason.
 pub fn Contest.record(edit self, decision: Decision) {
   claim @decisions == if succeeds { old @decisions + [decision] } else { old @decisions }
-  claim succeeds == (old @count()?.open_tie() == decision.tie)
+  claim succeeds
+    == (old @count()?.open_tie() == decision.tie and is_label(decision.reason, max_reason_length))
   claim identical(self, Contest { ..old self, decisions: @decisions })
 
+  if shows_nothing(decision.reason) { fail Refusal.no_reason }
+  if decision.reason.char_count() > max_reason_length { fail Refusal.long_reason }
   count = @count() else fail Refusal.tie_not_open
   if count.open_tie() != decision.tie { fail Refusal.tie_not_open }
   prove every id in decision.tie.candidates {

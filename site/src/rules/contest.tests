@@ -26,6 +26,36 @@ test "names are trimmed, and have to differ" {
   expect contest.name_of(0) == "ANN"
 }
 
+test "a name has to show something, and look different from the others" {
+  var contest = Contest("Test")
+  contest.add_candidate("Ann Lee")
+  for alike in ["Ann  Lee", "Ann\u{a0}Lee", "Ann Lee\u{200b}"] {
+    expect contest.add_candidate(alike) fails :name_taken
+  }
+
+  expect contest.add_candidate("\u{ad}") fails :no_name
+  expect contest.add_candidate("é".repeat(40)) succeeds
+}
+
+test "a title is trimmed, and has from 1 to 80 characters" {
+  var contest = three_way()
+  expect contest.set_title(" \u{200b}") fails :no_title
+  expect contest.set_title("é".repeat(81)) fails :long_title
+  contest.set_title(" {"é".repeat(80)} ")
+  expect contest.title == "é".repeat(80)
+}
+
+test "a decision takes a reason, of up to 200 characters" {
+  var contest = three_way()
+  decision = against(1, contest)
+  for reason in ["", " ", "\u{200b}"] {
+    expect contest.record(Decision { ..decision, reason }) fails :no_reason
+  }
+
+  expect contest.record(Decision { ..decision, reason: "é".repeat(201) }) fails :long_reason
+  expect contest.record(Decision { ..decision, reason: "é".repeat(200) }) succeeds
+}
+
 test "an eleventh candidate is refused" {
   var contest = Contest("Test")
   for n in 0..10 { contest.add_candidate("Number {n}") }

@@ -1,12 +1,17 @@
 // The contest's title, and who is running.
 import icons { Icon }
-import unicode
 import ../rules/ballots { Id }
+import ../rules/labels { max_title_length }
 import ../store
 
 pub view Candidates() {
   var new_name = ""
   var problem = ""
+
+  fn set_title(title: Str) {
+    @problem = ""
+    store.change(it => it.set_title(title)) catch refusal { @problem = refusal.message }
+  }
 
   fn add(name: Str) {
     store.change(it => it.add_candidate(name)) catch refusal {
@@ -31,7 +36,7 @@ pub view Candidates() {
     <h2>"Candidates"</h2>
     <label>
       "Contest"
-      <input maxlength="80" value={store.contest.title} on.change={set_title(value)}/>
+      <input maxlength={max_title_length} value={store.contest.title} on.change={set_title(value)}/>
     </label>
     <ul tabindex="-1">
       for candidate in store.contest.candidates {
@@ -59,9 +64,4 @@ pub view Candidates() {
     </form>
     if @problem != "" { <p class="danger" role="alert">{@problem}</p> }
   </section>
-}
-
-fn set_title(typed: Str) {
-  title = unicode.trim(typed)
-  if not title.is_empty() { store.change(it => it.title = title) }
 }

@@ -32,6 +32,19 @@ test "a candidate can be renamed, but not to nothing" {
     and tab.value("Name of Imani Cole") == "Imani Cole"
 }
 
+test "the contest can be given another title, but not an empty one" {
+  tab = open_tab("/")
+  tab.click("Enter ballots")
+  for title in [" Harbor master ", " "] {
+    tab.type("Contest", title)
+    tab.press("enter")
+  }
+
+  expect tab.is_visible("Give the contest a title.")
+  tab.click("See the count")
+  expect tab.is_visible("Harbor master")
+}
+
 test "removing the centered candidate recounts without them" {
   tab = open_tab("/")
   tab.click("Sofia Reyes")

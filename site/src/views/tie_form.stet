@@ -4,6 +4,8 @@ import icons { Icon }
 import unicode
 import widgets/toasts
 import ../rules/ballots { Id }
+import ../rules/contest { Refusal }
+import ../rules/labels { max_reason_length, shows_nothing }
 import ../rules/outcome { Decision, Tie }
 import ../store
 
@@ -18,8 +20,8 @@ pub view TieForm(tie: Tie) {
       return
     }
 
-    if unicode.trim(@reason).is_empty() {
-      @problem = "Say how it was decided, for the record."
+    if shows_nothing(@reason) {
+      @problem = Refusal.no_reason.message
       return
     }
 
@@ -48,7 +50,7 @@ pub view TieForm(tie: Tie) {
       <input
         aria-label="How it was decided"
         placeholder="How it was decided, such as a coin toss"
-        maxlength="200"
+        maxlength={max_reason_length}
         value={edit @reason}
       />
       <button class="primary">"Record decision"</button>

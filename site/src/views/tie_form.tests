@@ -29,10 +29,12 @@ test "a decision needs a candidate and a reason" {
   tab.click("Record decision")
   expect tab.is_visible("Choose who is eliminated.")
   tab.click(role(:radio, "Dauntless"))
-  tab.type("How it was decided", "  ")
-  tab.click("Record decision")
-  expect tab.is_visible("Say how it was decided, for the record.")
-  expect headline(tab) == "The count is paused on a tie"
+  for reason in ["  ", "\u{200b}"] {
+    tab.type("How it was decided", reason)
+    tab.click("Record decision")
+    expect tab.is_visible("Say how it was decided, for the record.")
+    expect headline(tab) == "The count is paused on a tie"
+  }
 }
 
 test "the decision is kept, and withdrawing it lets the other one be made" {

@@ -1,0 +1,44 @@
+// What the page asks of the text that people type: a title, a name or the reason for a decision.
+import unicode
+
+pub const max_title_length = 80
+pub const max_name_length = 40
+pub const max_reason_length = 200
+
+// Two texts have the same look if they differ only in case, in how many spaces they have between
+// their words, or in characters that can't be seen.
+pub fn look_of(text: Str) -> Text {
+  var seen = ""
+  for character in text.chars {
+    if not unicode.is_default_ignorable(character) { seen.push_char(character) }
+  }
+
+  unicode.name_key(unicode.words(seen).join(" "))
+}
+
+pub fn shows_nothing(text: Str) -> Bool { text.is_blank() or look_of(text).is_empty() }
+
+// Whether it shows something, and has no more than that many characters.
+pub fn is_label(text: Str, max_length: Int) -> Bool {
+  claim if result { not text.is_blank() and text.char_count() <= max_length }
+
+  not shows_nothing(text) and text.char_count() <= max_length
+}
+
+test look_of {
+  "Ann Lee"               => "ann lee"
+  " ANN \u{a0} Lee\n"     => "ann lee"
+  "An\u{ad}n Lee\u{200b}" => "ann lee"
+  "Nu\u{301}n\u{303}ez"   => "núñez"
+  "AnnLee"                => "annlee"
+}
+
+test is_label {
+  "Toss", 4            => true
+  "Tossed", 4          => false
+  "éééé", 4            => true
+  "", 4                => false
+  " \u{a0}", 4         => false
+  "\u{200b}", 4        => false
+  "\u{200e} \u{ad}", 4 => false
+}
