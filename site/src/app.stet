@@ -26,6 +26,9 @@ view Page() {
           "The contest that was saved in this browser couldn't be read, so this is an example."
         </p>
       }
+      if store.flaw is some(flaw) {
+        <p class="alert warning" role="alert">"This contest needs correcting. {flaw.message}"</p>
+      }
       <tabs.Panel id="screens">
         match focus.screen {
           :count => if store.count is some(count) { <Explorer count={count}/> } else { <NoCount/> }

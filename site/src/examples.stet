@@ -1,6 +1,7 @@
 // Invented contests to start from.
 import ./rules/ballot_text
 import ./rules/contest { Contest }
+import ./rules/files { flaw_in }
 
 pub table Example | label: Str                | title: Str {
   comeback        | "A win from second place" | "Mayor of Port Alder"
@@ -102,4 +103,5 @@ test "each example is what its label says" {
   expect comeback.rounds[0].tally.votes[..2] == [3907, 3105] and comeback.winner() == 1
   expect Example.tie.contest().count()?.open_tie()?.votes == 79
   expect Example.crowd.contest().count()?.winner() == 2
+  for example in Example.all { expect flaw_in(example.contest()) is none }
 }

@@ -5,6 +5,7 @@ import widgets/dialog
 import widgets/toasts
 import ./examples { Example }
 import ./rules/contest { Contest }
+import ./rules/files { flaw_in }
 
 // Each step is a whole copy of the contest.
 const undo_steps = 100
@@ -20,6 +21,9 @@ pub live count = @contest.count()
 pub live can_undo = @history.can_undo()
 pub live can_redo = @history.can_redo()
 pub live is_unreadable = @saved.is_unreadable
+
+// Only an earlier version of the page could have saved a contest that has one.
+pub live flaw = flaw_in(@contest)
 
 pub fn change<R: Owned, E>(make_change: pure fn(edit Contest) -> R fails E) -> R fails E {
   (before, answer) = @saved.change(it => {

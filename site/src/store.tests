@@ -44,6 +44,23 @@ test "a damaged save is reported" {
   expect tab.has_text(css(".alert"), "couldn't be read")
 }
 
+test "a save that the forms would refuse is kept, with a warning until it's corrected" {
+  tab = open_tab("/")
+  candidates = `[{"id":0,"name":"Ann"},{"id":1,"name":"ANN"}]`
+  tab.store(
+    :local,
+    "contest",
+    `{"title":"Old","ballots":[[[1],7]],"candidates":` + candidates + "}",
+  )
+  tab.reload()
+  expect tab.texts(css(".alert"))
+    == ["This contest needs correcting. Two candidates have the same name."]
+  tab.click("Enter ballots")
+  tab.type("Name of ANN", "Bo")
+  tab.press("enter")
+  expect tab.count(css(".alert")) == 0 and headline(tab) == "Bo won on first choices alone"
+}
+
 test "ballots that someone has entered aren't replaced without asking" {
   tab = open_tab("/")
   start_contest(tab, ["Ann"])

@@ -37,8 +37,26 @@ pub type Contest {
   claim every method except [record, withdraw_decision, remove_candidate] {
     @decisions == old @decisions
   }
+  // No change makes a contest that would be refused as a file.
+  claim every method {
+    if old @is_as_forms_ask() { @is_as_forms_ask() }
+  }
 
 pub Contest is Json
+
+// This isn't a claim on the type, since a browser may hold a contest that was opened before files
+// were held to it. That one would then be unreadable, and its ballots lost.
+pub spec fn Contest.is_as_forms_ask(self) -> Bool {
+  is_label(@title, max_title_length)
+    and (every a in @candidates {
+      is_label(a.name, max_name_length)
+        and not a.name.has('>')
+        and every b in @candidates { a.id == b.id or look_of(a.name) != look_of(b.name) }
+    })
+    and every decision in @decisions {
+      is_label(decision.reason, max_reason_length) and decision.tie.is_well_formed()
+    }
+}
 
 pub table Refusal | message: Str {
   no_title        | "Give the contest a title."

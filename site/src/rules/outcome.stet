@@ -47,10 +47,15 @@ spec fn is_last(id: Id, tally: Tally) -> Bool {
   tally.standing.has(id) and every other in tally.standing { tally.votes[id] <= tally.votes[other] }
 }
 
+pub spec fn Tie.is_well_formed(self) -> Bool {
+  @candidates.size >= 2
+    and @votes >= 0
+    and every i in 1..@candidates.size { @candidates[i - 1] < @candidates[i] }
+}
+
 pub spec fn Tie.is_for_last_place(self, round: Size, tally: Tally) -> Bool {
   @round == round
-    and @candidates.size >= 2
-    and (every i in 1..@candidates.size { @candidates[i - 1] < @candidates[i] })
+    and @is_well_formed()
     and (every id: Id { @candidates.has(id) == is_last(id, tally) })
     and every id in @candidates { tally.votes[id] == @votes }
 }

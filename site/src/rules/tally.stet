@@ -3,7 +3,7 @@ import ./ballots { Id, Pile, Stack, ballots_in, ballots_of, max_candidates, pile
 
 // `votes` is indexed by a candidate's Id, and is 0 for anyone who isn't standing.
 pub data Tally { standing: List<Id>, votes: List<Int>, exhausted: Int }
-  where votes.size == max_candidates
+  where votes.size == max_candidates and votes.all(it => it >= 0)
 
 // Whether this is the true count of those ballots.
 pub spec fn Tally.is_count_of(self, stacks: [Stack]) -> Bool {

@@ -4,7 +4,7 @@ import icons { Icon }
 import json
 import uploads
 import widgets/toasts
-import ../rules/contest { Contest }
+import ../rules/files { read_contest }
 import ../store
 
 pub view FileButtons() {
@@ -26,8 +26,8 @@ action open_file(file: File) {
   queue if running
 
   text = await Files.read_text(file) else ""
-  contest = json.decode_strict<Contest>(text) catch _ {
-    toasts.show("That file isn't a contest from this page, so nothing has changed.", kind: :error)
+  contest = read_contest(text) catch flaw {
+    toasts.show("That file can't be opened, so nothing has changed. {flaw.message}", kind: :error)
     return
   }
 

@@ -30,3 +30,32 @@ test "a file that isn't a contest changes nothing" {
     expect tab.has_text(css(".toast"), "nothing has changed") and tab.is_disabled("Undo")
   }
 }
+
+test "a file with no reason for its decision, or one name twice, is refused and told why" {
+  tab = open_tab("/")
+  choose(tab, "A tie that decides it")
+  tab.click("Draw lots")
+  tab.click("Enter ballots")
+  saved = tab.stored(:local, "contest") else panic("the contest is saved")
+  for (good, bad, why) in [
+    ("Lots drawn at random by this page", "", "Each decision has to have a reason"),
+    ("Dauntless", "cormorant", "Two candidates have the same name."),
+  ] {
+    tab.add_file("edited.json", "application/json", saved.replace(good, bad).bytes)
+    tab.type(css("input[type=file]"), "edited.json")
+    wait(1s)
+    expect tab.texts(css(".toast")).any(it => it.contains("nothing has changed. {why}"))
+    expect tab.stored(:local, "contest") == saved and tab.count(css("dialog")) == 0
+  }
+}
+
+test "a decision from any year can be shown" {
+  tab = open_tab("/")
+  choose(tab, "A tie that decides it")
+  tab.click("Draw lots")
+  saved = tab.stored(:local, "contest") else panic("the contest is saved")
+  expect saved.contains("2027-")
+  tab.store(:local, "contest", saved.replace("2027-", each("0000-", "9999-")))
+  tab.reload()
+  expect tab.texts(css(".log .reason")) == ["Lots drawn at random by this page"]
+}

@@ -1,0 +1,39 @@
+import ./outcome { Decision }
+
+fn decided() -> Contest {
+  var contest = Contest("Test")
+  for name in ["Ann Lee", "Bo", "Cy"] { contest.add_candidate(name) }
+  for (id, ballots) in [(0, 5), (1, 3), (2, 3)] { contest.add_ballots([id], ballots) }
+  tie = contest.count()?.open_tie() else panic("Bo and Cy are tied")
+  contest.record(Decision { tie, eliminated: 1, reason: "Coin toss", recorded_at: Clock.now() })
+  contest
+}
+
+test "a file is read back as the contest that it was made from" {
+  expect read_contest(json.encode(decided())) == decided()
+}
+
+test "a file is held to what the forms ask for" {
+  file = json.encode(decided())
+  for (good, bad, flaw) in [
+    ("Test", " ", Flaw.bad_title),
+    ("Test", "x".repeat(81), Flaw.bad_title),
+    ("Cy", "\u{ad}", :bad_name),
+    ("Cy", "x".repeat(41), Flaw.bad_name),
+    ("Cy", "Cy > Bo", :bad_name),
+    ("Cy", "Bo", :same_names),
+    ("Cy", " BO", :same_names),
+    ("Cy", "Ann  Lee", :same_names),
+    ("Coin toss", "", :bad_reason),
+    ("Coin toss", " \u{200b}", :bad_reason),
+    ("Coin toss", "x".repeat(201), Flaw.bad_reason),
+    ("[1,2]", "[2,1]", :bad_tie),
+    ("[1,2]", "[1,1]", :bad_tie),
+    ("[1,2]", "[1]", :bad_tie),
+    (`"votes":3`, `"votes":-3`, :bad_tie),
+    ("Cy", "", :unreadable),
+    (`"title"`, `"pages":3,"title"`, :unreadable),
+  ] {
+    expect read_contest(file.replace(good, bad)) fails flaw
+  }
+}
