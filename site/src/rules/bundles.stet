@@ -14,8 +14,18 @@ pub fn pile_in(count: Count, round: Size, stack: Stack) -> Pile {
   pile_for(stack.ranking, count.rounds[round].tally.standing)
 }
 
+// A ballot is in a bundle if it's in that pile in that round, and never was before.
+pub spec fn Route.is_taken_by(self, count: Count, stack: Stack) -> Bool {
+  @round < count.rounds.size
+    and pile_for(stack.ranking, count.rounds[@round].tally.standing) == @to
+    and every earlier in 0..@round {
+      pile_for(stack.ranking, count.rounds[earlier].tally.standing) != @to
+    }
+}
+
 pub fn Route.carries(self, count: Count, stack: Stack) -> Bool {
   require @round < count.rounds.size
+  claim result == @is_taken_by(count, stack)
 
   // Ballots only ever leave the candidate who has just been eliminated.
   claim if result and @round > 0 {
@@ -28,6 +38,7 @@ pub fn Route.carries(self, count: Count, stack: Stack) -> Bool {
     every earlier in 0..@round { count.rounds[earlier].outcome.eliminated() != receiver }
   }
 
+  proof stays_put(count, @round, stack, @to)
   if @to is :candidate(receiver) {
     proof never_comes_back(count, @round, receiver)
   }
@@ -44,15 +55,44 @@ proof fn never_comes_back(count: Count, round: Size, id: Id) {
   if round > 0 { never_comes_back(count, round - 1, id) }
 }
 
+// A ballot stays in a pile for as long as that pile is open.
+proof fn stays_put(count: Count, round: Size, stack: Stack, pile: Pile) {
+  require round < count.rounds.size
+  claim if is_open(pile, count.rounds[round].tally.standing) {
+    every earlier in 0..round {
+      if pile_in(count, earlier, stack) == pile {
+        pile_in(count, round - 1, stack) == pile and pile_in(count, round, stack) == pile
+      }
+    }
+  }
+
+  if round > 0 { stays_put(count, round - 1, stack, pile) }
+}
+
+// Whether a bundle names the candidate that its ballots really left, and has all of those ballots.
+pub spec fn Bundle.is_true_of(self, count: Count, stacks: [Stack]) -> Bool {
+  @route.round < count.rounds.size
+    and @from
+      == (if @route.round == 0 {
+        none
+      } else {
+        count.rounds[@route.round - 1].outcome.eliminated()
+      })
+    and @ballots == ballots_of(stacks.filter(stack => @route.is_taken_by(count, stack)))
+}
+
 // Keeps just the ballots that are in one bundle.
 pub fn follow(count: Count, stacks: [Stack], route: Route) -> List<Stack> {
   require route.round < count.rounds.size
+  claim identical(result[..], stacks.filter(stack => route.is_taken_by(count, stack)))
 
   stacks.filter(stack => route.carries(count, stack))
 }
 
 pub fn bundle_on(count: Count, stacks: [Stack], route: Route) -> Bundle {
   require route.round < count.rounds.size
+
+  claim result.route == route and result.is_true_of(count, stacks)
 
   // A bundle is exactly what its pile gained in that round.
   claim if is_open(route.to, count.rounds[route.round].tally.standing) {
@@ -97,6 +137,13 @@ pub fn arrivals(count: Count, stacks: [Stack], pile: Pile, through: Size) -> Lis
   claim if is_open(pile, standing) {
     result.sum(bundle => bundle.ballots) == ballots_in(pile, stacks, standing)
   }
+
+  // Each is credited to the right sender, and none is listed twice.
+  claim every bundle in result {
+    bundle.route.to == pile and bundle.route.round <= through and bundle.is_true_of(count, stacks)
+  }
+
+  claim every i in 1..result.size { result[i - 1].route.round < result[i].route.round }
 
   var found = List<Bundle>()
   for round in 0..through + 1 {
