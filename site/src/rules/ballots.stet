@@ -22,6 +22,12 @@ pub fn Stack.is_valid(self) -> Bool {
   not @ranking.is_empty()
 }
 
+pub spec fn are_distinct(ids: [Id]) -> Bool {
+  every i, a in ids {
+    every j, b in ids { i == j or a != b }
+  }
+}
+
 pub spec fn ballots_of(stacks: [Stack]) -> Int { stacks.sum(stack => Int(stack.ballots)) }
 
 pub fn total(stacks: [Stack]) -> Int {

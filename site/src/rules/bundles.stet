@@ -69,6 +69,14 @@ proof fn stays_put(count: Count, round: Size, stack: Stack, pile: Pile) {
   if round > 0 { stays_put(count, round - 1, stack, pile) }
 }
 
+spec fn size_of(count: Count, stacks: [Stack], route: Route) -> Int {
+  stacks.sum(stack => share_of(count, stack, route))
+}
+
+spec fn share_of(count: Count, stack: Stack, route: Route) -> Int {
+  if route.is_taken_by(count, stack) { Int(stack.ballots) } else { 0 }
+}
+
 // Whether a bundle names the candidate that its ballots really left, and has all of those ballots.
 pub spec fn Bundle.is_true_of(self, count: Count, stacks: [Stack]) -> Bool {
   @route.round < count.rounds.size
@@ -78,7 +86,7 @@ pub spec fn Bundle.is_true_of(self, count: Count, stacks: [Stack]) -> Bool {
       } else {
         count.rounds[@route.round - 1].outcome.eliminated()
       })
-    and @ballots == ballots_of(stacks.filter(stack => @route.is_taken_by(count, stack)))
+    and @ballots == size_of(count, stacks, @route)
 }
 
 // Keeps just the ballots that are in one bundle.
@@ -160,11 +168,80 @@ pub fn arrivals(count: Count, stacks: [Stack], pile: Pile, through: Size) -> Lis
 
 // The bundles that a candidate's pile was split into, largest first, with any exhausted ones last.
 pub fn departures(count: Count, stacks: [Stack], id: Id) -> List<Bundle> {
+  // They add up to exactly what the candidate had on going out, and nothing leaves anyone else.
+  claim match count.elimination_of(id) {
+    some(last) =>
+      result.sum(bundle => bundle.ballots) == held_by(count, stacks, :candidate(id), last)
+    none => result.is_empty()
+  }
+
+  claim every bundle in result { bundle.from == id and bundle.is_true_of(count, stacks) }
+
   round = (count.elimination_of(id) else return []) + 1
-  count.rounds[round].tally.piles()
-    .map(to => bundle_on(count, stacks, Route { round, to }))
-    .filter(bundle => bundle.ballots > 0)
-    .sorted_by(bundle => (bundle.route.to == :exhausted, -bundle.ballots))
+  piles = count.rounds[round].tally.piles()
+  proof all_move_on(count, stacks, round, id, piles)
+  bundles = piles.map(to => bundle_on(count, stacks, Route { round, to }))
+  prove every i in 0..piles.size {
+    bundles[i].ballots == size_of(count, stacks, Route { round, to: piles[i] })
+  }
+
+  prove bundles.sum(bundle => bundle.ballots)
+    == piles.sum(to => size_of(count, stacks, Route { round, to }))
+  prove every bundle in bundles { bundle.ballots >= 0 }
+  moving = bundles.filter(bundle => bundle.ballots > 0)
+  prove moving.sum(bundle => bundle.ballots) == bundles.sum(bundle => bundle.ballots)
+  prove moving.sum(bundle => bundle.ballots) == held_by(count, stacks, :candidate(id), round - 1)
+  moving.sorted_by(bundle => (bundle.route.to == :exhausted, -bundle.ballots))
+}
+
+// Each of a loser's ballots takes exactly one of the routes into the next round.
+proof fn all_move_on(count: Count, stacks: [Stack], round: Size, loser: Id, piles: [Pile]) {
+  require 0 < round < count.rounds.size and count.rounds[round - 1].outcome.eliminated() == loser
+  require every pile: Pile {
+    piles.has(pile) == is_open(pile, count.rounds[round].tally.standing)
+  }
+
+  require every i, a in piles {
+    every j, b in piles { i == j or a != b }
+  }
+
+  claim piles.sum(to => size_of(count, stacks, Route { round, to }))
+    == held_by(count, stacks, :candidate(loser), round - 1)
+
+  prove every stack in stacks {
+    piles.sum(to => share_of(count, stack, Route { round, to }))
+      == held_by(count, [stack], :candidate(loser), round - 1)
+  } by {
+    one_moves_on(count, stack, round, loser, piles)
+  }
+
+  sum_by_rows_or_columns(
+    piles,
+    stacks,
+    (to, stack) => share_of(count, stack, Route { round, to }),
+    to => size_of(count, stacks, Route { round, to }),
+    stack => held_by(count, [stack], :candidate(loser), round - 1),
+  )
+}
+
+proof fn one_moves_on(count: Count, stack: Stack, round: Size, loser: Id, piles: [Pile]) {
+  require 0 < round < count.rounds.size and count.rounds[round - 1].outcome.eliminated() == loser
+  require every i, a in piles {
+    every j, b in piles { i == j or a != b }
+  }
+
+  claim piles.sum(to => share_of(count, stack, Route { round, to }))
+    == if piles.has(pile_in(count, round, stack))
+        and pile_in(count, round - 1, stack) == :candidate(loser) {
+          Int(stack.ballots)
+        } else {
+          0
+        }
+
+  stays_put(count, round, stack, pile_in(count, round, stack))
+  if piles.size > 0 {
+    one_moves_on(count, stack, round, loser, piles[..piles.size - 1])
+  }
 }
 
 // What one choice on a ballot came to. A choice is `skipped` if that candidate had already gone

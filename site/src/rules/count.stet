@@ -1,5 +1,5 @@
 // The whole count, round by round.
-import ./ballots { Id, Pile, Stack, ballots_of, total }
+import ./ballots { Id, Pile, Stack, are_distinct, ballots_of, total }
 import ./outcome { Decision, Outcome, Tie, has_majority }
 import ./tally { Tally }
 
@@ -15,6 +15,7 @@ pub type Count { pub readonly stacks: List<Stack>, pub readonly rounds: List<Rou
   }
   // Each ballot counts for its highest choice who is still standing.
   claim every round in @rounds { round.tally.is_count_of(@stacks) }
+  claim every round in @rounds { are_distinct(round.tally.standing) }
   // Each round ends as its own figures say.
   claim every number, round in @rounds { round.outcome.fits(number, round.tally) }
   // One candidate leaves at the end of each round, and nobody comes back.
@@ -31,6 +32,7 @@ pub spec fn Round.leads_to(self, next_standing: [Id]) -> Bool {
 
 // Returns none if there's nothing to count.
 pub fn Count.of(candidates: [Id], entered: [Stack], decisions: [Decision]) -> Count? {
+  proved require are_distinct(candidates)
   require entered.all(stack => stack.ranking.all(id => candidates.has(id)))
   claim (result is none) == entered.all(stack => not stack.is_valid())
   claim if result is some(count) {
@@ -51,6 +53,7 @@ pub fn Count.of(candidates: [Id], entered: [Stack], decisions: [Decision]) -> Co
   var rounds = List<Round>(), standing = candidates.list()
   loop {
     invariant every id in standing { candidates.has(id) }
+    invariant are_distinct(standing)
     invariant if rounds.is_empty() {
       standing == candidates
     } else {

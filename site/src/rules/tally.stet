@@ -33,6 +33,9 @@ pub fn Tally.of(stacks: [Stack], standing: [Id]) -> Tally {
 pub fn Tally.piles(self) -> List<Pile> { @standing.map(id => Pile.candidate(id)) + [:exhausted] }
 
 pub fn Tally.size_of(self, pile: Pile) -> Int {
+  claim every id: Id { pile != :candidate(id) or result == @votes[id] }
+  claim pile != :exhausted or result == @exhausted
+
   match pile {
     :candidate(id) => @votes[id]
     :exhausted => @exhausted
