@@ -1,5 +1,5 @@
 // The whole count, round by round.
-import ./ballots { Id, Pile, Stack, are_distinct, ballots_of, total }
+import ./ballots { Id, Pile, Stack, are_distinct, ballots_in, ballots_of, pile_for, total }
 import ./outcome { Decision, Outcome, Tie, has_majority }
 import ./tally { Tally }
 
@@ -15,6 +15,8 @@ pub type Count { pub readonly stacks: List<Stack>, pub readonly rounds: List<Rou
   }
   // Each ballot counts for its highest choice who is still standing.
   claim every round in @rounds { round.tally.is_count_of(@stacks) }
+  // The ballots never all run out, so there's always someone left to win.
+  claim every round in @rounds { round.tally.votes.sum() > 0 }
   claim every round in @rounds { are_distinct(round.tally.standing) }
   // Each round ends as its own figures say.
   claim every number, round in @rounds { round.outcome.fits(number, round.tally) }
@@ -34,6 +36,7 @@ pub spec fn Round.leads_to(self, next_standing: [Id]) -> Bool {
 pub fn Count.of(candidates: [Id], entered: [Stack], decisions: [Decision]) -> Count? {
   proved require are_distinct(candidates)
   require entered.all(stack => stack.ranking.all(id => candidates.has(id)))
+  claim terminates
   claim (result is none) == entered.all(stack => not stack.is_valid())
   claim if result is some(count) {
     count.stacks == entered.filter(stack => stack.is_valid())
@@ -52,6 +55,8 @@ pub fn Count.of(candidates: [Id], entered: [Stack], decisions: [Decision]) -> Co
 
   var rounds = List<Round>(), standing = candidates.list()
   loop {
+    decreases standing.size
+    invariant any stack in stacks { pile_for(stack.ranking, standing) != :exhausted }
     invariant every id in standing { candidates.has(id) }
     invariant are_distinct(standing)
     invariant if rounds.is_empty() {
@@ -61,11 +66,27 @@ pub fn Count.of(candidates: [Id], entered: [Stack], decisions: [Decision]) -> Co
     }
 
     tally = Tally.of(stacks, standing)
+    proof some_are_in_play(stacks, standing)
     outcome = Outcome.of(rounds.size, tally, decisions)
     rounds.push(Round { tally, outcome })
     loser = outcome.eliminated() else return Count { stacks, rounds }
+    proof a_rival_has_some(stacks, standing, loser)
     standing.retain(id => id != loser)
   }
+}
+
+proof fn some_are_in_play(stacks: [Stack], standing: [Id]) {
+  claim if any stack in stacks { pile_for(stack.ranking, standing) != :exhausted } {
+    ballots_in(:exhausted, stacks, standing) < ballots_of(stacks)
+  }
+}
+
+proof fn a_rival_has_some(stacks: [Stack], standing: [Id], loser: Id) {
+  claim ballots_in(:candidate(loser), stacks, standing) + ballots_in(:exhausted, stacks, standing)
+      == ballots_of(stacks)
+    or any stack in stacks {
+      pile_for(stack.ranking, standing) is :candidate(rival) and rival != loser
+    }
 }
 
 pub fn Count.valid_ballots(self) -> Int {

@@ -81,7 +81,7 @@ pub spec fn Outcome.heeds(self, decisions: [Decision]) -> Bool {
 }
 
 pub fn Outcome.of(round: Size, tally: Tally, decisions: [Decision]) -> Outcome {
-  require not tally.standing.is_empty()
+  proved require not tally.standing.is_empty()
   claim result.fits(round, tally) and result.heeds(decisions)
 
   // Whatever else happens, nobody goes out while someone with fewer votes stays in.
