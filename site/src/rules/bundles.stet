@@ -249,6 +249,23 @@ proof fn one_moves_on(count: Count, stack: Stack, round: Size, loser: Id, piles:
 pub type Fate = held | skipped | final | unused
 
 pub fn fates(count: Count, stack: Stack) -> List<Fate> {
+  // A choice is said to have counted only if it did, and to be skipped only if it never did.
+  spec standing = count.rounds[count.rounds.size - 1].tally.standing
+  claim result.size == stack.ranking.size
+  claim every rank, id in stack.ranking {
+    has_counted = any round in count.rounds {
+      pile_for(stack.ranking, round.tally.standing) == :candidate(id)
+    }
+
+    is_reached = every higher in 0..rank { not standing.has(stack.ranking[higher]) }
+    match result[rank] {
+      :held => is_reached and has_counted and not standing.has(id)
+      :skipped => is_reached and not has_counted and not standing.has(id)
+      :final => is_reached and standing.has(id)
+      :unused => not is_reached
+    }
+  }
+
   visited = List.filled_by(count.rounds.size, round => pile_in(count, round, stack))
   resting = visited[count.last_round()]
   reached = stack.ranking.find_where(id => resting == :candidate(id)) else stack.ranking.size
@@ -261,6 +278,13 @@ pub fn fates(count: Count, stack: Stack) -> List<Fate> {
 
 // The choices that a ballot passed over on its way into a bundle that carries it.
 pub fn Bundle.skipped_by(self, stack: Stack) -> List<Id> {
+  // It never names someone who could still have had the ballot.
+  claim every standing: List<Id> {
+    if pile_for(stack.ranking, standing) == @route.to {
+      every id in result { not standing.has(id) }
+    }
+  }
+
   sender = @from else return []
   start = (stack.ranking.find(sender) else return []) + 1
   end = stack.ranking.find_where(id => @route.to == :candidate(id)) else stack.ranking.size
