@@ -43,7 +43,7 @@ pub spec fn has_majority(id: Id, tally: Tally) -> Bool {
   tally.standing.has(id) and 2 * tally.votes[id] > tally.votes.sum()
 }
 
-spec fn is_last(id: Id, tally: Tally) -> Bool {
+pub spec fn is_last(id: Id, tally: Tally) -> Bool {
   tally.standing.has(id) and every other in tally.standing { tally.votes[id] <= tally.votes[other] }
 }
 
