@@ -37,6 +37,8 @@ test "Undo and Help have keys" {
   choose(tab, "A crowded field")
   tab.press("ctrl+z")
   expect headline(tab) == "Imani Okafor started second and won"
+  tab.press("ctrl+shift+z")
+  expect headline(tab) == "Cleo Park started third and won"
   tab.press("?")
   expect tab.count(css("dialog")) == 1
   tab.click("Close")

@@ -11,6 +11,15 @@ test "lines give a number and a ranking, and either may be left out" {
     == [([0, 3], 1200), ([1, 2], 2), ([], 3)]
 }
 
+test "a name goes to that candidate, whatever their place in the list" {
+  var contest = field()
+  contest.remove_candidate(0)
+  contest.add_candidate("Di Roy")
+  _ = add_lines(edit contest, "Roy > Núñez > bo lee > Ann")
+  expect contest.stacks()[0].ranking.map(id => contest.name_of(id))
+    == ["Di Roy", "Cy Núñez", "Bo Lee", "Ann"]
+}
+
 test "one bad line is named, and nothing is added" {
   for (line, message) in [
     ("2: Dee", "No candidate is called “Dee”."),

@@ -24,6 +24,42 @@ test "a tie pauses the count, with nobody chosen" {
   expect tab.texts(css(".ledger dd")) == ["386", "+ 4", "= 390"]
 }
 
+test "a paused count says who is tied, and calls nobody finished" {
+  tab = open_tie()
+  expect tab.has_text(
+    css("#explanation"),
+    "Cormorant and Dauntless are tied for last in round 2, with 79 votes each.",
+  )
+  expect tab.texts(css(".story")) == [
+    "It takes 194 votes to win, and nobody has that. Cormorant and Dauntless have 79 each. "
+      + "The votes can't separate them, so someone has to decide.",
+  ]
+
+  for (name, ending) in [("Dauntless", "Tied for last"), ("Bluebell", "Still standing")] {
+    tab.click(css(".chip", text: name))
+    expect tab.texts(css(".ending")) == [ending]
+  }
+
+  tab.press_in("88 first choices for Bluebell", "enter")
+  expect tab.is_visible("Where they are at the pause")
+}
+
+test "the rounds tell of the decision, and of the win that it led to" {
+  tab = open_tie()
+  decide(tab, "Cormorant")
+
+  // Dauntless has 67 + 12 + 52 + 50, and Albatross 94 + 38 + 38.
+  expect tab.texts(css(".story")) == ["It takes 176 votes to win, and Dauntless has 181."]
+  tab.click("Round 2")
+  expect tab.texts(css(".story")) == [
+    "It takes 194 votes to win, and nobody has that. Cormorant and Dauntless tied for last with "
+      + "79 each, and a recorded decision settled it.",
+  ]
+
+  tab.click("Dauntless")
+  expect tab.texts(css(".history small")) == ["fourth", "joint third", "second", "first"]
+}
+
 test "a decision needs a candidate and a reason" {
   tab = open_tie()
   tab.click("Record decision")
