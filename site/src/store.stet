@@ -51,12 +51,16 @@ pub fn open(other: Contest) {
   toasts.show("Opened “{other.title}”. Undo brings back the one before.")
 }
 
+// Undo and Redo replace the whole contest, so they first look for a change from another tab that
+// this one hasn't been told of yet. Finding one clears the history.
 pub fn undo() {
+  @saved.read_again()
   var restored = copy @contest
   if @history.undo(edit restored) { @saved.set(restored) }
 }
 
 pub fn redo() {
+  @saved.read_again()
   var restored = copy @contest
   if @history.redo(edit restored) { @saved.set(restored) }
 }

@@ -1,4 +1,4 @@
-import test_tabs { css, open_tab, wait }
+import test_tabs { BrowserTab, css, open_tab, wait }
 import ./steps { choose, headline, paste, start_contest }
 
 with test_tabs
@@ -73,10 +73,75 @@ test "ballots that someone has entered aren't replaced without asking" {
   expect headline(tab) == "Cleo Park started third and won"
 }
 
+test "corrections to an example aren't replaced without asking either" {
+  tab = open_tab("/")
+  tab.click("Enter ballots")
+  paste(tab, "1: Hale")
+  choose(tab, "A crowded field")
+  tab.click("Cancel")
+  expect tab.texts(css("#totals")) == ["12,001 valid ballots, and 46 blank set aside"]
+}
+
+test "Undo goes back a change at a time, and leaves out one that changed nothing" {
+  tab = open_tab("/")
+  start_contest(tab, ["Ann", "Bo"])
+  for lines in ["1: Ann", "2: Bo"] { paste(tab, lines) }
+  tab.type("Name of Bo", "Bo ")
+  tab.press("enter")
+  for (step, total) in [
+    ("Undo", "1 valid ballot"), ("Undo", "0 valid ballots"), ("Redo", "1 valid ballot"),
+  ] {
+    tab.click(step)
+    expect tab.texts(css("#totals")) == [total]
+  }
+
+  paste(tab, "4: Bo")
+  expect tab.texts(css("#totals")) == ["5 valid ballots"] and tab.is_disabled("Redo")
+}
+
+// Ann's ballot is added here, and then two for Bo in another tab, which this one hasn't heard of.
+// There's a change to undo, and one to redo.
+fn open_out_of_date_tab() -> BrowserTab {
+  tab = open_tab("/")
+  start_contest(tab, ["Ann", "Bo"])
+  for lines in ["1: Ann", "8: Ann"] { paste(tab, lines) }
+  tab.click("Undo")
+  text = tab.stored(:local, "contest") else panic("the contest is saved")
+  tab.store(:local, "contest", text.replace("[[0],1]", "[[0],1],[[1],2]"), is_heard: false)
+  tab
+}
+
+test "ballots that two tabs add at the same time are all kept, even by Undo" {
+  tab = open_out_of_date_tab()
+  paste(tab, "4: Ann")
+  expect tab.texts(css("#totals")) == ["7 valid ballots"]
+  tab.click("Undo")
+  expect tab.texts(css("#totals")) == ["3 valid ballots"] and tab.is_disabled("Undo")
+}
+
+test "Undo and Redo don't erase ballots from a tab that they haven't heard from yet" {
+  tab = open_out_of_date_tab()
+  tab.click(each("Undo", "Redo"))
+  tab.reload()
+  tab.click("Enter ballots")
+  expect tab.texts(css("#totals")) == ["3 valid ballots"]
+}
+
 test "when storage is full, the page says so and goes on counting" {
   tab = open_tab("/")
   tab.set_storage_full(true)
   choose(tab, "A crowded field")
   expect headline(tab) == "Cleo Park started third and won"
   expect tab.screen().contains("be saved")
+}
+
+test "changes that couldn't be saved can still be undone and redone" {
+  tab = open_tab("/")
+  start_contest(tab, ["Ann"])
+  tab.set_storage_full(true)
+  for lines in ["1: Ann", "2: Ann"] { paste(tab, lines) }
+  for (step, total) in [("Undo", "1 valid ballot"), ("Redo", "3 valid ballots")] {
+    tab.click(step)
+    expect tab.texts(css("#totals")) == [total]
+  }
 }
