@@ -185,11 +185,31 @@ fn Contest.unused_id(self) -> Id? {
 }
 
 pub fn Contest.add_candidate(edit self, typed: Str) {
+  claim identical(self, Contest { ..old self, candidates: @candidates })
+  claim if fails {
+    @candidates == old @candidates
+  } else {
+    @candidates.last() is some(added)
+      and added.name == unicode.trim(typed)
+      and @candidates == old @candidates + [added]
+  }
+
   id = @unused_id() else fail Refusal.field_full
   @candidates.push(Candidate { id, name: @checked_name(id, typed) })
 }
 
 pub fn Contest.rename(edit self, id: Id, typed: Str) {
+  // Nobody's votes end up under someone else's name.
+  claim identical(self, Contest { ..old self, candidates: @candidates })
+  claim @candidates.size == old @candidates.size
+  claim every at, was in old @candidates {
+    if succeeds and was.id == id {
+      @candidates[at].id == id and @candidates[at].name == unicode.trim(typed)
+    } else {
+      @candidates[at] == was
+    }
+  }
+
   at = @candidates.find_where(candidate => candidate.id == id) else fail Refusal.no_such_person
   @candidates[at].name = @checked_name(id, typed)
 }

@@ -47,7 +47,7 @@ pub fn Tally.in_play(self) -> Int { @votes.sum() }
 
 // The fewest votes that are more than half of the ballots in play.
 pub fn Tally.majority(self) -> Int {
-  claim if @in_play() >= 0 { 2 * result > @in_play() and 2 * (result - 1) <= @in_play() }
+  claim 2 * result > @votes.sum() and 2 * (result - 1) <= @votes.sum()
 
   @in_play() / 2 + 1
 }
