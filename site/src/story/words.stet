@@ -52,3 +52,14 @@ pub fn place(tally: Tally, id: Id) -> Text {
 }
 
 expect counted(1, "ballot") == "1 ballot" and counted(1200, "ballot") == "1,200 ballots"
+
+test "each of ten places has its own word" {
+  tally = Tally {
+    standing: List.filled_by(10, id => Id(id)),
+    votes: List.filled_by(10, id => 20 - id),
+    exhausted: 0,
+  }
+
+  expect tally.standing.map(id => place(tally, id)).join(" ")
+    == "first second third fourth fifth sixth seventh eighth ninth tenth"
+}

@@ -62,6 +62,25 @@ fn expect_piles(tab: BrowserTab, hand: HandCount, round: Int) {
   expect tab.texts(css(".ledger dd")) == ["{valid - exhausted}", "+ {exhausted}", "= {valid}"]
 }
 
+fn expect_table(tab: BrowserTab, hand: HandCount) {
+  rounds = hand.out.size + 1
+  rows = tab.texts(css(".figures tbody :is(td, th)"))
+    .chunks(rounds + 1)
+    .list()
+    .map(cells => cells.list())
+  for name in hand.names + [ran_out] {
+    expect rows.has(
+      [name] + List.filled_by(rounds, round => {
+        if hand.out[..round].has(name) { return "out" }
+        gain = if round == 0 { 0 } else { hand.moved(round - 1, name).size }
+        "{if gain == 0 { "" } else { "+{gain} " }}{hand.pile(name, round).size}"
+      })
+    )
+  }
+
+  expect tab.texts(css(".figures .total")) == List.filled(rounds, "{hand.papers.size}")
+}
+
 fn expect_transfers(tab: BrowserTab, hand: HandCount, round: Int) {
   expect tab.texts(css(".panel h2")) == ["{hand.out[round]} is eliminated"]
   expect tab.texts(css(".panel blockquote")).join("")
@@ -100,6 +119,7 @@ test "the page agrees with a count done paper by paper, through every tie" {
   var rng = random.new(each(0..12))
   var (tab, hand) = open_random_contest(edit rng)
   count_to_the_end(tab, edit hand, edit rng)
+  expect_table(tab, hand)
   expect_piles(tab, hand, hand.out.size)
   for round in 0..hand.out.size {
     tab.click("Round {round + 1}")
