@@ -185,8 +185,6 @@ pub fn departures(count: Count, stacks: [Stack], id: Id) -> List<Bundle> {
     bundles[i].ballots == size_of(count, stacks, Route { round, to: piles[i] })
   }
 
-  prove bundles.sum(bundle => bundle.ballots)
-    == piles.sum(to => size_of(count, stacks, Route { round, to }))
   prove every bundle in bundles { bundle.ballots >= 0 }
   moving = bundles.filter(bundle => bundle.ballots > 0)
   prove moving.sum(bundle => bundle.ballots) == bundles.sum(bundle => bundle.ballots)

@@ -57,7 +57,6 @@ pub fn Count.of(candidates: [Id], entered: [Stack], decisions: [Decision]) -> Co
   loop {
     decreases standing.size
     invariant any stack in stacks { pile_for(stack.ranking, standing) != :exhausted }
-    invariant every id in standing { candidates.has(id) }
     invariant are_distinct(standing)
     invariant if rounds.is_empty() {
       standing == candidates

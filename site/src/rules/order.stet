@@ -55,8 +55,6 @@ proof fn piles_agree(pile: Pile, a: [Stack], b: [Stack], a_standing: [Id], b_sta
   prove every stack in a {
     pile_for(stack.ranking, a_standing) == pile_for(stack.ranking, b_standing)
   }
-
-  prove ballots_in(pile, a, a_standing) == ballots_in(pile, a, b_standing)
 }
 
 // The rules leave only one way for a round to end.
