@@ -49,39 +49,83 @@ Where it's silent, the page decides as follows.
   that ranks someone twice is refused.
 - Removing a candidate strikes them from every ballot, and drops the decisions on their ties.
 - A contest has up to 10 candidates, and up to 10,000,000 ballots can be marked the same way.
+- A title has up to 80 characters, a name up to 40 with no `>`, and a decision's reason up to 200.
+  Each has to show something. Two names can't differ only in case, extra spaces or invisible
+  characters. Look-alike letters, such as a Latin and a Cyrillic a, still count as different.
+- A file that breaks one of these rules is refused, and the page says why. An earlier version let
+  such titles, names and reasons in. If the browser holds a contest that has one, it's kept and
+  counted as it was, under a warning, until it's corrected.
+- Undo and Redo never erase a change that another tab has saved. A browser has no lock on its
+  storage, though, so if two tabs save within a few milliseconds, one change may be lost.
 
 ## What's proved
 
-These hold for every count that the code in site/src/rules returns.
+The proofs are of the code in site/src/rules, for calls that return. They stop at the values that it
+hands to the page, and don't say what's drawn, or that a button calls the right rule.
 
+**The count**
+
+- It has every candidate and every ballot that was entered, apart from blank ones. Valid and blank
+  ballots add up to all that were entered.
 - In every round, votes plus exhausted ballots equal the valid ballots.
 - Each ballot counts for its highest choice who is still standing, and is exhausted only if it has
   none. Ballots leave only the candidate who has just gone out, and never go to one who is out.
-- A winner has a majority of the ballots in play, and nobody is eliminated once someone has one.
-  Nobody goes out while someone with fewer votes stays in.
-- If nobody has a majority and last place is shared, the count pauses unless there's a decision for
-  that very tie, and then it eliminates the candidate named there. A contest never has two
-  decisions for one tie.
-- The bundles that arrive at a candidate add up to exactly their votes.
-- Following a bundle keeps the rankings whose ballots were in it, and no others.
-- A paste that's refused changes nothing.
+- The winner is whoever has a majority of the ballots in play in the last round, and nobody is
+  eliminated once someone has one. Nobody goes out while someone with fewer votes stays in.
+- It can't go on forever, or run out of candidates or of ballots in play. It stops with a winner, or
+  else with the tie that's waiting for a decision.
+
+**Ties**
+
+- If nobody has a majority and last place is shared, the count pauses and nobody goes out, unless
+  there's a decision for that very tie. Then it eliminates the candidate named there.
+- Listing the candidates, the ballots or the decisions in another order changes no round's outcome.
+- Drawing lots is one draw, in which each tied candidate has one lot. That the browser's random
+  numbers are fair is taken on trust.
+- A decision is recorded only for the tie that's waiting, and only with a reason that isn't blank.
+  No edit gives one tie two decisions.
+- Withdrawing a decision keeps every other. The only other edit that drops any is removing a
+  candidate, which drops just those on their ties.
+
+**Bundles**
+
+- The bundles that arrive at a candidate add up to exactly their votes, and so do those that leave
+  one who goes out. Each has the right sender and number of ballots.
+- Following a bundle keeps the ballots that were in it, once each, and no others.
+- Each choice on a ballot is rightly marked as counted, skipped or never needed. A bundle is never
+  said to have skipped someone who was still standing.
+
+**Entering a contest**
+
+- Adding, correcting or removing a stack of ballots changes no other. Adding or renaming a candidate
+  changes nobody else, and no ballot. Removing a candidate leaves the number of ballots as it was.
+- A paste adds as many ballots as it reports, and one that's refused changes nothing.
+- A file is opened only if its title, names and reasons are within the limits above, none is blank
+  and no two names are the same. No edit of such a contest breaks that.
+
+## What's checked as the page runs
+
+- A saved or opened contest is refused if its ballots or decisions don't fit its candidates, or if
+  it has two decisions for one tie.
+- An index or a sum that's out of range stops with an error, and doesn't give a wrong figure. It
+  isn't proved that this never happens.
 
 ## What's only tested
 
-- That the count always comes to an end, and that it's given the ballots that were entered. It's
-  compared with a slow count done paper by paper, and with the same lists in another order.
-- That the bundles leaving a candidate add up to their votes, and which choices are called skipped.
-- Reading pasted ballots, removing candidates, saving, files and Undo. A saved or opened contest is
-  checked as it's read, and refused if its ballots or decisions don't fit its candidates.
-- Everything that's drawn or put into words. Page tests read back the figures, and compare them with
-  answers that were worked out separately. The largest contest tried has 10 candidates and a few
-  thousand different rankings.
+- Which texts show nothing, which names look alike, and that a good title, name or reason is taken.
+- Which ballots a pasted line stands for, the rankings that are left when a candidate is removed,
+  and that a bundle's note names everyone it skipped.
+- Saving, downloading, Undo, two tabs, and asking before a contest is replaced.
+- Everything that's drawn or put into words, and what each control does. Page tests read back the
+  figures, and compare them with answers that were worked out separately. Twelve random contests are
+  taken through their ties on the page, and compared with a count done paper by paper. The largest
+  contest tried has 10 candidates and a few thousand different rankings.
 
 ## The code
 
 | In site/src | What it has |
 |-|-|
-| rules/ | The count, its bundles and the contest, with their claims |
+| rules/ | The count, its bundles, the contest and its files, with their claims |
 | drawing/ | The geometry of the two drawings |
 | story/ | The sentences |
 | store.stet, focus.stet | What's saved, and what's being looked at |
