@@ -112,7 +112,8 @@ hands to the page, and don't say what's drawn, or that a button calls the right 
 
 ## What's only tested
 
-- Which texts show nothing, which names look alike, and that a good title, name or reason is taken.
+- Which texts show nothing, which names look alike, that the limits on length are the ones above,
+  and that a good title, name or reason is taken.
 - Which ballots a pasted line stands for, the rankings that are left when a candidate is removed,
   and that a bundle's note names everyone it skipped.
 - Saving, downloading, Undo, two tabs, and asking before a contest is replaced.
