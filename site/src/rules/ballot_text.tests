@@ -1,7 +1,18 @@
-fn field() -> Contest {
+import json
+
+fn contest_of(names: [Str]) -> Contest {
   var contest = Contest("Test")
-  for name in ["Ann Lee", "Bo Lee", "Ann", "Cy Núñez"] { contest.add_candidate(name) }
+  for name in names { contest.add_candidate(name) }
   contest
+}
+
+fn field() -> Contest { contest_of(["Ann Lee", "Bo Lee", "Ann", "Cy Núñez"]) }
+
+// What a line adds to a contest that has no ballots, or none if it's refused.
+fn pasted(take contest: Contest, line: Str) -> (Int, List<Id>)? {
+  _ = add_lines(edit contest, line) catch _ { return none }
+  stack = contest.stacks()[0]
+  (Int(stack.ballots), stack.ranking)
 }
 
 test "lines give a number and a ranking, and either may be left out" {
@@ -18,6 +29,18 @@ test "a name goes to that candidate, whatever their place in the list" {
   _ = add_lines(edit contest, "Roy > Núñez > bo lee > Ann")
   expect contest.stacks()[0].ranking.map(id => contest.name_of(id))
     == ["Di Roy", "Cy Núñez", "Bo Lee", "Ann"]
+}
+
+test "a name is matched as it looks, and never given to a rival" {
+  expect pasted(contest_of(["Ann\u{200b}", "Ann Lee"]), "5: Ann") == (5, [0])
+  expect pasted(contest_of(["Ann  Lee", "Bo"]), "5: Ann Lee") == (5, [0])
+  expect pasted(contest_of(["Ann\u{a0}Lee", "Bo Lee"]), "5: Lee") is none
+  expect pasted(contest_of(["Ann Lee, Jr.", "Bo Lee"]), "5: Lee") is none
+}
+
+test "where an earlier version let two share a name, the first in the list doesn't get the ballots" {
+  saved = json.encode(contest_of(["Ann", "Bo"])).replace("Bo", "ANN")
+  expect pasted(json.decode<Contest>(saved), "5: ANN") is none
 }
 
 test "one bad line is named, and nothing is added" {
