@@ -43,6 +43,46 @@ test "where an earlier version let two share a name, the first in the list doesn
   expect pasted(json.decode<Contest>(saved), "5: ANN") is none
 }
 
+type Word = ann | bo | lee | roy
+
+// The ways of writing some words that a reader can't tell apart.
+table Spelling | gap: Str  | end: Str {
+  plain        | " "       | ""
+  doubled      | "  "      | ""
+  no_break     | "\u{a0}"  | ""
+  hidden       | "\u{ad} " | "\u{200b}"
+}
+
+fn Spelling.of(self, words: [Text]) -> Text { words.join(@gap) + @end }
+
+type Person { first: Word, last: Word?, has_comma: Bool, spelling: Spelling }
+
+fn Person.words(self) -> List<Text> {
+  last = @last else return [Text(@first.name)]
+  ["{@first.name}{if @has_comma { "," } else { "" }}", Text(last.name)]
+}
+
+test "a pasted name goes to whoever a reader would take it for" (
+  people: List<Person>,
+  typed: Person,
+) {
+  var contest = Contest("Test"), running = List<Person>()
+  for person in people {
+    contest.add_candidate(unicode.upper(person.spelling.of(person.words()))) catch _ { continue }
+    running.push(person)
+  }
+
+  whole = running.filter(it => it.words() == typed.words())
+  partly =
+    running.filter(it => typed.last is none and (it.first == typed.first or it.last == typed.first))
+  meant = match (if whole.is_empty() { partly } else { whole })[..] {
+    [only] => running.find(only)
+    else => none
+  }
+
+  expect pasted(contest, typed.spelling.of(typed.words())) == meant.map(at => (1, [Id(at)].list()))
+}
+
 test "one bad line is named, and nothing is added" {
   for (line, message) in [
     ("2: Dee", "No candidate is called “Dee”."),
