@@ -1,7 +1,8 @@
 // Ballots as people type or paste them, with a line such as "120: Okafor > Reyes" for each stack.
 import unicode
 import ./ballots { Id, StackSize }
-import ./contest { Contest, Refusal }
+import ./contest { Candidate, Contest, Refusal }
+import ./labels { look_of }
 
 pub data Problem { message: Text }
 pub data BadLine { number: Int, message: Text }
@@ -12,10 +13,11 @@ pub fn add_lines(edit contest: Contest, text: Str) -> Int {
   claim if succeeds { contest.all_ballots() == old contest.all_ballots() + result }
   claim contest.candidates == old contest.candidates and contest.decisions == old contest.decisions
 
+  roll = contest.candidates.map(Entry.of)
   var updated = contest, added = 0
   for index, line in text.lines() {
     if unicode.trim(line).is_empty() { continue }
-    added += add_line(edit updated, line) catch e {
+    added += add_line(edit updated, roll, line) catch e {
       message = match e {
         Problem(problem) => problem.message
         Refusal(refusal) => Text(refusal.message)
@@ -29,11 +31,11 @@ pub fn add_lines(edit contest: Contest, text: Str) -> Int {
   added
 }
 
-fn add_line(edit contest: Contest, line: Str) -> Int {
+fn add_line(edit contest: Contest, roll: [Entry], line: Str) -> Int {
   (size, choices) = split_size(line)
   var ranking = List<Id>()
   if not unicode.trim(choices).is_empty() {
-    for name in choices.split('>') { ranking.push(find_candidate(contest, unicode.trim(name))) }
+    for name in choices.split('>') { ranking.push(find_candidate(roll, unicode.trim(name))) }
   }
 
   contest.add_ballots(ranking, size)
@@ -54,19 +56,29 @@ fn split_size(line: Str) -> (StackSize, Str) {
   fail Problem { message: "“{written}” isn't a whole number from 1 to 10,000,000." }
 }
 
-// One word of a name is enough, if it fits only one candidate.
-fn find_candidate(contest: Contest, name: Str) -> Id {
+// A candidate, with the look of their name and of each word in it.
+data Entry { id: Id, name: Text, look: Text, words: List<Text> }
+
+// A word counts with or without the punctuation around it, so "Lee" fits "Ann Lee, Jr.".
+fn Entry.of(candidate: Candidate) -> Entry {
+  look = look_of(candidate.name)
+  written = unicode.words(look).map(word => Text(word))
+  bare = written.map(word => Text(unicode.trim_where(word, unicode.is_punctuation_or_symbol)))
+  words = (written + bare).filter(word => not word.is_empty())
+  Entry { id: candidate.id, name: candidate.name, look, words }
+}
+
+// Those whose whole name this is, or else those who have it as one word of theirs.
+fn called(roll: [Entry], name: Str) -> List<Entry> {
+  look = look_of(name)
+  whole = roll.filter(entry => entry.look == look)
+  if whole.is_empty() { roll.filter(entry => entry.words.has(look)) } else { whole }
+}
+
+fn find_candidate(roll: [Entry], name: Str) -> Id {
   if name.is_empty() { fail Problem { message: "A name is missing beside a “>”." } }
 
-  key = unicode.name_key(name)
-  if contest.candidates.first_where(it => unicode.name_key(it.name) == key) is some(exact) {
-    return exact.id
-  }
-
-  matches = contest.candidates.filter(it => {
-    it.name.words().list().any(word => unicode.name_key(word) == key)
-  })
-
+  matches = called(roll, name)
   match matches[..] {
     [only] => only.id
     [] => fail Problem { message: "No candidate is called “{name}”." }
