@@ -83,6 +83,18 @@ test "a pasted name goes to whoever a reader would take it for" (
   expect pasted(contest, typed.spelling.of(typed.words())) == meant.map(at => (1, [Id(at)].list()))
 }
 
+test "a number in a name isn't taken for a number of ballots" {
+  films = contest_of(["2001: Odyssey", "Alien"])
+  expect pasted(films, "2001: Odyssey > Alien") is none
+  expect pasted(films, "3: 2001: Odyssey > Alien") == (3, [0, 1])
+  expect pasted(films, "Alien > 2001: Odyssey") == (1, [1, 0])
+  expect pasted(contest_of(["9:30", "10:30"]), "9:30 > 10:30") == (1, [0, 1])
+
+  options = contest_of(["Option 1: Park", "Option 2: Pool"])
+  expect pasted(options, "Option 2: Pool") == (1, [1])
+  expect pasted(options, "2: Park") == (2, [0]) and pasted(options, "2:") == (2, [])
+}
+
 test "one bad line is named, and nothing is added" {
   for (line, message) in [
     ("2: Dee", "No candidate is called “Dee”."),
