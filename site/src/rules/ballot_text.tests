@@ -95,6 +95,36 @@ test "a number in a name isn't taken for a number of ballots" {
   expect pasted(options, "2: Park") == (2, [0]) and pasted(options, "2:") == (2, [])
 }
 
+// Names that are made of these are easily mistaken for the start of a line.
+table Piece | text: Str {
+  two       | "2"
+  colon     | ":"
+  numbered  | "2: "
+  word      | "Bo"
+}
+
+type Pieces = List<Piece> where 1 <= it.size <= 3
+
+test "a line adds the ballots that it was written for, whatever the names" (
+  names: List<Pieces>,
+  size: StackSize?,
+) {
+  var contest = Contest("Test")
+  for pieces in names {
+    contest.add_candidate(pieces.map(piece => piece.text).join("")) catch _ { continue }
+  }
+
+  if contest.candidates.is_empty() { return }
+  ranking = contest.candidates.reversed().first_items(2).list()
+  choices = ranking.map(it => it.name).join(" > ")
+  ids = ranking.map(it => it.id)
+
+  // A line may be refused as unclear, but not if its number is one that no name has.
+  line = if size is some(number) { "{number}: {choices}" } else { choices }
+  if pasted(contest, line) is some(added) { expect added == (Int(size else 1), ids) }
+  expect pasted(contest, "3: {choices}") == (3, ids)
+}
+
 test "one bad line is named, and nothing is added" {
   for (line, message) in [
     ("2: Dee", "No candidate is called “Dee”."),
