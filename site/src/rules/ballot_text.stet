@@ -32,7 +32,7 @@ pub fn add_lines(edit contest: Contest, text: Str) -> Int {
 }
 
 fn add_line(edit contest: Contest, roll: [Entry], line: Str) -> Int {
-  (size, choices) = split_size(line)
+  (size, choices) = split_size(roll, line)
   var ranking = List<Id>()
   if not unicode.trim(choices).is_empty() {
     for name in choices.split('>') { ranking.push(find_candidate(roll, unicode.trim(name))) }
@@ -42,29 +42,46 @@ fn add_line(edit contest: Contest, roll: [Entry], line: Str) -> Int {
   size
 }
 
-// A line that doesn't begin with a number is one ballot.
-fn split_size(line: Str) -> (StackSize, Str) {
-  (before, some(choices)) = line.cut(':') else return (1, line)
+// A line that doesn't begin with a number is one ballot. A name can have a number and a colon in it
+// too, as "2001: Odyssey" does, so a line that makes sense both ways is refused.
+fn split_size(roll: [Entry], line: Str) -> (StackSize, Str) {
+  start = line.cut('>').0
+  (before, some(after)) = start.cut(':') else return (1, line)
   if before.bytes.all(byte => not byte.is_digit()) { return (1, line) }
 
   written = unicode.trim(before)
-  number = written.replace(",", "").to_int() else 0
+  size = read_size(written)
+  if not called(roll, start).is_empty() {
+    could_be_number =
+      size is not none and (unicode.trim(after).is_empty() or not called(roll, after).is_empty())
+    if not could_be_number { return (1, line) }
+    message = "“{written}” could be a number of ballots or part of a name. For one ballot, begin "
+      + "with “1: {unicode.trim(start)}”."
+    fail Problem { message }
+  }
+
+  if size is some(ballots) { return (ballots, line[before.size + 1..]) }
+  fail Problem { message: "“{written}” isn't a whole number from 1 to 10,000,000." }
+}
+
+fn read_size(written: Str) -> StackSize? {
+  number = try written.replace(",", "").to_int()
 
   // Commas have to be in their places, so that "1,5" isn't taken for fifteen.
-  is_plain = not written.has(',') or number.with_commas() == written
-  if is_plain and StackSize.of(number) is some(size) { return (size, choices) }
-  fail Problem { message: "“{written}” isn't a whole number from 1 to 10,000,000." }
+  if written.has(',') and number.with_commas() != written { return none }
+  StackSize.of(number)
 }
 
 // A candidate, with the look of their name and of each word in it.
 data Entry { id: Id, name: Text, look: Text, words: List<Text> }
 
-// A word counts with or without the punctuation around it, so "Lee" fits "Ann Lee, Jr.".
+// A word counts with or without the punctuation around it, so "Lee" fits "Ann Lee, Jr.". It never
+// ends in a colon, since "2:" is two blank ballots even if "Option 2: Pool" is running.
 fn Entry.of(candidate: Candidate) -> Entry {
   look = look_of(candidate.name)
   written = unicode.words(look).map(word => Text(word))
   bare = written.map(word => Text(unicode.trim_where(word, unicode.is_punctuation_or_symbol)))
-  words = (written + bare).filter(word => not word.is_empty())
+  words = (written + bare).filter(word => not word.is_empty() and not word.ends_with(":"))
   Entry { id: candidate.id, name: candidate.name, look, words }
 }
 

@@ -84,8 +84,11 @@ test "a pasted name goes to whoever a reader would take it for" (
 }
 
 test "a number in a name isn't taken for a number of ballots" {
-  films = contest_of(["2001: Odyssey", "Alien"])
-  expect pasted(films, "2001: Odyssey > Alien") is none
+  var films = contest_of(["2001: Odyssey", "Alien"])
+  message = "“2001” could be a number of ballots or part of a name. For one ballot, begin with "
+    + "“1: 2001: Odyssey”."
+  expect add_lines(edit films, "2001: Odyssey > Alien") fails BadLine { number: 1, message }
+  expect pasted(films, "1: 2001: Odyssey > Alien") == (1, [0, 1])
   expect pasted(films, "3: 2001: Odyssey > Alien") == (3, [0, 1])
   expect pasted(films, "Alien > 2001: Odyssey") == (1, [1, 0])
   expect pasted(contest_of(["9:30", "10:30"]), "9:30 > 10:30") == (1, [0, 1])
