@@ -82,6 +82,16 @@ test "corrections to an example aren't replaced without asking either" {
   expect tab.texts(css("#totals")) == ["12,001 valid ballots, and 46 blank set aside"]
 }
 
+test "a decision on an example's tie isn't replaced without asking" {
+  tab = open_tab("/")
+  choose(tab, "A tie that decides it")
+  tab.click("Draw lots")
+  choose(tab, "A tie that decides it")
+  tab.click("Cancel")
+  tab.reload()
+  expect tab.texts(css(".log .reason")) == ["Lots drawn at random by this page"]
+}
+
 test "Undo goes back a change at a time, and leaves out one that changed nothing" {
   tab = open_tab("/")
   start_contest(tab, ["Ann", "Bo"])
