@@ -92,6 +92,57 @@ test "a decision on an example's tie isn't replaced without asking" {
   expect tab.texts(css(".log .reason")) == ["Lots drawn at random by this page"]
 }
 
+type Work = title | new_name | new_candidate | no_candidate | more_ballots | no_ballots | decision
+
+// Changes the contest "A tie that decides it" in one way.
+fn Work.do_in(self, tab: BrowserTab) {
+  if self != :decision { tab.click("Enter ballots") }
+  match self {
+    :title => enter(tab, "Contest", "Naming the old ferry")
+    :new_name => enter(tab, "Name of Eider", "Egret")
+    :new_candidate => enter(tab, "New candidate", "Fulmar")
+    :no_candidate => tab.click("Remove Eider")
+    :more_ballots => paste(tab, "Eider")
+    :no_ballots => tab.click("Remove ballots marked Eider")
+    :decision => tab.click("Draw lots")
+  }
+}
+
+fn enter(tab: BrowserTab, field: Str, text: Str) {
+  tab.type(field, text)
+  tab.press("enter")
+}
+
+test "no kind of work is replaced without asking, even by a tab that hasn't heard of it" {
+  tab = open_tab("/")
+  choose(tab, "A tie that decides it")
+  untouched = tab.stored(:local, "contest")
+  Work.all[each(0..Work.all.size)].do_in(tab)
+  changed = tab.stored(:local, "contest")
+  expect changed != untouched
+
+  for is_heard in [true, false] {
+    tab.store(:local, "contest", untouched)
+    wait(1s)
+    tab.store(:local, "contest", changed, is_heard: is_heard)
+    wait(1s)
+    choose(tab, "A crowded field")
+    expect tab.count(css("dialog")) == 1
+    tab.click("Cancel")
+    expect tab.stored(:local, "contest") == changed
+  }
+}
+
+test "an empty contest is replaced without asking only until something is entered" {
+  tab = open_tab("/")
+  start_contest(tab, [])
+  choose(tab, "A crowded field")
+  expect headline(tab) == "Cleo Park started third and won"
+  start_contest(tab, ["Ann"])
+  choose(tab, "A crowded field")
+  expect tab.is_visible("Replace “Untitled contest”?")
+}
+
 test "Undo goes back a change at a time, and leaves out one that changed nothing" {
   tab = open_tab("/")
   start_contest(tab, ["Ann", "Bo"])
