@@ -25,6 +25,13 @@ pub fn Example.contest(self) -> Contest {
   contest
 }
 
+pub fn empty_contest() -> Contest { Contest("Untitled contest") }
+
+// Whether the Contests menu could bring back this very contest.
+pub fn is_on_menu(contest: Contest) -> Bool {
+  contest == empty_contest() or Example.all.any(example => example.contest() == contest)
+}
+
 const comeback_names = "Victor Hale, Imani Okafor, Sofia Reyes, Erik Lind, Jun Tanaka, Mae Brandt"
 const comeback_ballots = """
   2143: Hale

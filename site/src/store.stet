@@ -3,7 +3,7 @@ import storage
 import extra/undo
 import widgets/dialog
 import widgets/toasts
-import ./examples { Example }
+import ./examples { Example, is_on_menu }
 import ./rules/contest { Contest }
 import ./rules/files { flaw_in }
 
@@ -35,13 +35,13 @@ pub fn change<R: Owned, E>(make_change: pure fn(edit Contest) -> R fails E) -> R
   answer
 }
 
-// Undo doesn't outlast a reload, so this asks before it replaces ballots that someone has entered.
+// Undo doesn't outlast a reload, so this asks before it replaces anything that someone has entered.
 pub fn open(other: Contest) {
+  @saved.read_again()
   if other == @contest { return }
-  is_own_work = not @contest.ballots.is_empty()
-    and Example.all.all(example => example.contest().ballots != @contest.ballots)
-  if is_own_work {
-    detail = "This browser keeps one contest. To keep these ballots, first download them from “Enter ballots”."
+  if not is_on_menu(@contest) {
+    detail =
+      "This browser keeps one contest. To keep this one, first download it from “Enter ballots”."
     if not await dialog.confirm("Replace “{@contest.title}”?", detail: detail, accept: "Replace") {
       return
     }

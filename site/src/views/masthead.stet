@@ -3,9 +3,8 @@ import icons { Icon }
 import widgets/menus
 import widgets/tabs
 import ../commands
-import ../examples { Example }
+import ../examples { Example, empty_contest }
 import ../focus { Screen }
-import ../rules/contest { Contest }
 import ../store
 
 pub view Masthead() {
@@ -65,6 +64,6 @@ pub view Masthead() {
 action start_empty() {
   skip if running
 
-  await store.open(Contest("Untitled contest"))
+  await store.open(empty_contest())
   focus.show(:ballots)
 }
