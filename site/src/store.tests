@@ -143,6 +143,19 @@ test "an empty contest is replaced without asking only until something is entere
   expect tab.is_visible("Replace “Untitled contest”?")
 }
 
+test "declining to replace a contest leaves the screen as it was, whatever was asked for" {
+  tab = open_tab("/")
+  choose(tab, "A tie that decides it")
+  tab.click("Draw lots")
+  wait(10s)
+  before = tab.screen()
+  for item in Example.all.map(example => Text(example.label)) + ["New, empty contest"] {
+    choose(tab, item)
+    tab.click("Cancel")
+    expect tab.screen() == before
+  }
+}
+
 test "Undo goes back a change at a time, and leaves out one that changed nothing" {
   tab = open_tab("/")
   start_contest(tab, ["Ann", "Bo"])
