@@ -65,5 +65,7 @@ action start_empty() {
   skip if running
 
   await store.open(empty_contest())
-  focus.show(:ballots)
+
+  // They may have declined to replace the contest.
+  if store.contest == empty_contest() { focus.show(:ballots) }
 }
