@@ -10,6 +10,13 @@ test "a contest lasts through a reload" {
   expect headline(tab) == "Cleo Park started third and won"
 }
 
+// A page test can't kill the browser, so this checks for the one area that outlasts that.
+test "a contest is kept where a crash of the browser can't take it" {
+  tab = open_tab("/")
+  choose(tab, "A crowded field")
+  expect (tab.stored(:unsent, "contest") else "").contains("Millrace Ward")
+}
+
 test "opening a contest can be undone and redone" {
   tab = open_tab("/")
   expect tab.is_disabled("Undo")
