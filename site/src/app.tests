@@ -79,7 +79,7 @@ test "a full field with thousands of rankings adds up in every round" {
   contest = large_contest(5000)
   valid = contest.stacks().sum(stack => Int(stack.ballots)).with_commas()
   tab = open_tab("/")
-  tab.store(:local, "contest", json.encode(contest))
+  tab.store(:unsent, "contest", json.encode(contest))
   tab.reload()
   expect tab.texts(css(".figures .total")) == List.filled(9, valid)
   tab.click(css(".terms li:first-child button"))

@@ -12,15 +12,18 @@ const undo_steps = 100
 
 var history = undo.History<Contest>.new(max_steps: undo_steps)
 
-// Undoing past another tab's change would erase it.
+// Earlier versions kept the contest here. It's only read, and stands in until the first change.
+live earlier = storage.slot("contest", Example.comeback.contest())
+
+// Only this area outlasts a crash of the browser. Undoing past another tab's change would erase it.
 live saved =
-  storage.slot("contest", Example.comeback.contest(), on.outside_change: @history.clear())
+  storage.slot("contest", @earlier.value, area: :unsent, on.outside_change: @history.clear())
 
 pub live contest = @saved.value
 pub live count = @contest.count()
 pub live can_undo = @history.can_undo()
 pub live can_redo = @history.can_redo()
-pub live is_unreadable = @saved.is_unreadable
+pub live is_unreadable = @saved.is_unreadable or (@saved.found is none and @earlier.is_unreadable)
 
 // Only an earlier version of the page could have saved a contest that has one.
 pub live flaw = flaw_in(@contest)

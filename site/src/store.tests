@@ -17,6 +17,21 @@ test "a contest is kept where a crash of the browser can't take it" {
   expect (tab.stored(:unsent, "contest") else "").contains("Millrace Ward")
 }
 
+test "a contest that an earlier version saved is carried on with" {
+  old_tab = open_tab("/", browser: "old")
+  start_contest(old_tab, ["Ann"])
+  paste(old_tab, "3: Ann")
+
+  tab = open_tab("/")
+  tab.store(:local, "contest", old_tab.stored(:unsent, "contest"))
+  tab.reload()
+  tab.click("Enter ballots")
+  paste(tab, "4: Ann")
+  tab.reload()
+  tab.click("Enter ballots")
+  expect tab.texts(css("#totals")) == ["7 valid ballots"]
+}
+
 test "opening a contest can be undone and redone" {
   tab = open_tab("/")
   expect tab.is_disabled("Undo")
@@ -46,9 +61,11 @@ test "a new count drops the bundle that was being followed" {
 
 test "a damaged save is reported" {
   tab = open_tab("/")
-  tab.store(:local, "contest", `{"title":"x","ballots":[[[3],1]]}`)
+  tab.store(each(:unsent, :local), "contest", `{"title":"x","ballots":[[[3],1]]}`)
   tab.reload()
   expect tab.has_text(css(".alert"), "couldn't be read")
+  choose(tab, "A crowded field")
+  expect tab.count(css(".alert")) == 0
 }
 
 test "a save that the forms would refuse is kept, with a warning until it's corrected" {
@@ -123,20 +140,20 @@ fn enter(tab: BrowserTab, field: Str, text: Str) {
 test "no kind of work is replaced without asking, even by a tab that hasn't heard of it" {
   tab = open_tab("/")
   choose(tab, "A tie that decides it")
-  untouched = tab.stored(:local, "contest")
+  untouched = tab.stored(:unsent, "contest")
   Work.all[each(0..Work.all.size)].do_in(tab)
-  changed = tab.stored(:local, "contest")
+  changed = tab.stored(:unsent, "contest")
   expect changed != untouched
 
   for is_heard in [true, false] {
-    tab.store(:local, "contest", untouched)
+    tab.store(:unsent, "contest", untouched)
     wait(1s)
-    tab.store(:local, "contest", changed, is_heard: is_heard)
+    tab.store(:unsent, "contest", changed, is_heard: is_heard)
     wait(1s)
     choose(tab, "A crowded field")
     expect tab.count(css("dialog")) == 1
     tab.click("Cancel")
-    expect tab.stored(:local, "contest") == changed
+    expect tab.stored(:unsent, "contest") == changed
   }
 }
 
@@ -187,8 +204,8 @@ fn open_out_of_date_tab() -> BrowserTab {
   start_contest(tab, ["Ann", "Bo"])
   for lines in ["1: Ann", "8: Ann"] { paste(tab, lines) }
   tab.click("Undo")
-  text = tab.stored(:local, "contest") else panic("the contest is saved")
-  tab.store(:local, "contest", text.replace("[[0],1]", "[[0],1],[[1],2]"), is_heard: false)
+  text = tab.stored(:unsent, "contest") else panic("the contest is saved")
+  tab.store(:unsent, "contest", text.replace("[[0],1]", "[[0],1],[[1],2]"), is_heard: false)
   tab
 }
 

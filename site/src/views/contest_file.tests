@@ -36,7 +36,7 @@ test "a file with no reason for its decision, or one name twice, is refused and 
   choose(tab, "A tie that decides it")
   tab.click("Draw lots")
   tab.click("Enter ballots")
-  saved = tab.stored(:local, "contest") else panic("the contest is saved")
+  saved = tab.stored(:unsent, "contest") else panic("the contest is saved")
   for (good, bad, why) in [
     ("Lots drawn at random by this page", "", "Each decision has to have a reason"),
     ("Dauntless", "cormorant", "Two candidates have the same name."),
@@ -45,7 +45,7 @@ test "a file with no reason for its decision, or one name twice, is refused and 
     tab.type(css("input[type=file]"), "edited.json")
     wait(1s)
     expect tab.texts(css(".toast")).any(it => it.contains("nothing has changed. {why}"))
-    expect tab.stored(:local, "contest") == saved and tab.count(css("dialog")) == 0
+    expect tab.stored(:unsent, "contest") == saved and tab.count(css("dialog")) == 0
   }
 }
 
@@ -53,9 +53,9 @@ test "a decision from any year can be shown" {
   tab = open_tab("/")
   choose(tab, "A tie that decides it")
   tab.click("Draw lots")
-  saved = tab.stored(:local, "contest") else panic("the contest is saved")
+  saved = tab.stored(:unsent, "contest") else panic("the contest is saved")
   expect saved.contains("2027-")
-  tab.store(:local, "contest", saved.replace("2027-", each("0000-", "9999-")))
+  tab.store(:unsent, "contest", saved.replace("2027-", each("0000-", "9999-")))
   tab.reload()
   expect tab.texts(css(".log .reason")) == ["Lots drawn at random by this page"]
 }

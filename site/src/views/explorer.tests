@@ -25,7 +25,7 @@ fn open_random_contest(edit rng: random.Rng) -> (BrowserTab, HandCount) {
   }
 
   tab = open_tab("/")
-  tab.store(:local, "contest", json.encode(contest))
+  tab.store(:unsent, "contest", json.encode(contest))
   tab.reload()
   (tab, HandCount { names: names.sorted(), papers })
 }

@@ -136,15 +136,15 @@ test "whoever is chosen goes out, and the next tie starts with nobody chosen" {
 
 test "two tabs can't both decide one tie" {
   here = open_tie()
-  paused = here.stored(:local, "contest")
+  paused = here.stored(:unsent, "contest")
   decide(here, "Cormorant")
-  decided = here.stored(:local, "contest")
+  decided = here.stored(:unsent, "contest")
 
   // The other tab's decision is saved just before this one's, which hasn't heard of it yet.
-  here.store(:local, "contest", paused)
+  here.store(:unsent, "contest", paused)
   wait(1s)
-  here.store(:local, "contest", decided, is_heard: false)
+  here.store(:unsent, "contest", decided, is_heard: false)
   decide(here, "Dauntless")
   expect here.is_visible("That tie is no longer waiting for a decision.")
-  expect here.stored(:local, "contest") == decided
+  expect here.stored(:unsent, "contest") == decided
 }
