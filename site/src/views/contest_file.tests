@@ -49,6 +49,24 @@ test "a file with no reason for its decision, or one name twice, is refused and 
   }
 }
 
+test "a contest that needs correcting isn't downloaded until its file could be opened again" {
+  tab = open_tab("/")
+  candidates = `[{"id":0,"name":"Ann"},{"id":1,"name":"ANN"}]`
+  tab.store(
+    :local,
+    "contest",
+    `{"title":"Old","ballots":[[[1],7]],"candidates":` + candidates + "}",
+  )
+  tab.reload()
+  tab.click("Enter ballots")
+  tab.click("Download")
+  expect tab.downloads().is_empty()
+  expect tab.has_text(css(".toast"), "Two candidates have the same name.")
+  tab.type("Name of ANN", "Bo")
+  tab.click("Download")
+  expect tab.downloads().size == 1
+}
+
 test "a decision from any year can be shown" {
   tab = open_tab("/")
   choose(tab, "A tie that decides it")
