@@ -1,4 +1,4 @@
-// Reading a contest from a file, which anyone may have edited.
+// Writing a contest to a file, and reading one from a file that anyone may have edited.
 import json
 import ./contest { Contest }
 import ./labels { is_label, look_of, max_name_length, max_reason_length, max_title_length }
@@ -11,6 +11,13 @@ pub table Flaw | message: Str {
   same_names   | "Two candidates have the same name."
   bad_reason   | "Each decision has to have a reason, of up to 200 characters."
   bad_tie      | "A decision is for a tie that no count could have."
+}
+
+pub fn write_contest(contest: Contest) -> Text fails Flaw {
+  // Nobody is given a file that has a flaw for which it would be refused, or denied any other.
+  claim succeeds == contest.is_as_forms_ask()
+
+  json.encode(contest)
 }
 
 pub fn read_contest(text: Str) -> Contest {

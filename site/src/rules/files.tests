@@ -10,7 +10,7 @@ fn decided() -> Contest {
 }
 
 test "a file is read back as the contest that it was made from" {
-  expect read_contest(json.encode(decided())) == decided()
+  expect read_contest(write_contest(decided())) == decided()
 }
 
 test "a file is held to what the forms ask for" {

@@ -1,10 +1,9 @@
 // Takes a contest to another machine, with its decisions, as a file.
 import browser
 import icons { Icon }
-import json
 import uploads
 import widgets/toasts
-import ../rules/files { read_contest }
+import ../rules/files { read_contest, write_contest }
 import ../store
 
 pub view FileButtons() {
@@ -15,11 +14,19 @@ pub view FileButtons() {
   >
     <Icon name={icons.folder_open}/>"Open a file"
   </uploads.FileButton>
-  <button
-    on.click={Files.download(File([json.encode(store.contest)], "{store.contest.title}.json"))}
-  >
-    <Icon name={icons.download}/>"Download"
-  </button>
+  <button on.click={download()}><Icon name={icons.download}/>"Download"</button>
+}
+
+fn download() {
+  text = write_contest(store.contest) catch flaw {
+    toasts.show(
+      "Correct this contest first, or its file couldn't be opened. {flaw.message}",
+      kind: :error,
+    )
+    return
+  }
+
+  Files.download(File([text], "{store.contest.title}.json"))
 }
 
 action open_file(file: File) {
