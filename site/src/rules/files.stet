@@ -17,6 +17,7 @@ pub fn write_contest(contest: Contest) -> Text fails Flaw {
   // Nobody is given a file that has a flaw for which it would be refused, or denied any other.
   claim succeeds == contest.is_as_forms_ask()
 
+  if flaw_in(contest) is some(flaw) { fail flaw }
   json.encode(contest)
 }
 

@@ -63,6 +63,7 @@ test "a contest that needs correcting isn't downloaded until its file could be o
   expect tab.downloads().is_empty()
   expect tab.has_text(css(".toast"), "Two candidates have the same name.")
   tab.type("Name of ANN", "Bo")
+  tab.press("enter")
   tab.click("Download")
   expect tab.downloads().size == 1
 }
