@@ -1,5 +1,5 @@
 import test_tabs { css, open_tab }
-import ../steps { headline, start_contest }
+import ../steps { headline, paste, start_contest }
 
 with test_tabs
 
@@ -18,6 +18,14 @@ test "a name that's taken is refused, and stays in the field to be mended" {
   start_contest(tab, ["Ann", "ann"])
   expect tab.is_visible("Another candidate already has that name.")
   expect tab.value("New candidate") == "ann" and tab.count(css(".pane li input")) == 1
+}
+
+test "no candidate can be mistaken for the exhausted pile" {
+  tab = open_tab("/")
+  start_contest(tab, ["Ann", "Exhausted"])
+  paste(tab, "Ann")
+  tab.click("See the count")
+  expect tab.texts(css(".figures .name")) == ["Ann", "Exhausted"]
 }
 
 test "a candidate can be renamed, but not to nothing" {
