@@ -4,7 +4,8 @@ import unicode
 import ./ballots { Id, Stack, StackSize, ballots_of, max_candidates }
 import ./count { Count }
 import ./labels {
-  is_label, look_of, max_name_length, max_reason_length, max_title_length, shows_nothing,
+  is_label, look_of, looks_like_exhausted, max_name_length, max_reason_length, max_title_length,
+  shows_nothing,
 }
 import ./outcome { Decision, Tie }
 
@@ -51,6 +52,7 @@ pub spec fn Contest.is_as_forms_ask(self) -> Bool {
     and (every a in @candidates {
       is_label(a.name, max_name_length)
         and not a.name.has('>')
+        and not looks_like_exhausted(a.name)
         and every b in @candidates { a.id == b.id or look_of(a.name) != look_of(b.name) }
     })
     and every decision in @decisions {

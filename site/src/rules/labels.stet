@@ -5,6 +5,10 @@ pub const max_title_length = 80
 pub const max_name_length = 40
 pub const max_reason_length = 200
 
+// What the page calls the exhausted pile, in places where it might have named a candidate.
+pub const exhausted_name = "Exhausted"
+pub const ran_out_name = "Ran out of choices"
+
 // Two texts have the same look if they differ only in case, in how many spaces they have between
 // their words, or in characters that can't be seen.
 pub fn look_of(text: Str) -> Text {
@@ -17,6 +21,10 @@ pub fn look_of(text: Str) -> Text {
 }
 
 pub fn shows_nothing(text: Str) -> Bool { text.is_blank() or look_of(text).is_empty() }
+
+pub fn looks_like_exhausted(name: Str) -> Bool {
+  look_of(name) == look_of(exhausted_name) or look_of(name) == look_of(ran_out_name)
+}
 
 // Whether it shows something, and has no more than that many characters.
 pub fn is_label(text: Str, max_length: Int) -> Bool {

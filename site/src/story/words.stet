@@ -2,6 +2,7 @@
 import ../rules/ballots { Id, Pile }
 import ../rules/bundles { Bundle }
 import ../rules/contest { Contest }
+import ../rules/labels { exhausted_name }
 import ../rules/tally { Tally }
 
 pub fn counted(number: Int, noun: Str) -> Text {
@@ -11,7 +12,7 @@ pub fn counted(number: Int, noun: Str) -> Text {
 pub fn pile_name(contest: Contest, pile: Pile) -> Text {
   match pile {
     :candidate(id) => contest.name_of(id)
-    :exhausted => "Exhausted"
+    :exhausted => exhausted_name
   }
 }
 

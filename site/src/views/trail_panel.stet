@@ -1,6 +1,7 @@
 // Says where the followed ballots finished, and how they were marked.
 import ../rules/ballots { total }
 import ../rules/count { Count }
+import ../rules/labels { ran_out_name }
 import ../rules/tally { Tally }
 import ../rules/trail { Trail }
 import ../store
@@ -36,7 +37,7 @@ pub view TrailPanel(count: Count, trail: Trail) {
       <li class="color-{pile_color(pile)}">
         <span class="dot"></span>
         <span>
-          if pile == :exhausted { "Ran out of choices" } else { {pile_name(store.contest, pile)} }
+          if pile == :exhausted { {ran_out_name} } else { {pile_name(store.contest, pile)} }
         </span>
         <small>{percent(ballots, @size)}</small>
         <b>{ballots.with_commas()}</b>
