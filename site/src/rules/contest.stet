@@ -66,6 +66,7 @@ pub table Refusal | message: Str {
   no_name         | "Give the candidate a name."
   long_name       | "Keep the name to 40 characters."
   reserved_mark   | "A name can't have “>” in it, since that separates the choices on a ballot."
+  reserved_name   | "That name is kept for the ballots that have no choice left."
   name_taken      | "Another candidate already has that name."
   field_full      | "A contest can have up to 10 candidates."
   no_such_person  | "That candidate is no longer in the contest."
@@ -170,6 +171,7 @@ fn Contest.checked_name(self, id: Id, typed: Str) -> Name {
   if shows_nothing(name) { fail Refusal.no_name }
   if name.char_count() > max_name_length { fail Refusal.long_name }
   if name.has('>') { fail Refusal.reserved_mark }
+  if looks_like_exhausted(name) { fail Refusal.reserved_name }
   look = look_of(name)
   if @candidates.any(other => other.id != id and look_of(other.name) == look) {
     fail Refusal.name_taken

@@ -37,6 +37,13 @@ test "a name has to show something, and look different from the others" {
   expect contest.add_candidate("é".repeat(40)) succeeds
 }
 
+test "a name can't be one that the page gives to the exhausted pile" {
+  var contest = three_way()
+  expect contest.add_candidate("EXHAUSTED\u{200b}") fails :reserved_name
+  expect contest.rename(0, "ran out  of choices") fails :reserved_name
+  expect contest.add_candidate("Exhausted Parents") succeeds
+}
+
 test "a title is trimmed, and has from 1 to 80 characters" {
   var contest = three_way()
   expect contest.set_title(" \u{200b}") fails :no_title

@@ -21,6 +21,7 @@ test "a file is held to what the forms ask for" {
     ("Cy", "\u{ad}", :bad_name),
     ("Cy", "x".repeat(41), Flaw.bad_name),
     ("Cy", "Cy > Bo", :bad_name),
+    ("Cy", "Exhausted", :pile_name),
     ("Cy", "Bo", :same_names),
     ("Cy", " BO", :same_names),
     ("Cy", "Ann  Lee", :same_names),
