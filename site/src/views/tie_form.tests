@@ -73,6 +73,17 @@ test "a decision needs a candidate and a reason" {
   }
 }
 
+test "a reason that's too long is refused and kept in its field, and isn't recorded cut short" {
+  tab = open_tie()
+  reason = "Both agents agreed to a coin toss. ".repeat(6) + "Dauntless objected."
+  tab.click(role(:radio, "Dauntless"))
+  tab.paste("How it was decided", reason)
+  tab.click("Record decision")
+  expect tab.texts(css(".log .reason")) == []
+  expect tab.screen().contains("Keep the reason to 200 characters.")
+  expect tab.value("How it was decided") == reason
+}
+
 test "the decision is kept, and withdrawing it lets the other one be made" {
   tab = open_tie()
   decide(tab, "Cormorant")
