@@ -1,9 +1,9 @@
 import json
 import random
-import test_tabs { css, open_tab }
+import test_tabs { css, open_tab, role }
 import ./rules/ballots { Id }
 import ./rules/contest { Contest }
-import ./steps { paste, start_contest }
+import ./steps { choose, paste, start_contest }
 
 with test_tabs
 
@@ -40,6 +40,26 @@ test "a double click removes one row, and not the one that takes its place" {
   expect tab.texts(css("#totals")) == ["6 valid ballots"]
   tab.double_click("Remove Ann")
   expect tab.count(css(".line")) == 2
+}
+
+// A browser counts this as two characters.
+const ferry = "🚢"
+
+test "every field saves all of a text that's at its limit, and refuses one that's longer" {
+  (field, limit) =
+    each(("Contest", 80), ("New candidate", 40), ("Name of Eider", 40), ("How it was decided", 200))
+  extra = each(0, 1)
+  tab = open_tab("/")
+  choose(tab, "A tie that decides it")
+  tab.click(role(:radio, "Dauntless"))
+  if field != "How it was decided" { tab.click("Enter ballots") }
+  tab.type(field, "")
+  tab.paste(field, ferry.repeat(limit + extra))
+  tab.press("enter")
+
+  saved = tab.stored(:unsent, "contest") else panic("the contest is saved")
+  expect saved.split_text(ferry).list().size - 1 == if extra == 0 { limit } else { 0 }
+  expect tab.screen().contains("to {limit} characters.") == (extra > 0)
 }
 
 test "the smallest contests can be explored" {
