@@ -1,7 +1,6 @@
 // The contest's title, and who is running.
 import icons { Icon }
 import ../rules/ballots { Id }
-import ../rules/labels { max_title_length }
 import ../store
 
 pub view Candidates() {
@@ -36,7 +35,7 @@ pub view Candidates() {
     <h2>"Candidates"</h2>
     <label>
       "Contest"
-      <input maxlength={max_title_length} value={store.contest.title} on.change={set_title(value)}/>
+      <input value={store.contest.title} on.change={set_title(value)}/>
     </label>
     <ul tabindex="-1">
       for candidate in store.contest.candidates {

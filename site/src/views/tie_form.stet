@@ -5,7 +5,7 @@ import unicode
 import widgets/toasts
 import ../rules/ballots { Id }
 import ../rules/contest { Refusal }
-import ../rules/labels { max_reason_length, shows_nothing }
+import ../rules/labels { shows_nothing }
 import ../rules/outcome { Decision, Tie }
 import ../store
 
@@ -50,7 +50,6 @@ pub view TieForm(tie: Tie) {
       <input
         aria-label="How it was decided"
         placeholder="How it was decided, such as a coin toss"
-        maxlength={max_reason_length}
         value={edit @reason}
       />
       <button class="primary">"Record decision"</button>
