@@ -1,4 +1,5 @@
 import test_tabs { css, open_tab }
+import ../steps { choose }
 
 with test_tabs
 
@@ -52,4 +53,15 @@ test "a bundle from an early round is shown to the end, and the round is kept" {
     and tab.texts(css(".pile-label")).last() == "288 Imani Okafor"
   tab.click("Stop following")
   expect tab.count(css(".later")) > 0 and tab.is_visible("Jun Tanaka is eliminated")
+}
+
+test "while a tie waits, a choice that may yet count isn't called never needed" {
+  tab = open_tab("/")
+  choose(tab, "A tie that decides it")
+  tab.press_in("72 first choices for Cormorant", "enter")
+  tips = [1, 2].map(rank => {
+    tab.attribute(css(".marked > li:first-child li:nth-child({rank})"), "data-tip") else ""
+  })
+
+  expect tips == ["Counted here at the pause", "Not needed so far"]
 }
