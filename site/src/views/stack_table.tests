@@ -1,4 +1,4 @@
-import test_tabs { css, open_tab }
+import test_tabs { BrowserTab, css, open_tab, role }
 import ../steps { choose, headline }
 
 with test_tabs
@@ -44,5 +44,37 @@ test "a decision lapses when its tie changes, and is asked for again" {
     expect tab.count(css(".log li")) == 1 and tab.count(css(".log .badge")) == lapsed
     expect tab.has_text(css(".log small"), "Cormorant and Dauntless had {kept} votes each.")
     tab.click("Undo")
+  }
+}
+
+// The choices that are marked with these words, each as its ballot's row and its rank there.
+fn choices_marked(tab: BrowserTab, words: Str) -> List<(Int, Int)> {
+  var found = List<(Int, Int)>()
+  for row in 1..=tab.count(css("tbody tr")) {
+    for rank in 1..=3 {
+      choice = css("tbody tr:nth-child({row}) li:nth-child({rank})[data-tip*='{words}']")
+      if tab.count(choice) > 0 { found.push((row, rank)) }
+    }
+  }
+
+  found
+}
+
+test "whichever way a tie goes, it makes nothing untrue that was called final" {
+  tab = open_tab("/")
+  choose(tab, "A tie that decides it")
+  tab.click("Enter ballots")
+  verdicts = ["Never needed", "in the last round", "Already out", "went out"]
+  at_pause = verdicts.map(words => choices_marked(tab, words))
+
+  tab.click("See the count")
+  tab.click(role(:radio, each("Cormorant", "Dauntless")))
+  tab.type("How it was decided", "Coin toss")
+  tab.click("Record decision")
+  tab.click("Enter ballots")
+  at_end = verdicts.map(words => choices_marked(tab, words))
+  expect not at_end[0].is_empty() and not at_end[1].is_empty()
+  for i, marked in at_pause {
+    expect marked.filter(choice => not at_end[i].has(choice)) == []
   }
 }
