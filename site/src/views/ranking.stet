@@ -10,7 +10,7 @@ pub view Ranking(count: Count, stack: Stack) {
   <ol class="ranking">
     for rank, id in stack.ranking key id {
       fate = @outcomes[rank]
-      <li class="color-{id} {fate.name}" data-tip={describe(fate)}>
+      <li class="color-{id} {fate.name}" data-tip={describe(fate, count.winner() is none)}>
         {store.contest.name_of(id)}
         if fate == :skipped { <small>" skipped"</small> }
       </li>
@@ -19,9 +19,11 @@ pub view Ranking(count: Count, stack: Stack) {
   </ol>
 }
 
-table describe(fate: Fate) -> Str {
-  :held    => "Counted here until this candidate went out"
-  :skipped => "Already out when the ballot got this far"
-  :final   => "Counted here in the last round"
-  :unused  => "Never needed"
+table describe(fate: Fate, is_paused: Bool) -> Str {
+  :held    | _     => "Counted here until this candidate went out"
+  :skipped | _     => "Already out when the ballot got this far"
+  :final   | false => "Counted here in the last round"
+  :final   | true  => "Counted here at the pause"
+  :unused  | false => "Never needed"
+  :unused  | true  => "Not needed so far"
 }
