@@ -44,3 +44,9 @@ test "Undo and Help have keys" {
   tab.click("Close")
   expect tab.count(css("dialog")) == 0
 }
+
+test "someone with only a keyboard can find out what the marks on a ballot's choices mean" {
+  tab = open_tab("/")
+  tab.press("?")
+  expect tab.texts(css("dialog dd")).has("Never needed")
+}
