@@ -1,5 +1,5 @@
 import test_tabs { css, open_tab, role }
-import ./steps { choose, headline }
+import ./steps { choose, headline, paste }
 
 with test_tabs
 
@@ -49,4 +49,26 @@ test "someone with only a keyboard can find out what the marks on a ballot's cho
   tab = open_tab("/")
   tab.press("?")
   expect tab.texts(css("dialog dd")).has("Never needed")
+}
+
+// A ribbon's tooltip is also the heading that comes up on pressing Enter there.
+const mouse_only_tips = "[data-tip]:not(button, .strand *)"
+
+test "Help explains every tooltip that the focus can't reach, on each screen" {
+  tab = open_tab("/")
+  choose(tab, "A tie that decides it")
+  tab.click("Draw lots")
+  tab.click("Enter ballots")
+
+  // This makes the decision lapse, and the count then either ends or comes to another tie.
+  paste(tab, each("Dauntless", "Dauntless\nCormorant"))
+  if each(false, true) {
+    tab.click("See the count")
+    tab.press_in("31 first choices for Eider", "enter")
+  }
+
+  tab.click("Help")
+  explained = tab.texts(css("dialog dd"))
+    .sum(words => tab.count(css("main {mouse_only_tips}[data-tip=\"{words}\"]")))
+  expect tab.count(css("main {mouse_only_tips}")) == explained and explained > 0
 }
