@@ -40,7 +40,7 @@ test "Undo and Help have keys" {
   tab.press("ctrl+shift+z")
   expect headline(tab) == "Cleo Park started third and won"
   tab.press("?")
-  expect tab.count(css("dialog")) == 1
+  expect tab.count(css("dialog")) == 1 and tab.is_focused(css("dialog h2:first-child"))
   tab.click("Close")
   expect tab.count(css("dialog")) == 0
 }

@@ -31,13 +31,10 @@ view Entry(decision: Decision) {
       <small>
         "{names(store.contest, @tie.candidates)} had {counted(@tie.votes, "vote")} each. "
         "Recorded {locale.date_time(decision.recorded_at)}."
+        if not @applies { " The count no longer comes to this tie." }
       </small>
     </div>
-    if not @applies {
-      <span class="badge warning" data-tip="The count no longer comes to this tie.">
-        "No longer applies"
-      </span>
-    }
+    if not @applies { <span class="badge warning">"No longer applies"</span> }
     <button
       class="small"
       aria-label="Withdraw the decision against {@loser} in round {@tie.round + 1}"

@@ -1,11 +1,13 @@
 import widgets/dialog
 import widgets/shortcuts
 import ../commands
+import ./ranking { RankingKey }
 
 pub view Help() {
   <dialog.Dialog aria-label="Help" on.close={commands.close_help()}>
     <div class="stack">
-      <h2>"How the count works"</h2>
+      // With the focus on Close, a short window would open at the foot of this.
+      <h2 tabindex="-1" autofocus>"How the count works"</h2>
       <ol>
         <li>
           "Each ballot counts for its highest choice who is still standing. Blank ballots are set aside."
@@ -17,6 +19,8 @@ pub view Help() {
         </li>
         <li>"A tie for last place pauses the count until someone records a decision."</li>
       </ol>
+      <h2>"The choices on a ballot"</h2>
+      <RankingKey/>
       <h2>"Keys"</h2>
       <shortcuts.Sheet commands={commands.all}/>
       <button on.click={commands.close_help()}>"Close"</button>

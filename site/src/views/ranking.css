@@ -18,3 +18,6 @@ li:not(:last-child)::after {
 .skipped { border: 1px dashed var(--color) }
 .unused, .ran-out { padding-inline: 0 }
 .ran-out, small { font-style: italic }
+
+.key { display: grid; grid-template-columns: auto 1fr; gap: 0.4rem 1rem; align-items: center; margin: 0 }
+.key :is(dt, dd) { margin: 0; color: inherit; font-weight: 400 }

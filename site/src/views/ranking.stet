@@ -1,7 +1,9 @@
-import ../rules/ballots { Stack }
+import ../rules/ballots { Id, Stack }
 import ../rules/bundles { Fate, fates }
 import ../rules/count { Count }
 import ../store
+
+live is_paused = store.count?.open_tie() is not none
 
 // A ballot's choices in order, each marked with what became of it in the count.
 pub view Ranking(count: Count, stack: Stack) {
@@ -9,14 +11,27 @@ pub view Ranking(count: Count, stack: Stack) {
 
   <ol class="ranking">
     for rank, id in stack.ranking key id {
-      fate = @outcomes[rank]
-      <li class="color-{id} {fate.name}" data-tip={describe(fate, count.winner() is none)}>
-        {store.contest.name_of(id)}
-        if fate == :skipped { <small>" skipped"</small> }
-      </li>
+      <Choice id={id} name={store.contest.name_of(id)} fate={@outcomes[rank]}/>
     }
     if not @outcomes.has(:final) { <li class="ran-out">"ran out"</li> }
   </ol>
+}
+
+// Says what each mark means, since the keyboard can't reach the tooltips.
+pub view RankingKey() {
+  <dl class="key">
+    for fate in Fate.all {
+      <dt><ol class="ranking"><Choice id={0} name="Name" fate={fate}/></ol></dt>
+      <dd>{describe(fate, @is_paused)}</dd>
+    }
+  </dl>
+}
+
+view Choice(id: Id, name: Str, fate: Fate) {
+  <li class="color-{id} {fate.name}" data-tip={describe(fate, @is_paused)}>
+    {name}
+    if fate == :skipped { <small>" skipped"</small> }
+  </li>
 }
 
 table describe(fate: Fate, is_paused: Bool) -> Str {
