@@ -47,15 +47,21 @@ pub view TrailBar(trail: Trail) {
           aria-current={at == trail.bundles.size - 1}
           on.click={focus.back_to(at + 1)}
         >
-          {crumb(bundle)}
+          <Crumb bundle={bundle}/>
         </button>
       </li>
     }
   </ol>
 }
 
-fn crumb(bundle: Bundle) -> Text {
-  to = pile_name(store.contest, bundle.route.to)
-  sender = bundle.from else return "First choice {to}"
-  "{store.contest.name_of(sender)} → {to}"
+view Crumb(bundle: Bundle) {
+  <span>
+    if bundle.from is some(sender) {
+      <span class="end">{store.contest.name_of(sender)}</span>
+      " → "
+    } else {
+      "First choice "
+    }
+    <span class="end">{pile_name(store.contest, bundle.route.to)}</span>
+  </span>
 }

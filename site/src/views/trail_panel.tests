@@ -1,5 +1,5 @@
 import test_tabs { css, open_tab }
-import ../steps { choose }
+import ../steps { choose, paste, start_contest }
 
 with test_tabs
 
@@ -64,4 +64,16 @@ test "while a tie waits, a choice that may yet count isn't called never needed" 
   })
 
   expect tips == ["Counted here at the pause", "Not needed so far"]
+}
+
+test "a trail's arrow points at the receiver, whichever way each name is written" {
+  (sender, receiver) = (each("Cy", "משה"), each("Bo", "دانة"))
+  tab = open_tab("/")
+  start_contest(tab, ["Ann", sender, receiver])
+  paste(tab, "4: Ann\n3: {receiver}\n2: {sender} > {receiver}")
+  tab.click("See the count")
+  tab.press_in("2 ballots from {sender} to {receiver}", "enter")
+  expect tab.texts(css(".crumbs li")) == ["{sender} → {receiver}"]
+  expect tab.bounding_box(css(".crumbs .end", text: sender)).x
+    < tab.bounding_box(css(".crumbs .end", text: receiver)).x
 }
