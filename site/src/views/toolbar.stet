@@ -57,11 +57,11 @@ pub view TrailBar(trail: Trail) {
 view Crumb(bundle: Bundle) {
   <span>
     if bundle.from is some(sender) {
-      <span class="end">{store.contest.name_of(sender)}</span>
+      <bdi class="end">{store.contest.name_of(sender)}</bdi>
       " → "
     } else {
       "First choice "
     }
-    <span class="end">{pile_name(store.contest, bundle.route.to)}</span>
+    <bdi class="end">{pile_name(store.contest, bundle.route.to)}</bdi>
   </span>
 }

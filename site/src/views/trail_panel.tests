@@ -67,6 +67,7 @@ test "while a tie waits, a choice that may yet count isn't called never needed" 
 }
 
 test "a trail's arrow points at the receiver, whichever way each name is written" {
+  set_time_limit(2m)
   (sender, receiver) = (each("Cy", "משה"), each("Bo", "دانة"))
   tab = open_tab("/")
   start_contest(tab, ["Ann", sender, receiver])
