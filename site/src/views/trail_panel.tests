@@ -78,3 +78,13 @@ test "a trail's arrow points at the receiver, whichever way each name is written
   expect tab.bounding_box(css(".crumbs .end", text: sender)).x
     < tab.bounding_box(css(".crumbs .end", text: receiver)).x
 }
+
+test "the number beside a long ranking isn't cut off" {
+  tab = open_tab("/")
+  tab.click("Enter ballots")
+  paste(tab, "1,234,567: Hale > Brandt > Tanaka > Reyes > Lind > Okafor")
+  tab.click("See the count")
+  tab.click(css(".terms li:first-child button"))
+  expect tab.texts(css(".marked b")).first() == "1,234,567"
+  expect not tab.overflows_horizontally(css(".marked"))
+}
