@@ -78,7 +78,7 @@ test "the smallest contests can be explored" {
 }
 
 // Ten candidates, with each ballot marked at random.
-fn large_contest(ballots: Int) -> Contest {
+fn large_contest(ballots: Int, most_alike: Int = 50) -> Contest {
   var contest = Contest("Large"), rng = random.new(7)
   for n in 0..10 {
     contest.add_candidate("Candidate with the long name number {n}")
@@ -88,7 +88,7 @@ fn large_contest(ballots: Int) -> Contest {
     var ranking = List.filled_by(10, id => Id(id))
     rng.shuffle(edit ranking)
     ranking.truncate(1 + rng.below(7))
-    contest.add_ballots(ranking, 1 + rng.below(50))
+    contest.add_ballots(ranking, 1 + rng.below(most_alike))
   }
 
   contest
@@ -106,4 +106,28 @@ test "a full field with thousands of rankings adds up in every round" {
   expect tab.count(css(".marked b")) == 6
   tab.click(css(".panel > button"))
   expect tab.count(css(".marked b")) > 100
+}
+
+const boxes_with_figures: List<Text> = [
+  "html", ".terms li", ".label-slot", ".panel", ".bundle", ".spoke", ".history li", ".finishes",
+  ".marked",
+]
+
+test "with long names and millions of ballots, no figure is cut off or runs into the next" {
+  set_time_limit(2m)
+  tab = open_tab("/")
+  tab.store(:unsent, "contest", json.encode(large_contest(200, most_alike: 1_000_000)))
+  tab.reload()
+  tab.resize(each(1280, 375), 800)
+  for step in [
+    ".chip:first-child",
+    ".chip.color-3",
+    ".terms li:last-child button",
+    "[role=tab]:last-child",
+  ] {
+    tab.click(css(step))
+    expect boxes_with_figures.filter(
+      box => tab.count(css(box)) > 0 and tab.overflows_horizontally(css(box))
+    ) == []
+  }
 }
