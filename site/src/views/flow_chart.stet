@@ -1,7 +1,7 @@
 import icons { Icon }
 import ../drawing/flow { Block, Flow, Strand }
 import ../focus
-import ../rules/ballots { Id, Stack }
+import ../rules/ballots { Id, Stack, total }
 import ../rules/count { Count }
 import ../rules/outcome { Outcome }
 import ../store
@@ -10,7 +10,7 @@ import ./bundle_shape { BundleShape }
 import ./colors { pile_color }
 
 // With less room than this for each round, the chart scrolls sideways.
-const least_column_pixels = 66
+fn least_column_pixels(ballots: Int) -> Int { max(66, 18 + 8 * ballots.with_commas().size) }
 
 // How thick all of the ballots in view are, in pixels.
 const full_thickness = 320.0
@@ -19,6 +19,7 @@ const followed_thickness = 240.0
 pub view FlowChart(count: Count, stacks: [Stack], is_following: Bool) {
   live thickness = if is_following { followed_thickness } else { full_thickness }
   live flow = Flow.of(count, stacks, @thickness, not is_following)
+  live column_pixels = least_column_pixels(total(stacks))
 
   // Followed ballots are always shown to the end of their journey.
   live reached = if is_following { count.last_round() } else { focus.round }
@@ -26,11 +27,11 @@ pub view FlowChart(count: Count, stacks: [Stack], is_following: Bool) {
   task keep_round_in_sight {
     restart on @reached
 
-    Window.scroll("flow", (@reached - 2) * least_column_pixels, 0)
+    Window.scroll("flow", (@reached - 2) * @column_pixels, 0)
   }
 
   <div id="flow" class="scroller">
-    <div style.min-width="{count.rounds.size * least_column_pixels}px">
+    <div style.min-width="{count.rounds.size * @column_pixels}px">
       <div class="rounds">
         for round in 0..count.rounds.size {
           <div

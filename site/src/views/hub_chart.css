@@ -25,4 +25,5 @@ header > :first-child { text-align: end }
 
 @media (max-width: 40rem) {
   .spoke { padding: 0 0.25rem; font-size: 0.75rem }
+  .spoke b { font-size: inherit }
 }

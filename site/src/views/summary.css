@@ -15,9 +15,9 @@ h1 { margin: 0.15rem 0 0.5rem; }
   pointer-events: none;
 }
 
-.terms { display: grid; grid-template-columns: repeat(auto-fit, minmax(5.5rem, 1fr)); gap: 0.5rem 0.25rem; margin: 0; padding: 0; list-style: none }
-.terms li { border-left: 3px solid var(--color) }
+.terms { display: flex; flex-wrap: wrap; gap: 0.5rem 0.25rem; margin: 0; padding: 0; list-style: none }
+.terms li { flex: 1 1 5.5rem; border-left: 3px solid var(--color) }
 .terms button { display: block; width: 100%; padding: 0 0 0 0.5rem; border-radius: 0; text-align: start }
 .terms button:hover { background: color-mix(in srgb, var(--color) 14%, transparent) }
 .terms b { display: block; font-size: 1.125rem; line-height: 1.25 }
-.terms small { display: block; overflow: hidden; text-overflow: ellipsis; white-space: nowrap; color: var(--muted-foreground) }
+.terms small { display: block; contain: inline-size; overflow: hidden; text-overflow: ellipsis; white-space: nowrap; color: var(--muted-foreground) }
