@@ -153,6 +153,12 @@ pub fn arrivals(count: Count, stacks: [Stack], pile: Pile, through: Size) -> Lis
 
   claim every i in 1..result.size { result[i - 1].route.round < result[i].route.round }
 
+  // None is left out, even for a candidate who has gone out by then, as the flow chart asks.
+  claim every round in 0..=through {
+    route = Route { round, to: pile }
+    size_of(count, stacks, route) == 0 or any bundle in result { bundle.route == route }
+  }
+
   var found = List<Bundle>()
   for round in 0..through + 1 {
     invariant if round == 0 or is_open(pile, count.rounds[round - 1].tally.standing) {
@@ -176,6 +182,11 @@ pub fn departures(count: Count, stacks: [Stack], id: Id) -> List<Bundle> {
   }
 
   claim every bundle in result { bundle.from == id and bundle.is_true_of(count, stacks) }
+
+  // One bundle can't stand in for another of the same size, by being listed twice.
+  claim every i, a in result {
+    every j, b in result { i == j or a.route.to != b.route.to }
+  }
 
   round = (count.elimination_of(id) else return []) + 1
   piles = count.rounds[round].tally.piles()

@@ -135,6 +135,14 @@ pub fn Count.elimination_of(self, id: Id) -> Size? {
 
 // The last round in which a pile was counted.
 pub fn Count.last_round_of(self, pile: Pile) -> Size {
+  // A centered candidate's total is taken from this round, so it's never one after they went out.
+  claim result < @rounds.size
+  claim if pile == :exhausted { result == @rounds.size - 1 }
+  claim if pile is :candidate(id) and @rounds[0].tally.standing.has(id) {
+    @rounds[result].tally.standing.has(id)
+      and (result == @rounds.size - 1 or not @rounds[result + 1].tally.standing.has(id))
+  }
+
   :candidate(id) = pile else return @last_round()
   @elimination_of(id) else @last_round()
 }

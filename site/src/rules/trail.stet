@@ -23,6 +23,13 @@ pub fn Trail.of(count: Count, routes: [Route]) -> Trail? {
       and trail.bundles.last()?.ballots == ballots_of(trail.stacks)
   }
 
+  // Each step names the right sender, and counts just the ballots that were in view by then.
+  claim if result is some(trail) {
+    every at, bundle in trail.bundles {
+      bundle.is_true_of(count, taking(count, count.stacks, routes[..at]))
+    }
+  }
+
   // It doesn't give up on routes that some ballot took.
   spec are_usable = not routes.is_empty() and routes.all(route => route.round < count.rounds.size)
   claim if are_usable and result is none {
