@@ -12,6 +12,12 @@ pub fn add_lines(edit contest: Contest, text: Str) -> Int {
   claim if fails { identical(contest, old contest) }
   claim if succeeds { contest.all_ballots() == old contest.all_ballots() + result }
   claim contest.candidates == old contest.candidates and contest.decisions == old contest.decisions
+  claim contest.title == old contest.title
+
+  // It takes nothing from the ballots that were already there.
+  claim every ranking: List<Id> {
+    (contest.ballots.get(ranking) else 0) >= (old contest.ballots.get(ranking) else 0)
+  }
 
   roll = contest.candidates.map(Entry.of)
   var updated = contest, added = 0

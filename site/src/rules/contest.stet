@@ -1,7 +1,7 @@
 // What the staff have entered: the candidates, the ballots and the decisions on ties.
 import json { Json }
 import unicode
-import ./ballots { Id, Stack, StackSize, ballots_of, max_candidates }
+import ./ballots { Id, Stack, StackSize, ballots_of, max_candidates, max_stack }
 import ./count { Count }
 import ./labels {
   is_label, look_of, looks_like_exhausted, max_name_length, max_reason_length, max_title_length,
@@ -221,6 +221,7 @@ pub fn Contest.rename(edit self, id: Id, typed: Str) {
 // Strikes the candidate from every ballot. One that ranked nobody else becomes blank.
 pub fn Contest.remove_candidate(edit self, id: Id) {
   claim if fails { identical(self, old self) }
+  claim @title == old @title
   claim if succeeds {
     @candidates == old @candidates.filter(candidate => candidate.id != id)
       and @decisions == old @decisions.filter(decision => not decision.tie.candidates.has(id))
@@ -246,6 +247,8 @@ pub fn Contest.remove_candidate(edit self, id: Id) {
 
 // Adds to any ballots that are already marked this way.
 pub fn Contest.add_ballots(edit self, ranking: List<Id>, more: StackSize) {
+  spec has_room = (old @ballots.get(ranking) else 0) + more <= max_stack
+  claim succeeds == (ranking.all(id => @has(id)) and has_no_repeats(ranking) and has_room)
   claim if fails { identical(self, old self) }
   claim if succeeds {
     (@ballots.get(ranking) else 0) == (old @ballots.get(ranking) else 0) + more
