@@ -12,6 +12,26 @@ been tried only in Chromium. Its contests are invented, and it isn't meant for a
     stet test           # runs the tests
     stet release        # writes the site to site/dist
 
+## Open questions
+
+The brief doesn't settle these. Each says what the page does today, and then the alternative.
+
+- **Should a decision be permanent?** It can be withdrawn or undone, and goes when a tied candidate
+  is removed, with no trace left. So lots can be drawn again until they suit. The log could keep
+  every decision, and mark those that were withdrawn.
+- **Should a majority end the count while last place is tied?** It does. The page could pause for a
+  decision, though none could change the winner.
+- **Should names that only look alike be refused?** A Latin and a Cyrillic "Ann" can both run, and a
+  name or a reason can be made of a blank Braille cell or control characters. Refusing names that
+  mix scripts would stop the first, and some real names too.
+- **Should a decision with an empty reason settle its tie?** Only an earlier version could have
+  saved one. It does, under a warning. The count could pause again until there's a reason.
+- **Will anything save from two tabs at once?** Of two changes that are made within about 5 ms, one
+  can be lost, since a browser has no lock on this storage. One person can't work that fast. The
+  page could let only one tab edit.
+- **Should unfinished entries be kept?** A half-marked ballot or a half-typed reason goes when its
+  screen is left, and text that's waiting to be pasted goes at a reload. They could be saved too.
+
 ## Using it
 
 - **Read the result.** The top of the page explains it in words that you can copy.
@@ -24,8 +44,10 @@ been tried only in Chromium. Its contests are invented, and it isn't meant for a
 - **Enter ballots** on a ballot paper, or paste lines such as `120: Okafor > Reyes`. The Contests
   menu has three examples and an empty contest.
 
-The browser keeps one contest, which you can download and open elsewhere. Changes can be undone
-until the page is reloaded, or another tab changes the contest. Press `?` for the keys.
+The browser keeps one contest, even through a crash, and you can download it and open it elsewhere.
+The page asks before it replaces a contest that has any of your work in it. Changes can be undone
+until the page is reloaded, or another tab changes the contest. Press `?` for the keys, and for what
+the marks on a ballot's choices mean.
 
 ## The rules
 
@@ -51,12 +73,16 @@ Where it's silent, the page decides as follows.
 - A contest has up to 10 candidates, and up to 10,000,000 ballots can be marked the same way.
 - A title has up to 80 characters, a name up to 40 with no `>`, and a decision's reason up to 200.
   Each has to show something. Two names can't differ only in case, extra spaces or invisible
-  characters. Look-alike letters, such as a Latin and a Cyrillic a, still count as different.
+  characters. Nobody can be called "Exhausted" or "Ran out of choices".
+- A pasted name is matched in the same way, to a whole name or else to one word of a name. It's
+  refused if it fits two candidates. So is a line such as `2001: Odyssey`, if that could be either a
+  name, or a number and a name.
 - A file that breaks one of these rules is refused, and the page says why. An earlier version let
   such titles, names and reasons in. If the browser holds a contest that has one, it's kept and
-  counted as it was, under a warning, until it's corrected.
-- Undo and Redo never erase a change that another tab has saved. A browser has no lock on its
-  storage, though, so if two tabs save within a few milliseconds, one change may be lost.
+  counted as it was, under a warning, and can't be downloaded until it's corrected.
+- Undo and Redo don't erase a change that another tab has saved.
+- A contest that an earlier version saved is carried on with. That version doesn't see the changes
+  that are made from then on.
 
 ## What's proved
 
@@ -80,6 +106,8 @@ hands to the page, and don't say what's drawn, or that a button calls the right 
 - If nobody has a majority and last place is shared, the count pauses and nobody goes out, unless
   there's a decision for that very tie. Then it eliminates the candidate named there.
 - Listing the candidates, the ballots or the decisions in another order changes no round's outcome.
+  That's with each candidate keeping the number that the page gave them. Entering them in another
+  order gives them other numbers, and is only tested.
 - Drawing lots is one draw, in which each tied candidate has one lot. That the browser's random
   numbers are fair is taken on trust.
 - A decision is recorded only for the tie that's waiting, and only with a reason that isn't blank.
@@ -90,18 +118,22 @@ hands to the page, and don't say what's drawn, or that a button calls the right 
 **Bundles**
 
 - The bundles that arrive at a candidate add up to exactly their votes, and so do those that leave
-  one who goes out. Each has the right sender and number of ballots.
-- Following a bundle keeps the ballots that were in it, once each, and no others.
-- Each choice on a ballot is rightly marked as counted, skipped or never needed. A bundle is never
-  said to have skipped someone who was still standing.
+  one who goes out. Each has the right sender and number of ballots, and is listed once.
+- Following a bundle keeps the ballots that were in it, once each, and no others. Each step of a
+  trail has the right sender and number of ballots.
+- Each choice on a ballot is rightly marked as counted, skipped or not needed, in the rounds so far.
+  A bundle is never said to have skipped someone who was still standing.
 
 **Entering a contest**
 
 - Adding, correcting or removing a stack of ballots changes no other. Adding or renaming a candidate
   changes nobody else, and no ballot. Removing a candidate leaves the number of ballots as it was.
-- A paste adds as many ballots as it reports, and one that's refused changes nothing.
-- A file is opened only if its title, names and reasons are within the limits above, none is blank
-  and no two names are the same. No edit of such a contest breaks that.
+- Ballots are refused only if they rank someone twice or someone who isn't running, or if there
+  would be too many marked the same way.
+- A paste adds as many ballots as it reports, and takes none from any stack. One that's refused
+  changes nothing.
+- A file is opened or written only if its title, names and reasons are within the limits above, none
+  is blank, and no name is another's or the exhausted pile's. No edit of such a contest breaks that.
 
 ## What's checked as the page runs
 
@@ -112,11 +144,12 @@ hands to the page, and don't say what's drawn, or that a button calls the right 
 
 ## What's only tested
 
-- Which texts show nothing, which names look alike, that the limits on length are the ones above,
-  and that a good title, name or reason is taken.
+- Which texts show nothing, which names look alike, that the limits on length and number are the
+  ones above, and that a good title, name or reason is taken, or a candidate removed, when asked.
 - Which ballots a pasted line stands for, the rankings that are left when a candidate is removed,
   and that a bundle's note names everyone it skipped.
-- Saving, downloading, Undo, two tabs, and asking before a contest is replaced.
+- Saving, Undo, two tabs, asking before a contest is replaced, and that a file is read back as the
+  contest that was written. A crash was tried by hand, and the tests only check where it's saved.
 - Everything that's drawn or put into words, and what each control does. Page tests read back the
   figures, and compare them with answers that were worked out separately. Twelve random contests are
   taken through their ties on the page, and compared with a count done paper by paper. The largest
