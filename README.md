@@ -128,8 +128,8 @@ hands to the page, and don't say what's drawn, or that a button calls the right 
 
 - Adding, correcting or removing a stack of ballots changes no other. Adding or renaming a candidate
   changes nobody else, and no ballot. Removing a candidate leaves the number of ballots as it was.
-- Ballots are refused only if they rank someone twice or someone who isn't running, or if there
-  would be too many marked the same way.
+- Once their ranking and number have been read, ballots are refused only if they rank someone twice
+  or someone who isn't running, or if there would be too many marked the same way.
 - A paste adds as many ballots as it reports, and takes none from any stack. One that's refused
   changes nothing.
 - A file is opened or written only if its title, names and reasons are within the limits above, none
