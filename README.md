@@ -14,23 +14,17 @@ been tried only in Chromium. Its contests are invented, and it isn't meant for a
 
 ## Open questions
 
-The brief doesn't settle these. Each says what the page does today, and then the alternative.
+The ticket on sheets doesn't settle these. Each says what the page does today, and then the
+alternative.
 
-- **Should a decision be permanent?** It can be withdrawn or undone, and goes when a tied candidate
-  is removed, with no trace left. So lots can be drawn again until they suit. The log could keep
-  every decision, and mark those that were withdrawn.
-- **Should a majority end the count while last place is tied?** It does. The page could pause for a
-  decision, though none could change the winner.
-- **Should names that only look alike be refused?** A Latin and a Cyrillic "Ann" can both run, and a
-  name or a reason can be made of a blank Braille cell or control characters. Refusing names that
-  mix scripts would stop the first, and some real names too.
-- **Should a decision with an empty reason settle its tie?** Only an earlier version could have
-  saved one. It does, under a warning. The count could pause again until there's a reason.
-- **Will anything save from two tabs at once?** Of two changes that are made within about 5 ms, one
-  can be lost, since a browser has no lock on this storage. One person can't work that fast. The
-  page could let only one tab edit.
-- **Should unfinished entries be kept?** A half-marked ballot or a half-typed reason goes when its
-  screen is left, and text that's waiting to be pasted goes at a reload. They could be saved too.
+- **Is an empty Count a mistake?** The row is one ballot, as a pasted line with no number is. The
+  sheet could be refused.
+- **Is a row of empty cells a ballot?** It's one blank ballot, unless the sheet has a Count column,
+  when it's taken for an empty line. It could always be ignored, but a sheet that has only ranks
+  would then lose its blank ballots.
+- **Should skips after a ballot's last mark be shown?** They aren't kept, since they never change a
+  count, and a sheet has one for every rank that the voter didn't use. So `Cy > skipped` is listed
+  with `Cy`. They could be kept, and listed apart.
 
 ## Using it
 
@@ -60,29 +54,68 @@ The brief gives three:
 Where it's silent, the page decides as follows.
 
 - A candidate wins with more than half of the ballots still in play. That ends the count, even if
-  others are tied for last.
+  others are tied for last, since no decision could change the winner.
 - One candidate goes out in each round. So a tie on no votes pauses too, as does a dead heat between
   the last two.
 - A decision settles one exact tie: the same round, candidates and number of votes. If the ballots
   change so that the count doesn't come to that tie, the decision stays in the log, marked "No
-  longer applies". It applies again if that tie comes back. It can be withdrawn or undone, so the
-  log isn't an audit trail.
-- A ballot that ranks nobody is blank. It's set aside, and is neither valid nor exhausted. A ballot
-  that ranks someone twice is refused.
-- Removing a candidate strikes them from every ballot, and drops the decisions on their ties.
-- A contest has up to 10 candidates, and up to 10,000,000 ballots can be marked the same way.
+  longer applies". It applies again if that tie comes back. It can be withdrawn or undone with no
+  trace, and lots drawn again, so the log isn't an audit trail.
+- Removing a candidate strikes them from every ballot, and drops the decisions on their ties. It
+  never makes a skipped rank, or joins two: between two skips, the rank stays, marked "removed".
+- Undo and Redo don't erase a change that another tab has saved.
+- A contest that an earlier version saved or downloaded opens with the default settings, and counts
+  as it did. That version may not see, or be able to read, the changes that are made from then on.
+
+**Reading a ballot**
+
+- A ballot's marks are kept, and are read in rank order at each count, by the contest's two
+  settings. An overvote stops the ballot (the default), or is passed over. Skipped ranks are passed
+  over (the default), or two in a row stop the ballot. Skips after its last mark never stop it.
+- A repeated name is passed over, and isn't a skipped rank. Nor is an overvote that's passed over.
+- Every ballot is exactly one of valid, blank and spoiled. It's blank if it has only skips, and
+  spoiled if it has marks but can't reach any candidate. Those two are set aside, and are neither
+  valid nor exhausted.
+- A ballot never counts for anyone who is marked only after its stop.
+- A valid ballot is exhausted once everyone before its stop, or its end, is out. Its one reason is
+  the first that it meets: overvote, skipped ranks or no choice left. In every round, the reasons
+  add up to the exhausted ballots.
+- Changing a setting changes no ballot's marks, so changing it back gives the same count.
+
+**Pasted lines and sheets**
+
+- A rank holds a name, "overvote", or a skip: "skipped", "undervote" or, in a sheet, nothing. Such a
+  word is refused if it also fits a candidate.
+- A name is matched by how it looks, to a whole name or else to one word of a name. It's refused if
+  it fits two candidates. So is a line such as `2001: Odyssey`, if that could be either a name, or a
+  number and a name.
+- A sheet is a CSV file in UTF-8, or pasted rows. Its first row names the columns "Rank 1" up to at
+  most "Rank 10", in any order or case, with none missing or twice. An optional "Count" says how
+  many ballots a row stands for. Other columns and empty lines are ignored.
+- A row may leave off its last cells, but is refused if it has more than the first row. Rows are
+  numbered as a spreadsheet numbers them.
+- Names in a sheet that fit nobody are listed, and become candidates if staff agree. Each spelling
+  that looks different is another candidate. The sheet is refused if a new candidate would make one
+  of its other cells unclear, as a new "Ann Lee" does to a "Lee" that fitted only Bo Lee.
+- A paste or an import is one step to undo. Any mistake refuses all of it, and the page says where.
+
+## Limits
+
+- A contest has up to 10 candidates, a ballot has up to 10 ranks, and up to 10,000,000 ballots can
+  be marked the same way.
 - A title has up to 80 characters, a name up to 40 with no `>`, and a decision's reason up to 200.
   Each has to show something. Two names can't differ only in case, extra spaces or invisible
   characters. Nobody can be called "Exhausted" or "Ran out of choices".
-- A pasted name is matched in the same way, to a whole name or else to one word of a name. It's
-  refused if it fits two candidates. So is a line such as `2001: Odyssey`, if that could be either a
-  name, or a number and a name.
+- Names that only look alike aren't refused. A Latin and a Cyrillic "Ann" can both run, and a name
+  or a reason can be made of a blank Braille cell or control characters.
 - A file that breaks one of these rules is refused, and the page says why. An earlier version let
   such titles, names and reasons in. If the browser holds a contest that has one, it's kept and
-  counted as it was, under a warning, and can't be downloaded until it's corrected.
-- Undo and Redo don't erase a change that another tab has saved.
-- A contest that an earlier version saved is carried on with. That version doesn't see the changes
-  that are made from then on.
+  counted as it was, under a warning, and can't be downloaded until it's corrected. So a decision
+  with an empty reason still settles its tie.
+- If two tabs save within about 5 ms of each other, one change can be lost, since a browser has no
+  lock on this storage.
+- Unfinished entries aren't saved. A half-marked ballot or a half-typed reason goes when its screen
+  is left, and text that's waiting to be pasted goes at a reload.
 
 ## What's proved
 
