@@ -79,11 +79,17 @@ fn the_lead(contest: Contest, count: Count, winner: Id) -> Text {
 fn the_finish(count: Count, winner: Id) -> Text {
   last = count.rounds[count.last_round()].tally
   (votes, in_play) = (last.votes[winner], last.in_play())
-  of_valid = percent(votes, count.valid_ballots())
+  of_valid = winning_share(votes, count.valid_ballots())
   if last.exhausted == 0 {
     return "with {votes.with_commas()} of the {counted(in_play, "valid ballot")} ({of_valid})."
   }
 
   "with {votes.with_commas()} of the {counted(in_play, "ballot")} still in play "
-    + "({percent(votes, in_play)}, or {of_valid} of all valid ballots)."
+    + "({winning_share(votes, in_play)}, or {of_valid} of all valid ballots)."
+}
+
+// A majority that's rounded to a half would read as a tie.
+fn winning_share(votes: Int, whole: Int) -> Text {
+  share = percent(votes, whole)
+  if share == "50.0%" and 2 * votes > whole { "just over 50%" } else { share }
 }

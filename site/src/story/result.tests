@@ -26,6 +26,25 @@ test "a leader who wins because other ballots ran out" {
       + "with 4 of the 7 ballots still in play (57.1%, or 44.4% of all valid ballots)."
 }
 
+test "a narrow majority is just over 50%, but half of the valid ballots isn't" {
+  for (lines, finish) in [
+    (
+      "4000: Ann\n3999: Bo\n1001: Cy > Bo\n999: Cy > Ann",
+      "5,000 of the 9,999 valid ballots (just over 50%).",
+    ),
+    ("5000: Ann\n4999: Bo", "(just over 50%)."),
+    ("5006: Ann\n4994: Bo", "(50.1%)."),
+    ("5000: Ann\n4999: Bo\n2000: Cy", "(just over 50%, or 41.7% of all valid ballots)."),
+    ("5000: Ann\n4999: Bo\n1: Cy", "(just over 50%, or 50.0% of all valid ballots)."),
+    (
+      "4999: Ann\n3000: Bo\n1: Cy > Ann\n1999: Cy",
+      "(62.5%, or just over 50% of all valid ballots).",
+    ),
+  ] {
+    expect told(lines).1.ends_with(finish)
+  }
+}
+
 test "a shared lead isn't called a lead" {
   (title, text) = told("4: Ann\n4: Bo\n1: Cy > Bo")
   expect title == "Bo started joint first and won"
