@@ -69,9 +69,29 @@ fn the_ties(count: Count) -> Text {
 
 fn the_lead(contest: Contest, count: Count, winner: Id) -> Text {
   name = contest.name_of(winner)
+  if setbacks(name, count, winner) is some(story) { return "{story}{name} won" }
   behind = count.rounds.find_last_where(round => leaders(round.tally) != [winner])
     else return "{name} led in every round, and won"
   "{name} took the lead in round {behind + 2}, and won"
+}
+
+// Tells of each time that a winner who led at first fell behind, if they ever did.
+fn setbacks(name: Str, count: Count, winner: Id) -> Text? {
+  if leaders(count.rounds[0].tally) != [winner] { return none }
+  var story = "", is_behind = false
+  for number, round in count.rounds {
+    ahead = leaders(round.tally)
+    if not is_behind and not ahead.has(winner) {
+      again = if story.is_empty() { "" } else { " again" }
+      story.add("{name} fell behind{again} in round {number + 1}, ")
+      is_behind = true
+    } else if is_behind and ahead == [winner] {
+      story.add("and won the lead back in round {number + 1}. ")
+      is_behind = false
+    }
+  }
+
+  if story.is_empty() { none } else { story }
 }
 
 // Exhausted ballots can leave a winner with no majority of the valid ones, so both shares are

@@ -3,7 +3,7 @@ import ../rules/outcome { Decision, Tie }
 
 fn told(lines: Str) -> (Text, Text) {
   var contest = Contest("Test")
-  for name in ["Ann", "Bo", "Cy", "Di"] {
+  for name in ["Ann", "Bo", "Cy", "Di", "Ed", "Flo"] {
     if lines.contains(name) { contest.add_candidate(name) }
   }
 
@@ -50,6 +50,24 @@ test "a shared lead isn't called a lead" {
   expect title == "Bo started joint first and won"
   expect text.starts_with("Bo began with 4 first choices, level with Ann.")
   expect text.contains("Bo took the lead in round 2")
+}
+
+test "a winner who led at first and then fell behind" {
+  expect told("10: Ann\n9: Bo\n6: Cy > Ann\n4: Di > Bo").1
+    == "Ann began with 10 first choices, ahead but short of a majority. Over 2 eliminations, "
+      + "transfers added 6 votes. Ann fell behind in round 2, and won the lead back in round 3. "
+      + "Ann won with 16 of the 29 valid ballots (55.2%)."
+}
+
+test "each fall is told, and drawing level is neither a fall nor a lead" {
+  expect told("20: Ann\n19: Bo\n9: Cy > Ann\n7: Di > Bo\n5: Ed > Ann\n3: Flo > Bo").1.contains(
+    "Ann fell behind in round 2, and won the lead back in round 3. "
+      + "Ann fell behind again in round 4, and won the lead back in round 5. Ann won with"
+  )
+  expect told("20: Ann\n19: Bo\n9: Cy > Ann\n7: Di > Ann\n5: Ed > Bo\n1: Flo > Bo").1
+    .contains("votes. Ann fell behind in round 3, and won the lead back in round 4. Ann won with")
+  expect told("20: Ann\n19: Bo\n9: Cy > Ann\n4: Di > Ann\n3: Ed > Bo\n2: Flo > Bo").1
+    .contains("votes. Ann fell behind in round 2, and won the lead back in round 5. Ann won with")
 }
 
 test "an early leader who goes out" {
