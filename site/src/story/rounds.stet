@@ -40,6 +40,10 @@ pub fn skip_note(contest: Contest, count: Count, bundle: Bundle) -> Text? {
   skipping =
     follow(count, count.stacks, bundle.route).filter(it => not bundle.skipped_by(it).is_empty())
   if skipping.is_empty() { return none }
-  skipped = Set.of(skipping.flat_map(it => bundle.skipped_by(it))).map(id => contest.name_of(id))
+  passed = Set.of(skipping.flat_map(it => bundle.skipped_by(it)))
+  skipped = count.rounds
+    .filter_map(round => round.outcome.eliminated())
+    .filter(id => passed.has(id))
+    .map(id => contest.name_of(id))
   "{total(skipping).with_commas()} skipped {skipped.join(" or ")}, already out"
 }

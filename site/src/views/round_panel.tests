@@ -1,5 +1,5 @@
 import test_tabs { css, open_tab, wait }
-import ../steps { is_to_scale }
+import ../steps { is_to_scale, paste, start_contest }
 
 with test_tabs
 
@@ -14,6 +14,14 @@ test "a round says who goes out, where their ballots go and who is skipped" {
     == ["Victor Hale", "Sofia Reyes", "Imani Okafor", "Exhausted"]
   expect tab.texts(css(".bundle b")) == ["640", "600", "186", "241"]
   expect tab.texts(css(".bundle small")) == ["186 skipped Mae Brandt, already out"]
+}
+
+test "those who are skipped are named in the order in which they went out" {
+  tab = open_tab("/")
+  start_contest(tab, ["Ann", "Bo", "Cy", "Di", "Ed"])
+  paste(tab, "10: Ann\n9: Bo\n5: Cy > Di > Ed > Bo\n2: Di\n1: Ed")
+  tab.click("See the count")
+  expect tab.texts(css(".bundle small")) == ["5 skipped Ed or Di, already out"]
 }
 
 test "every round's ledger comes to the valid ballots" {
