@@ -50,6 +50,15 @@ path.later { opacity: 0.1 }
 @container (max-width: 5rem) {
   .rounds button, .rounds span { padding-inline: 0.3rem; font-size: 0.6875rem; letter-spacing: 0 }
   .name { font-size: 0.6875rem }
+  .pile-label { padding: 0 }
+
+  /* The winner's label is at the top of the narrowest column, where there's room for another line. */
+  .winner .name { display: -webkit-box; -webkit-box-orient: vertical; -webkit-line-clamp: 2; white-space: normal }
+}
+
+/* This lets five rounds fit on a phone without scrolling. */
+@media (max-width: 30rem) {
+  .scroller { margin-inline: -0.5rem }
 }
 
 @media (prefers-reduced-motion: no-preference) {

@@ -112,6 +112,7 @@ view PileLabel(block: Block, outcome: Outcome, is_later: Bool) {
   <button
     class="plain pile-label color-{pile_color(block.pile)}"
     class.later={is_later}
+    class.winner={block.pile is :candidate(id) and outcome == :won(id)}
     data-round={block.round + 1}
     data-tip="Center {@name}"
     tabindex={if block.round == 0 { 0 } else { -1 }}

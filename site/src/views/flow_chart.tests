@@ -29,6 +29,18 @@ test "a bundle is drawn to scale, from its sender's pile into its receiver's" {
   expect tab.texts(css(".finishes b")) == ["1,786"]
 }
 
+test "on a phone, the winner's name isn't cut short" {
+  tab = open_tab("/")
+  width = each(320, 360, 375, 414)
+  tab.resize(width, 800)
+  tab.reload()
+  name = css(".pile-label:has([aria-label=Wins]) .name")
+  (box, chart) = (tab.bounding_box(name), tab.bounding_box(css("#flow")))
+  expect not tab.overflows_horizontally(css(".pile-label.color-1 .name"))
+  expect box.x + box.width <= chart.x + chart.width + 0.5
+  expect width < 375 or not tab.overflows_horizontally(css("#flow"))
+}
+
 test "each round marks who went out, or won" {
   tab = open_tab("/")
   expect tab.texts(css(".pile-label:has([aria-label=Eliminated]) .name"))
