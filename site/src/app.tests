@@ -3,6 +3,7 @@ import random
 import test_tabs { css, open_tab, role }
 import ./rules/ballots { Id }
 import ./rules/contest { Contest }
+import ./rules/marks { ranked }
 import ./steps { choose, paste, start_contest }
 
 with test_tabs
@@ -88,7 +89,7 @@ fn large_contest(ballots: Int, most_alike: Int = 50) -> Contest {
     var ranking = List.filled_by(10, id => Id(id))
     rng.shuffle(edit ranking)
     ranking.truncate(1 + rng.below(7))
-    contest.add_ballots(ranking, 1 + rng.below(most_alike))
+    contest.add_ballots(ranked(ranking), 1 + rng.below(most_alike))
   }
 
   contest

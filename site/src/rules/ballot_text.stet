@@ -3,6 +3,7 @@ import unicode
 import ./ballots { Id, StackSize }
 import ./contest { Candidate, Contest, Refusal }
 import ./labels { look_of }
+import ./marks { Mark, ranked }
 
 pub data Problem { message: Text }
 pub data BadLine { number: Int, message: Text }
@@ -15,8 +16,8 @@ pub fn add_lines(edit contest: Contest, text: Str) -> Int {
   claim contest.title == old contest.title
 
   // It takes nothing from the ballots that were already there.
-  claim every ranking: List<Id> {
-    (contest.ballots.get(ranking) else 0) >= (old contest.ballots.get(ranking) else 0)
+  claim every marks: List<Mark> {
+    (contest.ballots.get(marks) else 0) >= (old contest.ballots.get(marks) else 0)
   }
 
   roll = contest.candidates.map(Entry.of)
@@ -44,7 +45,7 @@ fn add_line(edit contest: Contest, roll: [Entry], line: Str) -> Int {
     for name in choices.split('>') { ranking.push(find_candidate(roll, unicode.trim(name))) }
   }
 
-  contest.add_ballots(ranking, size)
+  contest.add_ballots(ranked(ranking), size)
   size
 }
 

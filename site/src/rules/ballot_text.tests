@@ -133,7 +133,7 @@ test "one bad line is named, and nothing is added" {
     ("2: Dee", "No candidate is called “Dee”."),
     ("2: Lee", "“Lee” could be Ann Lee or Bo Lee."),
     ("2: Bo > > Cy", "A name is missing beside a “>”."),
-    ("2: Bo > Cy > Bo", "A ballot can rank each candidate only once."),
+    ("2: {"Bo > Cy > ".repeat(5)}Bo", "A ballot can have up to 10 ranks."),
     ("0: Bo", "“0” isn't a whole number from 1 to 10,000,000."),
     ("-4: Bo", "“-4” isn't a whole number from 1 to 10,000,000."),
     ("1,5: Bo", "“1,5” isn't a whole number from 1 to 10,000,000."),

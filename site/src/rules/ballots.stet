@@ -1,4 +1,5 @@
 // Ranked ballots, and which pile a ballot belongs in.
+import ./marks { Mark, Settings, are_blank, choices_in }
 
 // The chart gives each candidate a color, and more than ten can't be told apart.
 pub const max_candidates = 10
@@ -9,18 +10,31 @@ pub type Id = Int where 0 <= it < max_candidates
 
 pub type StackSize = Int where 1 <= it <= max_stack, "Enter a whole number from 1 to 10,000,000."
 
-// Ballots that are all marked the same way. The first choice comes first in `ranking`.
-pub data Stack { ranking: List<Id>, ballots: StackSize }
+// Ballots that are all marked the same way, as one contest's settings read them. `stop` is the rank
+// that stops them, or their number of ranks. `ranking` has the candidates before that, once each.
+pub data Stack { marks: List<Mark>, stop: Size, ranking: List<Id>, ballots: StackSize }
+
+pub fn Stack.of(marks: [Mark], ballots: StackSize, settings: Settings) -> Stack {
+  claim result.marks == marks and result.ballots == ballots
+
+  stop = settings.find_stop(marks)
+  Stack { marks, stop, ranking: choices_in(marks[..stop]), ballots }
+}
 
 // Where a ballot lies during a round. It's exhausted once all of its choices have been eliminated.
 pub type Pile = candidate(Id) | exhausted
 
-// A ballot that ranks nobody is blank. It's set aside before the count, and isn't called exhausted.
+// A ballot that can't reach any candidate is set aside before the count, and isn't called
+// exhausted.
 pub fn Stack.is_valid(self) -> Bool {
   claim result == (@ranking.size > 0)
 
   not @ranking.is_empty()
 }
+
+pub fn Stack.is_blank(self) -> Bool { are_blank(@marks) }
+
+pub fn Stack.is_spoiled(self) -> Bool { not @is_valid() and not @is_blank() }
 
 pub spec fn are_distinct(ids: [Id]) -> Bool {
   every i, a in ids {

@@ -1,5 +1,5 @@
 import ./outcome { Decision }
-import ./samples { FewBallots, FewId, comeback, stacks_from }
+import ./samples { FewBallots, FewId, comeback, plain, stacks_from }
 
 fn comeback_count() -> Count {
   Count.of([0, 1, 2, 3], comeback, []) else panic("there are ballots")
@@ -21,15 +21,15 @@ test "a loser's pile is split by next choice" {
 test "a followed bundle goes on by itself, without the pile that it joined" {
   count = comeback_count()
   followed = follow(count, count.stacks, Route { round: 1, to: :candidate(2) })
-  expect followed == [Stack { ranking: [3, 2, 0], ballots: 3 }]
+  expect followed == [plain([3, 2, 0], 3)]
   expect departures(count, followed, 2).map(it => (it.route.to, it.ballots)) == [(:candidate(0), 3)]
 }
 
 test "a choice who went out earlier is skipped" {
   count = comeback_count()
-  stack = Stack { ranking: [2, 3, 1, 0], ballots: 1 }
+  stack = plain([2, 3, 1, 0], 1)
   expect fates(count, stack) == [:held, :skipped, :final, :unused]
-  expect fates(count, Stack { ranking: [3, 2], ballots: 1 }) == [:held, :held]
+  expect fates(count, plain([3, 2], 1)) == [:held, :held]
   expect bundle_on(count, [stack], Route { round: 2, to: :candidate(1) }).skipped_by(stack) == [3]
 }
 

@@ -1,32 +1,34 @@
 // What the staff have entered: the candidates, the ballots and the decisions on ties.
 import json { Json }
 import unicode
-import ./ballots { Id, Stack, StackSize, ballots_of, max_candidates, max_stack }
+import ./ballots { Id, Stack, StackSize, ballots_of, max_candidates, max_stack, total }
 import ./count { Count }
 import ./labels {
   is_label, look_of, looks_like_exhausted, max_name_length, max_reason_length, max_title_length,
   shows_nothing,
 }
+import ./marks { Mark, Settings, max_ranks, struck }
 import ./outcome { Decision, Tie }
 
 pub type Name = Text where not it.is_blank()
 
 pub data Candidate is Json { key id: Id, name: Name }
 
-// `ballots` says how many were marked with each ranking. These claims are also checked whenever a
+// `ballots` says how many were marked in each way. These claims are also checked whenever a
 // contest is read from a file or from storage.
 pub type Contest {
   pub readonly title: Text,
   pub readonly candidates: List<Candidate> = [],
-  pub readonly ballots: Map<List<Id>, StackSize> = Map(),
+  pub readonly ballots: Map<List<Mark>, StackSize> = Map(),
   pub readonly decisions: List<Decision> = [],
+  pub readonly settings: Settings = Settings {},
 }
   // allow(slow-guard): There are only ten Ids, so a longer list fails at once.
   claim every i, a in @candidates {
     every j, b in @candidates { i == j or a.id != b.id }
   }
   // allow(slow-guard): The inner loops are over at most ten candidates.
-  claim every ranking, _ in @ballots { are_known(ranking, @candidates) and has_no_repeats(ranking) }
+  claim every marks, _ in @ballots { marks.size <= max_ranks and names_only(marks, @candidates) }
   // allow(slow-guard): The same goes for this one.
   claim every decision in @decisions { are_known(decision.tie.candidates, @candidates) }
   // With two decisions on one tie, their order in this list would settle it.
@@ -38,6 +40,8 @@ pub type Contest {
   claim every method except [record, withdraw_decision, remove_candidate] {
     @decisions == old @decisions
   }
+  // Nor does any other change how the ballots are read.
+  claim every method except [set_settings] { @settings == old @settings }
   // No change makes a contest that would be refused as a file.
   claim every method {
     if old @is_as_forms_ask() { @is_as_forms_ask() }
@@ -70,7 +74,7 @@ pub table Refusal | message: Str {
   name_taken      | "Another candidate already has that name."
   field_full      | "A contest can have up to 10 candidates."
   no_such_person  | "That candidate is no longer in the contest."
-  ranked_twice    | "A ballot can rank each candidate only once."
+  too_many_ranks  | "A ballot can have up to 10 ranks."
   stack_too_large | "No more than 10,000,000 ballots can be marked the same way."
   tie_not_open    | "That tie is no longer waiting for a decision."
   no_reason       | "Say how it was decided, for the record."
@@ -85,14 +89,14 @@ fn are_known(ids: [Id], candidates: [Candidate]) -> Bool {
   ids.all(id => candidates.any(candidate => candidate.id == id))
 }
 
-pub fn has_no_repeats(ranking: [Id]) -> Bool {
-  claim result == every later in 0..ranking.size { not ranking[..later].has(ranking[later]) }
-
-  for later in 0..ranking.size {
-    if ranking[..later].has(ranking[later]) { return false }
+fn names_only(marks: [Mark], candidates: [Candidate]) -> Bool {
+  claim result == every mark in marks {
+    if mark is :candidate(id) {
+      any candidate in candidates { candidate.id == id }
+    }
   }
 
-  true
+  marks.all(mark => mark is not :candidate(id) or candidates.any(candidate => candidate.id == id))
 }
 
 pub fn Contest.new(title: Str) -> Contest { Contest { title } }
@@ -110,25 +114,29 @@ pub fn Contest.name_of(self, id: Id) -> Text {
     else panic("there's no such candidate")
 }
 
-// Blank ones are included.
+// Blank and spoiled ones are included.
 pub spec fn Contest.all_ballots(self) -> Int { @ballots.values().sum(n => Int(n)) }
 
 pub fn Contest.stacks(self) -> List<Stack> {
-  // There's one stack for each ranking that was entered, with the number that was entered.
+  // There's one stack for each way of marking that was entered, with the number that was entered.
   claim result.size == @ballots.size
   claim every stack: Stack {
-    result.has(stack) == (@ballots.get(stack.ranking) == stack.ballots)
+    result.has(stack)
+      == (@ballots.get(stack.marks) == stack.ballots
+        and stack == Stack.of(stack.marks, stack.ballots, @settings))
   }
 
-  @ballots.map((ranking, ballots) => Stack { ranking, ballots })
+  @ballots.map((marks, ballots) => Stack.of(marks, ballots, @settings))
 }
 
-pub fn Contest.blank_ballots(self) -> Int { @ballots.get(List<Id>()) else 0 }
+pub fn Contest.blank_ballots(self) -> Int { total(@stacks().filter(stack => stack.is_blank())) }
+
+pub fn Contest.spoiled_ballots(self) -> Int { total(@stacks().filter(stack => stack.is_spoiled())) }
 
 pub fn Contest.count(self) -> Count? {
-  claim (result is none) == every ranking, _ in @ballots { ranking.is_empty() }
+  claim (result is none) == every stack in @stacks() { stack.ranking.is_empty() }
 
-  // The count has every candidate, every ballot that isn't blank, and every decision.
+  // The count has every candidate, every ballot that can reach one, and every decision.
   claim if result is some(count) {
     count.stacks == @stacks().filter(stack => not stack.ranking.is_empty())
       and (every id: Id { count.rounds[0].tally.standing.has(id) == @has(id) })
@@ -136,24 +144,18 @@ pub fn Contest.count(self) -> Count? {
   }
 
   // No ballot that was entered goes missing, and none is made up.
-  claim (result?.valid_ballots() else 0) + @blank_ballots() == @all_ballots()
+  claim (result?.valid_ballots() else 0) + @blank_ballots() + @spoiled_ballots() == @all_ballots()
 
   spec stacks = @stacks()
   prove ballots_of(stacks) == @all_ballots()
-  proof only_blanks_are_set_aside(stacks, @blank_ballots())
   Count.of(@candidates.map(candidate => candidate.id), @stacks(), @decisions)
 }
 
-proof fn only_blanks_are_set_aside(stacks: [Stack], blank: Int) {
-  require every i, a in stacks {
-    every j, b in stacks { i == j or a.ranking != b.ranking }
-  }
+pub fn Contest.set_settings(edit self, settings: Settings) {
+  // No ballot's marks change, so going back to the old settings gives back the very same contest.
+  claim identical(self, Contest { ..old self, settings })
 
-  require every stack in stacks { stack.is_valid() or stack.ballots == blank }
-  claim ballots_of(stacks) - ballots_of(stacks.filter(stack => stack.is_valid()))
-    == if stacks.all(stack => stack.is_valid()) { 0 } else { blank }
-
-  if stacks.size > 0 { only_blanks_are_set_aside(stacks[..stacks.size - 1], blank) }
+  @settings = settings
 }
 
 pub fn Contest.set_title(edit self, typed: Str) {
@@ -218,7 +220,7 @@ pub fn Contest.rename(edit self, id: Id, typed: Str) {
   @candidates[at].name = @checked_name(id, typed)
 }
 
-// Strikes the candidate from every ballot. One that ranked nobody else becomes blank.
+// Strikes the candidate from every ballot. One that had no other mark becomes blank.
 pub fn Contest.remove_candidate(edit self, id: Id) {
   claim if fails { identical(self, old self) }
   claim @title == old @title
@@ -230,56 +232,59 @@ pub fn Contest.remove_candidate(edit self, id: Id) {
   // Nobody loses their ballot, or their other choices.
   claim @all_ballots() == old @all_ballots()
   claim if succeeds {
-    every ranking, ballots in old @ballots {
-      (@ballots.get(ranking.filter(it => it != id)) else 0) >= ballots
-    }
+    every marks, ballots in old @ballots { (@ballots.get(struck(marks, id)) else 0) >= ballots }
   }
 
   var rest = Contest {
     title: @title,
     candidates: @candidates.filter(candidate => candidate.id != id),
     decisions: @decisions.filter(decision => not decision.tie.candidates.has(id)),
+    settings: @settings,
   }
 
-  for ranking, ballots in @ballots { rest.add_ballots(ranking.filter(it => it != id), ballots) }
+  for marks, ballots in @ballots { rest.add_ballots(struck(marks, id), ballots) }
   self = rest
 }
 
+spec fn Contest.can_take(self, marks: [Mark]) -> Bool {
+  marks.size <= max_ranks and every id: Id { @has(id) or not marks.has(:candidate(id)) }
+}
+
 // Adds to any ballots that are already marked this way.
-pub fn Contest.add_ballots(edit self, ranking: List<Id>, more: StackSize) {
-  spec has_room = (old @ballots.get(ranking) else 0) + more <= max_stack
-  claim succeeds == (ranking.all(id => @has(id)) and has_no_repeats(ranking) and has_room)
+pub fn Contest.add_ballots(edit self, marks: List<Mark>, more: StackSize) {
+  spec has_room = (old @ballots.get(marks) else 0) + more <= max_stack
+  claim succeeds == (@can_take(marks) and has_room)
   claim if fails { identical(self, old self) }
   claim if succeeds {
-    (@ballots.get(ranking) else 0) == (old @ballots.get(ranking) else 0) + more
+    (@ballots.get(marks) else 0) == (old @ballots.get(marks) else 0) + more
       and @all_ballots() == old @all_ballots() + more
   }
 
-  claim @differs_only_at(ranking, old self)
+  claim @differs_only_at(marks, old self)
 
-  size = StackSize.of((@ballots.get(ranking) else 0) + more) else fail Refusal.stack_too_large
-  @set_ballots(ranking, size)
+  size = StackSize.of((@ballots.get(marks) else 0) + more) else fail Refusal.stack_too_large
+  @set_ballots(marks, size)
 }
 
-pub fn Contest.set_ballots(edit self, ranking: List<Id>, size: StackSize) {
-  claim succeeds == (ranking.all(id => @has(id)) and has_no_repeats(ranking))
-  claim if fails { identical(self, old self) } else { @ballots.get(ranking) == size }
-  claim @differs_only_at(ranking, old self)
+pub fn Contest.set_ballots(edit self, marks: List<Mark>, size: StackSize) {
+  claim succeeds == @can_take(marks)
+  claim if fails { identical(self, old self) } else { @ballots.get(marks) == size }
+  claim @differs_only_at(marks, old self)
 
-  if not are_known(ranking, @candidates) { fail Refusal.no_such_person }
-  if not has_no_repeats(ranking) { fail Refusal.ranked_twice }
-  @ballots[ranking] = size
+  if not names_only(marks, @candidates) { fail Refusal.no_such_person }
+  if marks.size > max_ranks { fail Refusal.too_many_ranks }
+  @ballots[marks] = size
 }
 
-pub fn Contest.remove_ballots(edit self, ranking: List<Id>) {
-  claim not @ballots.has(ranking) and @differs_only_at(ranking, old self)
+pub fn Contest.remove_ballots(edit self, marks: List<Mark>) {
+  claim not @ballots.has(marks) and @differs_only_at(marks, old self)
 
-  @ballots.retain((other, _) => other != ranking)
+  @ballots.retain((other, _) => other != marks)
 }
 
-spec fn Contest.differs_only_at(self, ranking: List<Id>, before: Contest) -> Bool {
-  identical(self, Contest { ..before, ballots: @ballots }) and every other: List<Id> {
-    other == ranking or @ballots.get(other) == before.ballots.get(other)
+spec fn Contest.differs_only_at(self, marks: List<Mark>, before: Contest) -> Bool {
+  identical(self, Contest { ..before, ballots: @ballots }) and every other: List<Mark> {
+    other == marks or @ballots.get(other) == before.ballots.get(other)
   }
 }
 

@@ -1,12 +1,12 @@
-import ./ballots { total }
+import ./marks { every_setting, marked, ranked }
 import ./samples { FewBallots, FewId }
 
 fn three_way() -> Contest {
   var contest = Contest("Test")
   for name in ["Ann", "Bo", "Cy"] { contest.add_candidate(name) }
-  contest.add_ballots([0], 5)
-  contest.add_ballots([1, 2], 3)
-  contest.add_ballots([2], 3)
+  contest.add_ballots(ranked([0]), 5)
+  contest.add_ballots(ranked([1, 2]), 3)
+  contest.add_ballots(ranked([2]), 3)
   contest
 }
 
@@ -71,11 +71,29 @@ test "an eleventh candidate is refused" {
 
 test "ballots that are marked alike share a stack" {
   var contest = three_way()
-  contest.add_ballots([1, 2], 4)
+  contest.add_ballots(ranked([1, 2]), 4)
   expect contest.stacks().map(stack => Int(stack.ballots)) == [5, 7, 3]
-  expect contest.add_ballots([1, 2], 10_000_000) fails :stack_too_large
-  expect contest.add_ballots([1, 1], 1) fails :ranked_twice
-  expect contest.add_ballots([7], 1) fails :no_such_person
+  expect contest.add_ballots(ranked([1, 2]), 10_000_000) fails :stack_too_large
+  expect contest.add_ballots(marked("11-o11-o11"), 1) succeeds
+  expect contest.add_ballots(marked("11-o11-o112"), 1) fails :too_many_ranks
+  expect contest.add_ballots(ranked([7]), 1) fails :no_such_person
+}
+
+test "the settings say which ballots are valid and which are spoiled, and change no marks" {
+  var contest = three_way()
+  for (marks, ballots) in [("", 1), ("--", 2), ("o", 10), ("o1", 20), ("--1", 40), ("-o-1", 80)] {
+    contest.add_ballots(marked(marks), ballots)
+  }
+
+  before = copy contest
+  for at, (valid, spoiled) in [(51, 110), (151, 10), (11, 150), (111, 50)] {
+    contest.set_settings(every_setting[at])
+    expect contest.count()?.valid_ballots() == valid and contest.spoiled_ballots() == spoiled
+    expect contest.blank_ballots() == 3 and contest.ballots == before.ballots
+  }
+
+  contest.set_settings(Settings {})
+  expect contest.count() == before.count()
 }
 
 test "a removed candidate is struck from the ballots and the decisions" {
@@ -86,15 +104,15 @@ test "a removed candidate is struck from the ballots and the decisions" {
   expect contest.blank_ballots() == 3 and contest.decisions.is_empty()
 }
 
-test "removing a candidate loses no ballot" (marked: List<(List<FewId>, FewBallots)>, id: FewId) {
+test "removing a candidate loses no ballot" (entered: List<(List<FewId>, FewBallots)>, id: FewId) {
   var contest = Contest("Test")
   for n in 0..5 { contest.add_candidate("Number {n}") }
-  for (ranking, ballots) in marked {
-    contest.add_ballots(Set.of(ranking).map(it => Id(it)), ballots)
+  for (ranking, ballots) in entered {
+    contest.add_ballots(ranked(Set.of(ranking).map(it => Id(it))), ballots)
   }
 
   contest.remove_candidate(id)
-  expect total(contest.stacks()) == marked.sum(it => Int(it.1))
+  expect total(contest.stacks()) == entered.sum(it => Int(it.1))
 }
 
 test "a tie is decided once, until that decision is withdrawn" {
@@ -112,14 +130,14 @@ test "a decision that has lapsed outlasts another in its round, and applies agai
   var contest = three_way()
   lapsed = against(1, contest)
   contest.record(lapsed)
-  contest.set_ballots([1, 2], 4)
-  contest.set_ballots([2], 4)
+  contest.set_ballots(ranked([1, 2]), 4)
+  contest.set_ballots(ranked([2]), 4)
   current = against(2, contest)
   contest.record(current)
   contest.withdraw_decision(current.tie)
   expect contest.decisions == [lapsed] and contest.count()?.open_tie() == current.tie
-  contest.set_ballots([1, 2], 3)
-  contest.set_ballots([2], 3)
+  contest.set_ballots(ranked([1, 2]), 3)
+  contest.set_ballots(ranked([2]), 3)
   expect contest.count()?.winner() == 2
 }
 
@@ -132,7 +150,9 @@ test "a saved contest that breaks the rules isn't read" {
   decision = json.encode(contest.decisions[0])
   for (good, bad) in [
     ("[[1,2],3]", "[[1,7],3]"),
-    ("[[1,2],3]", "[[1,1],3]"),
+    ("[[1,2],3]", "[[1,-4],3]"),
+    ("[[1,2],3]", "[[1,2,1,2,1,2,1,2,1,2,1],3]"),
+    (`"stop"`, `"guess"`),
     ("[[1,2],3]", "[[1,2],0]"),
     ("[[1,2],3]", "[[0],3]"),
     (`"eliminated":1`, `"eliminated":0`),

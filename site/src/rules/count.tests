@@ -1,5 +1,5 @@
 import ./ballots { max_candidates }
-import ./samples { FewBallots, FewId, comeback, stacks_from }
+import ./samples { FewBallots, FewId, comeback, plain, stacks_from }
 
 test "a candidate who starts second can win" {
   count = Count.of([0, 1, 2, 3], comeback, []) else panic("there are ballots")
@@ -10,16 +10,10 @@ test "a candidate who starts second can win" {
   expect count.winner() == 1 and count.elimination_of(2) == 1
 }
 
-test "blank ballots alone make no count" {
-  expect Count.of([0, 1], [Stack { ranking: [], ballots: 7 }], []) is none
-}
+test "blank ballots alone make no count" { expect Count.of([0, 1], [plain([], 7)], []) is none }
 
 test "a count waits at a tie, and goes on as the decision says" (loser: Bool) {
-  stacks = [
-    Stack { ranking: [0], ballots: 5 },
-    Stack { ranking: [1, 2], ballots: 3 },
-    Stack { ranking: [2, 1], ballots: 3 },
-  ]
+  stacks = [plain([0], 5), plain([1, 2], 3), plain([2, 1], 3)]
 
   paused = Count.of([0, 1, 2], stacks, []) else panic("there are ballots")
   expect paused.rounds.size == 1 and paused.winner() is none

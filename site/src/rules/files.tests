@@ -1,9 +1,10 @@
+import ./marks { Settings, marked, ranked }
 import ./outcome { Decision }
 
 fn decided() -> Contest {
   var contest = Contest("Test")
   for name in ["Ann Lee", "Bo", "Cy"] { contest.add_candidate(name) }
-  for (id, ballots) in [(0, 5), (1, 3), (2, 3)] { contest.add_ballots([id], ballots) }
+  for (id, ballots) in [(0, 5), (1, 3), (2, 3)] { contest.add_ballots(ranked([id]), ballots) }
   tie = contest.count()?.open_tie() else panic("Bo and Cy are tied")
   contest.record(Decision { tie, eliminated: 1, reason: "Coin toss", recorded_at: Clock.now() })
   contest
@@ -11,6 +12,30 @@ fn decided() -> Contest {
 
 test "a file is read back as the contest that it was made from" {
   expect read_contest(write_contest(decided())) == decided()
+}
+
+test "a file has every kind of mark, and the settings" {
+  var contest = decided()
+  contest.add_ballots(marked("0-x-o01"), 2)
+  contest.set_settings(Settings { overvotes: :pass_over, skips: :two_stop })
+  file = write_contest(contest)
+  expect read_contest(file) == contest
+
+  // Files that have been downloaded depend on these staying as they are.
+  expect file.contains("[[0,-2,-3,-2,-1,0,1],2]")
+  expect file.contains(`"settings":{"overvotes":"pass_over","skips":"two_stop"}`)
+}
+
+test "the longest ranking that an earlier version could save is read, with the default settings" {
+  candidates = List.filled_by(10, id => `{"id":` + "{id}" + `,"name":"Number ` + "{id}" + `"}`)
+  contest = read_contest(
+    `{"title":"Old","ballots":[[[9,8,7,6,5,4,3,2,1,0],7]],"candidates":[`
+      + candidates.join(",")
+      + "]}"
+  )
+
+  expect contest.ballots.get(marked("9876543210")) == 7
+  expect contest.settings == Settings { overvotes: :stop, skips: :pass_over }
 }
 
 test "a file is held to what the forms ask for" {

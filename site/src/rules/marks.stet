@@ -7,6 +7,28 @@ pub const max_ranks = 10
 // `removed` is where a candidate was struck from between two skips, which it keeps apart.
 pub type Mark = candidate(Id) | overvote | skipped | removed
 
+// A candidate is saved as their Id, as earlier versions saved them. The other marks are numbers
+// too, so that 100,000 different ballots fit in a browser's storage.
+pub Mark is StandIn {
+  fn stand_in(self) -> Int {
+    match self {
+      :candidate(id) => id
+      :overvote => -1
+      :skipped => -2
+      :removed => -3
+    }
+  }
+
+  fn from_stand_in(take number: Int) -> Mark? {
+    match number {
+      -1 => :overvote
+      -2 => :skipped
+      -3 => :removed
+      else => :candidate(try Id.of(number))
+    }
+  }
+}
+
 pub table Overvotes | label: Str {
   stop              | "Stops the ballot"
   pass_over         | "Is passed over"

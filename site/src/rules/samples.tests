@@ -1,14 +1,20 @@
 // Ballots for the rules' tests to share.
-import ./ballots { Id, Stack }
+import ./ballots { Id, Stack, StackSize }
+import ./marks { Settings, ranked }
+
+// Ballots that have only names on them.
+pub fn plain(ranking: [Id], ballots: StackSize) -> Stack {
+  Stack.of(ranked(ranking), ballots, Settings {})
+}
 
 pub const comeback: List<Stack> = [
-  Stack { ranking: [0], ballots: 40 },
-  Stack { ranking: [1], ballots: 35 },
-  Stack { ranking: [2, 3, 1], ballots: 12 },
-  Stack { ranking: [2], ballots: 5 },
-  Stack { ranking: [3, 2, 0], ballots: 3 },
-  Stack { ranking: [3, 1], ballots: 5 },
-  Stack { ranking: [], ballots: 7 },
+  plain([0], 40),
+  plain([1], 35),
+  plain([2, 3, 1], 12),
+  plain([2], 5),
+  plain([3, 2, 0], 3),
+  plain([3, 1], 5),
+  plain([], 7),
 ]
 
 // Few candidates and small stacks make ties and skipped choices common.
@@ -16,5 +22,5 @@ pub type FewId = Int where 0 <= it < 5
 pub type FewBallots = Int where 1 <= it <= 4
 
 pub fn stacks_from(marked: [(List<FewId>, FewBallots)]) -> List<Stack> {
-  marked.map(((ranking, ballots)) => Stack { ranking: ranking.map(id => Id(id)), ballots })
+  marked.map(((ranking, ballots)) => plain(ranking.map(id => Id(id)), ballots))
 }

@@ -51,16 +51,3 @@ pub fn Tally.majority(self) -> Int {
 
   @in_play() / 2 + 1
 }
-
-test "every ballot lands in exactly one pile" {
-  stacks = [
-    Stack { ranking: [0, 1], ballots: 5 },
-    Stack { ranking: [2, 3, 1], ballots: 3 },
-    Stack { ranking: [3, 2], ballots: 2 },
-    Stack { ranking: [1], ballots: 4 },
-  ]
-
-  tally = Tally.of(stacks, [0, 1])
-  expect tally.votes[..4] == [5, 7, 0, 0] and tally.exhausted == 2
-  expect tally.in_play() == 12 and tally.majority() == 7
-}

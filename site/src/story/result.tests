@@ -1,4 +1,5 @@
 import ../rules/ballot_text
+import ../rules/marks { ranked }
 import ../rules/outcome { Decision, Tie }
 
 fn told(lines: Str) -> (Text, Text) {
@@ -100,7 +101,7 @@ fn told_after_ties(ties: Int) -> Text {
   for rival in 0..=ties { contest.add_candidate("Rival {rival}") }
   _ = ballot_text.add_lines(edit contest, "2: Ann\n2: Rival 0")
   decide(edit contest, contest.count()?.open_tie() else panic("those with no votes are tied"))
-  for rival in 0..=ties { contest.set_ballots([2 + rival], 1) }
+  for rival in 0..=ties { contest.set_ballots(ranked([2 + rival]), 1) }
   while contest.count()?.open_tie() is some(tie) { decide(edit contest, tie) }
   explanation(contest, contest.count() else panic("there are ballots"))
 }

@@ -3,6 +3,7 @@ import ../rules/ballots { Id, Pile }
 import ../rules/bundles { Bundle }
 import ../rules/contest { Contest }
 import ../rules/labels { exhausted_name }
+import ../rules/marks { Mark }
 import ../rules/tally { Tally }
 
 pub fn counted(number: Int, noun: Str) -> Text {
@@ -31,8 +32,17 @@ pub fn names(contest: Contest, ids: [Id]) -> Text {
   "{all[..all.size - 1].join(", ")} and {all[all.size - 1]}"
 }
 
-pub fn ranking_text(contest: Contest, ranking: [Id]) -> Text {
-  if ranking.is_empty() { "blank" } else { ranking.map(id => contest.name_of(id)).join(" > ") }
+pub fn mark_name(contest: Contest, mark: Mark) -> Text {
+  match mark {
+    :candidate(id) => contest.name_of(id)
+    :overvote => "overvote"
+    :skipped => "skipped"
+    :removed => "removed"
+  }
+}
+
+pub fn marks_text(contest: Contest, marks: [Mark]) -> Text {
+  if marks.is_empty() { "blank" } else { marks.map(mark => mark_name(contest, mark)).join(" > ") }
 }
 
 pub fn percent(part: Int, whole: Int) -> Text {

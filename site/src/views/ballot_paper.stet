@@ -2,8 +2,9 @@
 import extra/sortable { Sortable }
 import ../rules/ballots { Id, StackSize }
 import ../rules/contest { Candidate }
+import ../rules/marks { ranked }
 import ../store
-import ../story/words { counted, ranking_text }
+import ../story/words { counted, marks_text }
 
 pub view BallotPaper() {
   var marks = List<Id>()
@@ -30,12 +31,12 @@ pub view BallotPaper() {
       return
     }
 
-    store.change(it => it.add_ballots(ranking, ballots)) catch refusal {
+    store.change(it => it.add_ballots(ranked(ranking), ballots)) catch refusal {
       @problem = refusal.message
       return
     }
 
-    @receipt = "Added {counted(ballots, "ballot")}: {ranking_text(store.contest, ranking)}"
+    @receipt = "Added {counted(ballots, "ballot")}: {marks_text(store.contest, ranked(ranking))}"
     (@marks, @size, @problem) = ([], 1, "")
   }
 

@@ -20,6 +20,34 @@ test "a downloaded contest opens in another browser, with its decision" {
   expect headline(there) == headline(here) and headline(there).ends_with("and won")
 }
 
+// What the page saved, and downloaded, before ballots had marks or a contest had settings.
+const earlier_contest = `{"title":"Naming the new ferry","candidates":[{"id":0,"name":"Albatross"},`
+  + `{"id":1,"name":"Bluebell"},{"id":2,"name":"Cormorant"},{"id":3,"name":"Dauntless"},`
+  + `{"id":4,"name":"Eider"}],"ballots":[[[0],94],[[0,2],38],[[1,3],50],[[1,0],38],[[2,3,1],52],`
+  + `[[2,1],20],[[3,0],35],[[3,2,1],23],[[3],9],[[4,3,0],12],[[4,2,1],7],[[4,1],8],[[4],4],[[],3]],`
+  + `"decisions":[{"tie":{"round":1,"candidates":[2,3],"votes":79},"eliminated":3,`
+  + `"reason":"Lots drawn at random by this page","recorded_at":"2027-03-01T09:00:00.000252Z"}]}`
+
+test "an earlier version's save or download counts as it did" {
+  tab = open_tab("/")
+  if each(true, false) {
+    tab.store(:unsent, "contest", earlier_contest)
+    tab.reload()
+    tab.click("Enter ballots")
+  } else {
+    tab.click("Enter ballots")
+    tab.add_file("ferry.json", "application/json", earlier_contest.bytes)
+    tab.type(css("input[type=file]"), "ferry.json")
+    wait(1s)
+  }
+
+  expect tab.texts(css("#totals")) == ["390 valid ballots, and 3 blank set aside"]
+  tab.click("See the count")
+  expect tab.texts(css(".log b, .log .badge, .alert")) == ["Round 2: Dauntless eliminated."]
+  expect tab.texts(css(".pile-label b")).join(" ")
+    == "132 88 72 67 31 132 96 79 79 4 179 102 96 13 217 102 71"
+}
+
 test "a file that isn't a contest changes nothing" {
   for text in ["", `{"title":"A book","pages":3}`, `{"title":"x","ballots":[[[3],1]]}`] {
     tab = open_tab("/")

@@ -3,8 +3,9 @@ import icons { Icon }
 import widgets/dialog
 import widgets/toasts
 import ../rules/ballot_text { add_lines }
+import ../rules/marks { ranked }
 import ../store
-import ../story/words { counted, ranking_text }
+import ../story/words { counted, marks_text }
 
 // The text outlasts the dialog, so that someone can close it to add a missing candidate.
 var draft = ""
@@ -21,7 +22,7 @@ pub view PasteButton() {
 view PasteDialog(on.close) {
   var problem = ""
   live sample =
-    ranking_text(store.contest, store.contest.candidates.first_items(2).map(it => it.id))
+    marks_text(store.contest, ranked(store.contest.candidates.first_items(2).map(it => it.id)))
 
   fn submit(text: Str) {
     added = store.change(it => add_lines(edit it, text)) catch bad {

@@ -3,16 +3,17 @@ import fields
 import icons { Icon }
 import extra/data_table
 import widgets/toasts
-import ../rules/ballots { Id, Stack, StackSize }
+import ../rules/ballots { Stack, StackSize }
+import ../rules/marks { Mark }
 import ../store
-import ../story/words { ranking_text }
+import ../story/words { marks_text }
 import ./ranking { Ranking }
 
-data Row { marked: Text, ballots: StackSize, ranking: List<Id> }
+data Row { marked: Text, ballots: StackSize, marks: List<Mark> }
 Row is fields.Fields
 
 pub view StackTable() {
-  live rows = store.contest.stacks().map(stack => row_for(stack))
+  live rows = store.contest.ballots.map((marks, ballots) => row_for(marks, ballots))
   live columns = [
     data_table.column("marked", "Choices", cell_class: "wrap"),
     data_table.column("ballots", "Ballots", searchable: false),
@@ -21,7 +22,7 @@ pub view StackTable() {
 
   live table = data_table.table(
     @rows,
-    row => "{row.ranking.map(id => "{id}").join("-")}.",
+    row => "{row.marks.map(mark => "{mark.stand_in()}").join(",")}.",
     @columns,
     default_sort: "marked",
   )
@@ -43,16 +44,12 @@ pub view StackTable() {
   </section>
 }
 
-fn row_for(stack: Stack) -> Row {
-  Row {
-    marked: ranking_text(store.contest, stack.ranking),
-    ballots: stack.ballots,
-    ranking: stack.ranking,
-  }
+fn row_for(marks: [Mark], ballots: StackSize) -> Row {
+  Row { marked: marks_text(store.contest, marks), ballots, marks }
 }
 
 view Cell(row: Row, field: Str) {
-  live stack = Stack { ranking: row.ranking, ballots: row.ballots }
+  live stack = Stack.of(row.marks, row.ballots, store.contest.settings)
 
   match field {
     "marked" => if @stack.is_valid() and store.count is some(count) {
@@ -64,22 +61,22 @@ view Cell(row: Row, field: Str) {
       inputmode="numeric"
       aria-label="Ballots marked {row.marked}"
       value={row.ballots}
-      on.change={resize(row.ranking, value)}
+      on.change={resize(row.marks, value)}
     />
     else => <button
       class="ghost icon small"
       aria-label="Remove ballots marked {row.marked}"
-      on.click={remove(row.ranking)}
+      on.click={remove(row.marks)}
     >
       <Icon name={icons.trash_2}/>
     </button>
   }
 }
 
-fn resize(ranking: List<Id>, size: StackSize) {
-  store.change(it => it.set_ballots(ranking, size)) catch refusal {
+fn resize(marks: List<Mark>, size: StackSize) {
+  store.change(it => it.set_ballots(marks, size)) catch refusal {
     toasts.show(refusal.message, kind: :error)
   }
 }
 
-fn remove(ranking: List<Id>) { store.change(it => it.remove_ballots(ranking)) }
+fn remove(marks: List<Mark>) { store.change(it => it.remove_ballots(marks)) }

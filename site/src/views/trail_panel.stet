@@ -47,7 +47,7 @@ pub view TrailPanel(count: Count, trail: Trail) {
   <h3 class="eyebrow">"How they were marked"</h3>
   <ul class="marked">
     for stack in @stacks.first_items(if @shows_all { @stacks.size } else { usual_rankings })
-        key stack.ranking {
+        key stack.marks {
       <li><Ranking count={count} stack={stack}/><b>{stack.ballots.with_commas()}</b></li>
     }
   </ul>
