@@ -10,6 +10,7 @@ import ./views/editor { Editor }
 import ./views/explorer { Explorer }
 import ./views/help { Help }
 import ./views/masthead { Masthead }
+import ./views/totals { Totals }
 
 view Page() {
   var listener = shortcuts.Listener()
@@ -46,6 +47,7 @@ view Page() {
 view NoCount() {
   <div class="empty">
     <h1>"Nothing to count yet"</h1>
+    if not store.contest.ballots.is_empty() { <Totals/> }
     <p>"Name the candidates and mark some ballots, or open an example from the Contests menu."</p>
     <button class="primary" on.click={focus.show(:ballots)}>"Start entering"</button>
   </div>

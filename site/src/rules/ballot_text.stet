@@ -3,7 +3,7 @@ import unicode
 import ./ballots { Id, StackSize }
 import ./contest { Candidate, Contest, Refusal }
 import ./labels { look_of }
-import ./marks { Mark, ranked }
+import ./marks { Mark, max_ranks, without_end_skips }
 
 pub data Problem { message: Text }
 pub data BadLine { number: Int, message: Text }
@@ -40,12 +40,13 @@ pub fn add_lines(edit contest: Contest, text: Str) -> Int {
 
 fn add_line(edit contest: Contest, roll: [Entry], line: Str) -> Int {
   (size, choices) = split_size(roll, line)
-  var ranking = List<Id>()
+  var marks = List<Mark>()
   if not unicode.trim(choices).is_empty() {
-    for name in choices.split('>') { ranking.push(find_candidate(roll, unicode.trim(name))) }
+    for name in choices.split('>') { marks.push(read_mark(roll, unicode.trim(name))) }
   }
 
-  contest.add_ballots(ranked(ranking), size)
+  if marks.size > max_ranks { fail Refusal.too_many_ranks }
+  contest.add_ballots(without_end_skips(marks), size)
   size
 }
 
@@ -58,9 +59,8 @@ fn split_size(roll: [Entry], line: Str) -> (StackSize, Str) {
 
   written = unicode.trim(before)
   size = read_size(written)
-  if not called(roll, start).is_empty() {
-    could_be_number =
-      size is not none and (unicode.trim(after).is_empty() or not called(roll, after).is_empty())
+  if not called(roll, look_of(start)).is_empty() {
+    could_be_number = size is not none and (unicode.trim(after).is_empty() or is_known(roll, after))
     if not could_be_number { return (1, line) }
     message = "“{written}” could be a number of ballots or part of a name. For one ballot, begin "
       + "with “1: {unicode.trim(start)}”."
@@ -93,18 +93,36 @@ fn Entry.of(candidate: Candidate) -> Entry {
 }
 
 // Those whose whole name this is, or else those who have it as one word of theirs.
-fn called(roll: [Entry], name: Str) -> List<Entry> {
-  look = look_of(name)
+fn called(roll: [Entry], look: Str) -> List<Entry> {
   whole = roll.filter(entry => entry.look == look)
   if whole.is_empty() { roll.filter(entry => entry.words.has(look)) } else { whole }
 }
 
-fn find_candidate(roll: [Entry], name: Str) -> Id {
+table mark_for_word(look: Str) -> Mark? {
+  "overvote"               => :overvote
+  "skipped" or "undervote" => :skipped
+  else                     => none
+}
+
+// Whether it's one of the words for a mark, or fits anyone.
+fn is_known(roll: [Entry], name: Str) -> Bool {
+  look = look_of(name)
+  mark_for_word(look) is not none or not called(roll, look).is_empty()
+}
+
+fn read_mark(roll: [Entry], name: Str) -> Mark {
   if name.is_empty() { fail Problem { message: "A name is missing beside a “>”." } }
 
-  matches = called(roll, name)
+  look = look_of(name)
+  matches = called(roll, look)
+  if mark_for_word(look) is some(mark) {
+    rival = matches.first() else return mark
+    meaning = if mark == :overvote { "an overvote" } else { "a skipped rank" }
+    fail Problem { message: "“{name}” could be {meaning} or the candidate {rival.name}." }
+  }
+
   match matches[..] {
-    [only] => only.id
+    [only] => :candidate(only.id)
     [] => fail Problem { message: "No candidate is called “{name}”." }
     else => fail Problem { message: "“{name}” could be {matches.map(it => it.name).join(" or ")}." }
   }

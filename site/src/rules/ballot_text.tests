@@ -1,6 +1,7 @@
 import json
+import ./marks { marked }
 
-fn contest_of(names: [Str]) -> Contest {
+pub fn contest_of(names: [Str]) -> Contest {
   var contest = Contest("Test")
   for name in names { contest.add_candidate(name) }
   contest
@@ -20,6 +21,35 @@ test "lines give a number and a ranking, and either may be left out" {
   expect add_lines(edit contest, "1,200: ann lee > NÚÑEZ\r\n\n Bo>Ann \n3:\nBo > Ann") == 1205
   expect contest.stacks().map(it => (it.ranking, Int(it.ballots)))
     == [([0, 3], 1200), ([1, 2], 2), ([], 3)]
+}
+
+test "a line can have overvotes, skips and repeats, in up to ten ranks" {
+  for (line, marks) in [
+    ("2: Bo > OVERVOTE > Bo > Skipped > undervote > Cy", "1o1--3"),
+    ("overvote", "o"),
+    ("Cy > skipped > skipped", "3"),
+    ("skipped > undervote", ""),
+    ("{"Bo > ".repeat(9)}Cy", "1111111113"),
+  ] {
+    var contest = field()
+    _ = add_lines(edit contest, line)
+    expect contest.ballots.keys() == [marked(marks)]
+  }
+
+  expect pasted(field(), "Bo{" > skipped".repeat(10)}") is none
+}
+
+test "a word for a mark is refused if it also fits a candidate" {
+  var contest = contest_of(["Overvote", "Skipped Stone", "2:undervote"])
+  for (line, message) in [
+    ("Stone > overvote", "“overvote” could be an overvote or the candidate Overvote."),
+    ("skipped > Stone", "“skipped” could be a skipped rank or the candidate Skipped Stone."),
+  ] {
+    expect add_lines(edit contest, line) fails BadLine { number: 1, message }
+  }
+
+  expect pasted(contest, "2:undervote") is none
+  expect pasted(contest, "undervote > Skipped Stone") == (1, [1])
 }
 
 test "a name goes to that candidate, whatever their place in the list" {

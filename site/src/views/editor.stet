@@ -3,12 +3,12 @@ import icons { Icon }
 import ../focus
 import ../store
 import ../story/result { headline }
-import ../story/words { counted }
 import ./ballot_paper { BallotPaper }
 import ./candidates { Candidates }
 import ./contest_file { FileButtons }
 import ./paste_dialog { PasteButton }
 import ./stack_table { StackTable }
+import ./totals { Totals }
 
 pub view Editor() {
   <Standing/>
@@ -21,15 +21,9 @@ pub view Editor() {
 
 // The result as it stands, which follows every change.
 view Standing() {
-  live valid = store.count?.valid_ballots() else 0
-  live blank = store.contest.blank_ballots()
-
   <header>
     <div aria-live="polite">
-      <p class="eyebrow" id="totals">
-        {counted(@valid, "valid ballot")}
-        if @blank > 0 { ", and {@blank.with_commas()} blank set aside" }
-      </p>
+      <Totals class="eyebrow"/>
       <h1>
         if store.count is some(count) {
           {headline(store.contest, count)}

@@ -51,7 +51,8 @@ view PasteDialog(on.close) {
       </label>
       <p class="muted">
         "Write the number of ballots, a colon, and the choices with “>” between them. One word of a "
-        "name is enough. A line with no number is one ballot, and a line such as “4:” is blank ones."
+        "name is enough. A line with no number is one ballot, and a line such as “4:” is blank ones. "
+        "A choice can also be “overvote”, “skipped” or “undervote”."
       </p>
       if @problem != "" { <p class="danger" role="alert">{@problem}</p> }
       <footer>

@@ -2,6 +2,7 @@
 .summary > :global(*) { flex: 1 1 30rem; min-width: 0 }
 h1 { margin: 0.15rem 0 0.5rem; }
 .explanation { max-width: 44rem; color: var(--muted-foreground); line-height: 1.55 }
+.summary :global(.totals) { margin-top: 0.5rem }
 
 .bar { position: relative; display: flex; gap: 1px; height: 2rem; margin: 1.6rem 0 0.6rem }
 .bar > span { flex-basis: 0; min-width: 2px; background: var(--color) }

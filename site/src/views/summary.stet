@@ -9,6 +9,7 @@ import ../store
 import ../story/result { explanation, headline }
 import ./colors { bundle_color }
 import ./tie_form { TieForm }
+import ./totals { Totals }
 
 pub view Summary(count: Count) {
   live title = headline(store.contest, count)
@@ -34,6 +35,7 @@ pub view Summary(count: Count) {
           "Copy"
         </button>
       </p>
+      <Totals class="eyebrow totals"/>
     </div>
     if count.winner() is some(winner) { <Assembly count={count} winner={winner}/> }
     if count.open_tie() is some(tie) { <TieForm key={tie} tie={tie}/> }
