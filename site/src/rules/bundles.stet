@@ -3,6 +3,7 @@
 // being followed. Either way, they move as they did in the full count.
 import ./ballots { Id, Pile, Stack, ballots_in, ballots_of, pile_for, total }
 import ./count { Count }
+import ./marks { Mark }
 
 // Names a bundle by the pile that it joins, and the first round in which it's counted there.
 pub data Route { round: Size, to: Pile }
@@ -253,10 +254,11 @@ proof fn one_moves_on(count: Count, stack: Stack, round: Size, loser: Id, piles:
   }
 }
 
-// What one choice on a ballot came to. A choice is `skipped` if that candidate had already gone
-// when the ballot reached them.
-pub type Fate = held | skipped | final | unused
+// What one mark on a ballot came to. A choice is `skipped` if that candidate had already gone when
+// the ballot reached them. The last four are for marks that aren't among a ballot's choices.
+pub type Fate = held | skipped | final | unused | passed_over | stopped | would_stop | cut_off
 
+// There's one for each choice in the stack's ranking.
 pub fn fates(count: Count, stack: Stack) -> List<Fate> {
   // A choice is said to have counted only if it did, and to be skipped only if it never did.
   spec standing = count.rounds[count.rounds.size - 1].tally.standing
@@ -272,6 +274,7 @@ pub fn fates(count: Count, stack: Stack) -> List<Fate> {
       :skipped => is_reached and not has_counted and not standing.has(id)
       :final => is_reached and standing.has(id)
       :unused => not is_reached
+      else => false
     }
   }
 
@@ -282,6 +285,27 @@ pub fn fates(count: Count, stack: Stack) -> List<Fate> {
     if rank > reached { return Fate.unused }
     if rank == reached { return Fate.final }
     if visited.has(:candidate(stack.ranking[rank])) { Fate.held } else { Fate.skipped }
+  })
+}
+
+// There's one for each mark. `of_choices` is from `fates`, and is empty for a spoiled ballot.
+pub fn mark_fates(stack: Stack, of_choices: [Fate]) -> List<Fate> {
+  require of_choices.size == stack.ranking.size
+
+  // A ballot that still counts for someone hasn't got past their first mark.
+  resting = of_choices.find(:final).map(at => Mark.candidate(stack.ranking[at]))
+  List.filled_by(stack.marks.size, rank => {
+    (mark, before) = (stack.marks[rank], stack.marks[..rank])
+    if rank > stack.stop { return Fate.cut_off }
+    if rank == stack.stop {
+      return if resting is none { Fate.stopped } else { Fate.would_stop }
+    }
+
+    if mark is :candidate(id) and not before.has(mark) {
+      return of_choices[stack.ranking.find(id) else panic("a name before the stop is a choice")]
+    }
+
+    if resting is some(holder) and before.has(holder) { Fate.unused } else { Fate.passed_over }
   })
 }
 

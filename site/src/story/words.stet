@@ -36,7 +36,7 @@ pub fn mark_name(contest: Contest, mark: Mark) -> Text {
   match mark {
     :candidate(id) => contest.name_of(id)
     :overvote => "overvote"
-    :skipped => "skipped"
+    :skipped => "skipped rank"
     :removed => "removed"
   }
 }

@@ -19,7 +19,7 @@ pub view Help() {
         </li>
         <li>"A tie for last place pauses the count until someone records a decision."</li>
       </ol>
-      <h2>"The choices on a ballot"</h2>
+      <h2>"The marks on a ballot"</h2>
       <RankingKey/>
       <h2>"Keys"</h2>
       <shortcuts.Sheet commands={commands.all}/>

@@ -14,10 +14,12 @@ li:not(:last-child)::after {
   color: var(--muted-foreground);
 }
 .final { border-color: var(--color); font-weight: 600 }
-.skipped, .unused, .ran-out { background: none; color: var(--muted-foreground) }
-.skipped { border: 1px dashed var(--color) }
-.unused, .ran-out { padding-inline: 0 }
-.ran-out, small { font-style: italic }
+.skipped, .passed_over, .unused, .would_stop, .cut_off, .ran-out, .spoiled { background: none; color: var(--muted-foreground) }
+.skipped, .passed_over { border: 1px dashed var(--color) }
+.stopped { border-inline-end: 3px solid var(--foreground); border-start-end-radius: 0; border-end-end-radius: 0 }
+.cut_off { text-decoration: line-through }
+.unused, .would_stop, .cut_off, .ran-out, .spoiled { padding-inline: 0 }
+.ran-out, .spoiled, small { font-style: italic }
 
 .key { display: grid; grid-template-columns: auto 1fr; gap: 0.4rem 1rem; align-items: center; margin: 0 }
 .key :is(dt, dd) { margin: 0; color: inherit; font-weight: 400 }

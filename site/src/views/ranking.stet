@@ -1,19 +1,24 @@
-import ../rules/ballots { Id, Stack }
-import ../rules/bundles { Fate, fates }
-import ../rules/count { Count }
+import ../rules/ballots { Stack, max_candidates }
+import ../rules/bundles { Fate, fates, mark_fates }
+import ../rules/marks { Mark }
 import ../store
+import ../story/words { mark_name }
 
 live is_paused = store.count?.open_tie() is not none
 
-// A ballot's choices in order, each marked with what became of it in the count.
-pub view Ranking(count: Count, stack: Stack) {
-  live outcomes = fates(count, stack)
+// A ballot's marks in order, each with what became of it. There's no count if no ballot is valid.
+pub view Ranking(stack: Stack) {
+  live outcomes = mark_fates(stack, if store.count is some(count) { fates(count, stack) } else { [] })
 
   <ol class="ranking">
-    for rank, id in stack.ranking key id {
-      <Choice id={id} name={store.contest.name_of(id)} fate={@outcomes[rank]}/>
+    for rank, mark in stack.marks key rank {
+      <Choice mark={mark} name={mark_name(store.contest, mark)} fate={@outcomes[rank]}/>
     }
-    if not @outcomes.has(:final) { <li class="ran-out">"ran out"</li> }
+    if stack.is_spoiled() {
+      <li class="spoiled">"spoiled, and set aside"</li>
+    } else if not @outcomes.has(:final) and not @outcomes.has(:stopped) {
+      <li class="ran-out">"ran out"</li>
+    }
   </ol>
 }
 
@@ -21,17 +26,34 @@ pub view Ranking(count: Count, stack: Stack) {
 pub view RankingKey() {
   <dl class="key">
     for fate in Fate.all {
-      <dt><ol class="ranking"><Choice id={0} name="Name" fate={fate}/></ol></dt>
+      (mark, name) = sample_for(fate)
+      <dt><ol class="ranking"><Choice mark={mark} name={name} fate={fate}/></ol></dt>
       <dd>{describe(fate, @is_paused)}</dd>
     }
   </dl>
 }
 
-view Choice(id: Id, name: Str, fate: Fate) {
-  <li class="color-{id} {fate.name}" data-tip={describe(fate, @is_paused)}>
+fn sample_for(fate: Fate) -> (Mark, Text) {
+  is_name = fate is not :passed_over | :stopped | :would_stop
+  if is_name { (:candidate(0), "Name") } else { (:overvote, "overvote") }
+}
+
+view Choice(mark: Mark, name: Str, fate: Fate) {
+  live color = if mark is :candidate(id) { Int(id) } else { max_candidates }
+
+  <li class="color-{@color} {fate.name}" data-tip={describe(fate, @is_paused)}>
     {name}
-    if fate == :skipped { <small>" skipped"</small> }
+    if note_on(mark, fate) is some(note) { <small>" {note}"</small> }
   </li>
+}
+
+table note_on(mark: Mark, fate: Fate) -> Str? {
+  _ | :skipped => "skipped"
+  :candidate(_) | :passed_over => "repeated"
+  _ | :passed_over => "passed over"
+  _ | :stopped => "stopped here"
+  _ | :would_stop => "would stop here"
+  _ | _ => none
 }
 
 table describe(fate: Fate, is_paused: Bool) -> Str {
@@ -41,4 +63,8 @@ table describe(fate: Fate, is_paused: Bool) -> Str {
   :final   | true  => "Counted here at the pause"
   :unused  | false => "Never needed"
   :unused  | true  => "Not needed so far"
+  :passed_over | _ => "Passed over: an overvote, a skipped rank, or a repeated or removed name"
+  :stopped | _ => "The ballot stopped here, at an overvote or a second skipped rank in a row"
+  :would_stop | _ => "The ballot would stop here, if it got this far"
+  :cut_off | _ => "Can't count, since it's after the stop"
 }

@@ -52,10 +52,10 @@ view Cell(row: Row, field: Str) {
   live stack = Stack.of(row.marks, row.ballots, store.contest.settings)
 
   match field {
-    "marked" => if @stack.is_valid() and store.count is some(count) {
-      <Ranking count={count} stack={@stack}/>
-    } else {
+    "marked" => if @stack.is_blank() {
       <i class="muted">"Blank, and set aside"</i>
+    } else {
+      <Ranking stack={@stack}/>
     }
     "ballots" => <input
       inputmode="numeric"

@@ -1,5 +1,5 @@
 import test_tabs { BrowserTab, css, open_tab, role }
-import ../steps { choose, headline }
+import ../steps { choose, headline, paste, start_contest }
 
 with test_tabs
 
@@ -45,6 +45,40 @@ test "a decision lapses when its tie changes, and is asked for again" {
     expect tab.has_text(css(".log small"), "Cormorant and Dauntless had {kept} votes each.")
     tab.click("Undo")
   }
+}
+
+fn listed(tab: BrowserTab) -> List<Text> {
+  List.filled_by(tab.count(css("tbody tr")), row => {
+    tab.texts(css("tbody tr:nth-child({row + 1}) li")).join(" > ")
+  })
+}
+
+test "ballots are listed as marked, with what was passed over and where they stopped" {
+  tab = open_tab("/")
+  start_contest(tab, ["Ann", "Bo", "Cy"])
+  paste(tab, "overvote > Ann")
+  expect listed(tab) == ["overvote stopped here > Ann > spoiled, and set aside"]
+  paste(tab, "9: Ann > overvote > Bo\n7: Bo\nCy > Cy > skipped > Bo\nCy > overvote > Ann\nCy")
+  expect listed(tab) == [
+    "Ann > overvote would stop here > Bo",
+    "Bo",
+    "Cy > ran out",
+    "Cy > Cy repeated > skipped rank passed over > Bo",
+    "Cy > overvote stopped here > Ann",
+    "overvote stopped here > Ann > spoiled, and set aside",
+  ]
+
+  expect tab.texts(css(".cut_off")) == ["Bo", "Ann", "Ann"]
+}
+
+test "ballots that count alike but are marked differently are corrected separately" {
+  tab = open_tab("/")
+  start_contest(tab, ["Ann"])
+  paste(tab, "1: Ann\n2: Ann > Ann\n4: skipped > Ann")
+  tab.type("Ballots marked Ann > Ann", "20")
+  tab.press("enter")
+  tab.click("Remove ballots marked skipped rank > Ann")
+  expect tab.texts(css("#totals")) == ["21 valid ballots"]
 }
 
 // The choices that are marked with these words, each as its ballot's row and its rank there.

@@ -48,7 +48,7 @@ pub view TrailPanel(count: Count, trail: Trail) {
   <ul class="marked">
     for stack in @stacks.first_items(if @shows_all { @stacks.size } else { usual_rankings })
         key stack.marks {
-      <li><Ranking count={count} stack={stack}/><b>{stack.ballots.with_commas()}</b></li>
+      <li><Ranking stack={stack}/><b>{stack.ballots.with_commas()}</b></li>
     }
   </ul>
   if not @shows_all and @stacks.size > usual_rankings {
