@@ -35,3 +35,9 @@ pub fn is_to_scale(lengths: [F64], numbers: [Int]) -> Bool {
   scale = lengths.sum() / F64(numbers.sum())
   List.filled_by(lengths.size, i => lengths[i] - F64(numbers[i]) * scale).all(it => it.abs() < 1.0)
 }
+
+// The table of rounds, a row at a time.
+pub fn rows(tab: BrowserTab) -> List<Text> {
+  columns = tab.count(css(".figures thead th"))
+  tab.texts(css(".figures tbody :is(td, th)")).chunks(columns).list().map(cells => cells.join(" | "))
+}

@@ -21,7 +21,7 @@ pub fn Stack.of(marks: [Mark], ballots: StackSize, settings: Settings) -> Stack 
   Stack { marks, stop, ranking: choices_in(marks[..stop]), ballots }
 }
 
-// Where a ballot lies during a round. It's exhausted once all of its choices have been eliminated.
+// Where a ballot lies during a round. It's exhausted once everyone in its ranking is out.
 pub type Pile = candidate(Id) | exhausted
 
 // A ballot that can't reach any candidate is set aside before the count, and isn't called
@@ -35,6 +35,14 @@ pub fn Stack.is_valid(self) -> Bool {
 pub fn Stack.is_blank(self) -> Bool { are_blank(@marks) }
 
 pub fn Stack.is_spoiled(self) -> Bool { not @is_valid() and not @is_blank() }
+
+pub type Reason = overvote | skipped_ranks | no_choice_left
+
+// Why these ballots are exhausted, once they are.
+pub fn Stack.reason(self) -> Reason {
+  mark = @marks.get(@stop) else return :no_choice_left
+  if mark == :overvote { :overvote } else { :skipped_ranks }
+}
 
 pub spec fn are_distinct(ids: [Id]) -> Bool {
   every i, a in ids {
@@ -68,6 +76,14 @@ pub fn pile_for(ranking: [Id], standing: [Id]) -> Pile {
 
 pub spec fn ballots_in(pile: Pile, stacks: [Stack], standing: [Id]) -> Int {
   stacks.sum(stack => if pile_for(stack.ranking, standing) == pile {
+    Int(stack.ballots)
+  } else {
+    0
+  })
+}
+
+pub spec fn exhausted_by(reason: Reason, stacks: [Stack], standing: [Id]) -> Int {
+  stacks.sum(stack => if pile_for(stack.ranking, standing) == :exhausted and stack.reason() == reason {
     Int(stack.ballots)
   } else {
     0

@@ -1,15 +1,15 @@
 // A bundle is the ballots that reach one pile together: as first choices, or from one eliminated
 // candidate. Most functions here take `stacks`, which is all of the count's ballots or only those
 // being followed. Either way, they move as they did in the full count.
-import ./ballots { Id, Pile, Stack, ballots_in, ballots_of, pile_for, total }
+import ./ballots { Id, Pile, Reason, Stack, ballots_in, ballots_of, pile_for, total }
 import ./count { Count }
 import ./marks { Mark }
 
 // Names a bundle by the pile that it joins, and the first round in which it's counted there.
 pub data Route { round: Size, to: Pile }
 
-// `from` is none for first choices.
-pub data Bundle { route: Route, from: Id?, ballots: Int }
+// `from` is none for first choices. `reason` is for exhausted ballots that all have the same one.
+pub data Bundle { route: Route, from: Id?, ballots: Int, reason: Reason? = none }
 
 pub fn pile_in(count: Count, round: Size, stack: Stack) -> Pile {
   pile_for(stack.ranking, count.rounds[round].tally.standing)
@@ -88,6 +88,9 @@ pub spec fn Bundle.is_true_of(self, count: Count, stacks: [Stack]) -> Bool {
         count.rounds[@route.round - 1].outcome.eliminated()
       })
     and @ballots == size_of(count, stacks, @route)
+    and every stack in stacks {
+      @reason is none or not @route.is_taken_by(count, stack) or @reason == stack.reason()
+    }
 }
 
 // Keeps just the ballots that are in one bundle.
@@ -112,7 +115,14 @@ pub fn bundle_on(count: Count, stacks: [Stack], route: Route) -> Bundle {
 
   proof pile_only_grows(count, stacks, route)
   from = if route.round == 0 { none } else { count.rounds[route.round - 1].outcome.eliminated() }
-  Bundle { route, from, ballots: total(follow(count, stacks, route)) }
+  carried = follow(count, stacks, route)
+  reason = if route.to == :exhausted { shared_reason(carried) } else { none }
+  Bundle { route, from, ballots: total(carried), reason }
+}
+
+fn shared_reason(stacks: [Stack]) -> Reason? {
+  reason = (try stacks.first()).reason()
+  if stacks.all(stack => stack.reason() == reason) { reason } else { none }
 }
 
 spec fn is_open(pile: Pile, standing: [Id]) -> Bool {

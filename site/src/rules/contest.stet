@@ -70,7 +70,7 @@ pub table Refusal | message: Str {
   no_name         | "Give the candidate a name."
   long_name       | "Keep the name to 40 characters."
   reserved_mark   | "A name can't have “>” in it, since that separates the choices on a ballot."
-  reserved_name   | "That name is kept for the ballots that have no choice left."
+  reserved_name   | "That name is kept for the ballots that are exhausted."
   name_taken      | "Another candidate already has that name."
   field_full      | "A contest can have up to 10 candidates."
   no_such_person  | "That candidate is no longer in the contest."

@@ -13,6 +13,11 @@ pub type Count { pub readonly stacks: List<Stack>, pub readonly rounds: List<Rou
   claim every round in @rounds {
     round.tally.votes.sum() + round.tally.exhausted == ballots_of(@stacks)
   }
+  // The reasons add up to the exhausted ballots.
+  claim every round in @rounds {
+    reasons = round.tally.reasons
+    reasons.overvote + reasons.skipped_ranks + reasons.no_choice_left == round.tally.exhausted
+  }
   // Each ballot counts for its highest choice who is still standing.
   claim every round in @rounds { round.tally.is_count_of(@stacks) }
   // The ballots never all run out, so there's always someone left to win.

@@ -1,5 +1,12 @@
+import ./tally { Reasons }
+
 fn tally_of(standing: [Id], votes: [Int], exhausted: Int = 0) -> Tally {
-  Tally { standing, votes: List.filled_by(max_candidates, id => votes.get(id) else 0), exhausted }
+  Tally {
+    standing,
+    votes: List.filled_by(max_candidates, id => votes.get(id) else 0),
+    exhausted,
+    reasons: Reasons { no_choice_left: exhausted },
+  }
 }
 
 fn decision_for(tie: Tie, eliminated: Id) -> Decision {

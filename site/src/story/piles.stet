@@ -2,7 +2,7 @@
 import ../rules/ballots { Pile }
 import ../rules/contest { Contest }
 import ../rules/count { Count }
-import ./words { counted, percent, place }
+import ./words { counted, listed, percent, place, reason_phrase, reasons_in }
 
 pub fn pile_story(contest: Contest, count: Count, pile: Pile) -> Text {
   :candidate(id) = pile else return exhausted_story(count)
@@ -13,9 +13,12 @@ pub fn pile_story(contest: Contest, count: Count, pile: Pile) -> Text {
 }
 
 fn exhausted_story(count: Count) -> Text {
-  exhausted = count.rounds[count.last_round()].tally.exhausted
-  "A ballot is exhausted when everyone it ranks has been eliminated. That happened to "
-    + "{counted(exhausted, "ballot")}, or {percent(exhausted, count.valid_ballots())} of the valid ones."
+  last = count.rounds[count.last_round()].tally
+  reasons = reasons_in(last).map(it => "{last.reasons.size_of(it).with_commas()} {reason_phrase(it)}")
+  "A ballot is exhausted when everyone before its stop, or its end, has been eliminated. That "
+    + "happened to {counted(last.exhausted, "ballot")}, or "
+    + "{percent(last.exhausted, count.valid_ballots())} of the valid ones"
+    + if reasons.is_empty() { "." } else { ": {listed(reasons)}." }
 }
 
 // How things ended for a pile, as in "Eliminated in round 2".

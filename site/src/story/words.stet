@@ -1,10 +1,10 @@
 // The names that the page gives to piles, bundles and numbers.
-import ../rules/ballots { Id, Pile }
+import ../rules/ballots { Id, Pile, Reason }
 import ../rules/bundles { Bundle }
 import ../rules/contest { Contest }
-import ../rules/labels { exhausted_name }
+import ../rules/labels { exhausted_name, ran_out_name }
 import ../rules/marks { Mark }
-import ../rules/tally { Tally }
+import ../rules/tally { Reasons, Tally }
 
 pub fn counted(number: Int, noun: Str) -> Text {
   "{number.with_commas()} {noun}{if number == 1 { "" } else { "s" }}"
@@ -22,12 +22,38 @@ pub fn bundle_name(contest: Contest, bundle: Bundle) -> Text {
   to = pile_name(contest, bundle.route.to)
   sender = bundle.from else return "{counted(bundle.ballots, "first choice")} for {to}"
   leaving = "{counted(bundle.ballots, "ballot")} from {contest.name_of(sender)}"
-  if bundle.route.to == :exhausted { "{leaving} with no choice left" } else { "{leaving} to {to}" }
+  match bundle.reason {
+    some(:overvote) => "{leaving} that stopped at an overvote"
+    some(:skipped_ranks) => "{leaving} that stopped at skipped ranks"
+    some(:no_choice_left) => "{leaving} with no choice left"
+    none => "{leaving} to {to}"
+  }
+}
+
+// These go after "exhausted", or after a number of exhausted ballots.
+pub table reason_phrase(reason: Reason) -> Str {
+  :overvote => "by overvote"
+  :skipped_ranks => "by skipped ranks"
+  :no_choice_left => "with no choice left"
+}
+
+pub table reason_name(reason: Reason) -> Str {
+  :overvote => "Stopped at an overvote"
+  :skipped_ranks => "Stopped at skipped ranks"
+  :no_choice_left => ran_out_name
+}
+
+// The reasons that any ballot has.
+pub fn reasons_in(tally: Tally) -> List<Reason> {
+  Reason.all.filter(reason => tally.reasons.size_of(reason) > 0)
 }
 
 // As in "Ann, Bo and Cy".
 pub fn names(contest: Contest, ids: [Id]) -> Text {
-  all = ids.map(id => contest.name_of(id))
+  listed(ids.map(id => contest.name_of(id)))
+}
+
+pub fn listed(all: [Text]) -> Text {
   if all.size < 2 { return all.join("") }
   "{all[..all.size - 1].join(", ")} and {all[all.size - 1]}"
 }
@@ -69,6 +95,7 @@ test "each of ten places has its own word" {
     standing: List.filled_by(10, id => Id(id)),
     votes: List.filled_by(10, id => 20 - id),
     exhausted: 0,
+    reasons: Reasons {},
   }
 
   expect tally.standing.map(id => place(tally, id)).join(" ")

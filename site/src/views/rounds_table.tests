@@ -1,10 +1,7 @@
-import test_tabs { BrowserTab, css, open_tab }
+import test_tabs { open_tab }
+import ../steps { rows }
 
 with test_tabs
-
-fn rows(tab: BrowserTab) -> List<Text> {
-  tab.texts(css(".figures tbody :is(td, th)")).chunks(6).list().map(cells => cells.join(" | "))
-}
 
 test "the table has every figure, and each round adds up to the valid ballots" {
   expect rows(open_tab("/")) == [
@@ -15,6 +12,7 @@ test "the table has every figure, and each round adds up to the valid ballots" {
     "Jun Tanaka | 983 | +129 1,112 | out | out | out",
     "Mae Brandt | 680 | out | out | out | out",
     "Exhausted | 0 | +74 74 | +160 234 | +241 475 | +429 904",
+    "with no choice left | 0 | +74 74 | +160 234 | +241 475 | +429 904",
     "Total | 12,000 | 12,000 | 12,000 | 12,000 | 12,000",
   ]
 }
@@ -22,6 +20,9 @@ test "the table has every figure, and each round adds up to the valid ballots" {
 test "while a bundle is followed, the table has only its ballots" {
   tab = open_tab("/")
   tab.press_in("167 ballots from Mae Brandt to Erik Lind", "enter")
-  expect rows(tab).last_items(2)
-    == ["Exhausted | 0 | 0 | 0 | 0 | +167 167", "Total | 167 | 167 | 167 | 167 | 167"]
+  expect rows(tab).last_items(3) == [
+    "Exhausted | 0 | 0 | 0 | 0 | +167 167",
+    "with no choice left | 0 | 0 | 0 | 0 | +167 167",
+    "Total | 167 | 167 | 167 | 167 | 167",
+  ]
 }

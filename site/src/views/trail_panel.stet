@@ -1,11 +1,10 @@
 // Says where the followed ballots finished, and how they were marked.
-import ../rules/ballots { total }
+import ../rules/ballots { Pile, total }
 import ../rules/count { Count }
-import ../rules/labels { ran_out_name }
 import ../rules/tally { Tally }
 import ../rules/trail { Trail }
 import ../store
-import ../story/words { bundle_name, counted, percent, pile_name }
+import ../story/words { bundle_name, counted, percent, pile_name, reason_name, reasons_in }
 import ./colors { pile_color }
 import ./ranking { Ranking }
 
@@ -32,16 +31,23 @@ pub view TrailPanel(count: Count, trail: Trail) {
   </h3>
   <ul class="finishes">
     for pile in @finish.piles().sorted_by(pile => -@finish.size_of(pile)) key pile {
-      ballots = @finish.size_of(pile)
-      if ballots == 0 { continue }
-      <li class="color-{pile_color(pile)}">
-        <span class="dot"></span>
-        <span>
-          if pile == :exhausted { {ran_out_name} } else { {pile_name(store.contest, pile)} }
-        </span>
-        <small>{percent(ballots, @size)}</small>
-        <b>{ballots.with_commas()}</b>
-      </li>
+      if pile == :exhausted {
+        for reason in reasons_in(@finish) key reason {
+          <Finish
+            pile={pile}
+            name={reason_name(reason)}
+            ballots={@finish.reasons.size_of(reason)}
+            whole={@size}
+          />
+        }
+      } else if @finish.size_of(pile) > 0 {
+        <Finish
+          pile={pile}
+          name={pile_name(store.contest, pile)}
+          ballots={@finish.size_of(pile)}
+          whole={@size}
+        />
+      }
     }
   </ul>
   <h3 class="eyebrow">"How they were marked"</h3>
@@ -56,4 +62,13 @@ pub view TrailPanel(count: Count, trail: Trail) {
       "Show {counted(@stacks.size - usual_rankings, "more ranking")}"
     </button>
   }
+}
+
+view Finish(pile: Pile, name: Str, ballots: Int, whole: Int) {
+  <li class="color-{pile_color(pile)}">
+    <span class="dot"></span>
+    <span>{name}</span>
+    <small>{percent(ballots, whole)}</small>
+    <b>{ballots.with_commas()}</b>
+  </li>
 }

@@ -1,5 +1,5 @@
 import test_tabs { css, open_tab }
-import ../steps { choose, paste, start_contest }
+import ../steps { choose, paste, rows, start_contest }
 
 with test_tabs
 
@@ -87,4 +87,31 @@ test "the number beside a long ranking isn't cut off" {
   tab.click(css(".terms li:first-child button"))
   expect tab.texts(css(".marked b")).first() == "1,234,567"
   expect not tab.overflows_horizontally(css(".marked"))
+}
+
+test "exhausted ballots are one pile with its reasons, and stopped ones never ran out" {
+  tab = open_tab("/")
+  start_contest(tab, ["Ann", "Bo", "Cy", "Di"])
+  paste(tab, "10: Ann\n9: Bo\n3: Cy > overvote > Bo\n2: Cy\n1: Di > overvote")
+  tab.click("See the count")
+  expect tab.texts(css(".pile-label[data-round='3']")) == ["10 Ann", "9 Bo", "6 Exhausted"]
+  expect rows(tab).last_items(4) == [
+    "Exhausted | 0 | +1 1 | +5 6",
+    "by overvote | 0 | +1 1 | +3 4",
+    "with no choice left | 0 | 0 | +2 2",
+    "Total | 25 | 25 | 25",
+  ]
+
+  tab.click("Exhausted")
+  expect tab.has_text(
+    css(".story"),
+    "24.0% of the valid ones: 4 by overvote and 2 with no choice left.",
+  )
+  tab.press_in("5 ballots from Cy to Exhausted", "enter")
+  expect tab.texts(css(".finishes span:not(.dot), .finishes b"))
+    == ["Stopped at an overvote", "3", "Ran out of choices", "2"]
+  tab.click("Stop following")
+  tab.press_in("1 ballot from Di that stopped at an overvote", "enter")
+  expect tab.texts(css(".marked li li")) == ["Di", "overvote stopped here"]
+  for words in ["no choice left", "an out"] { expect not tab.screen().contains(words) }
 }
