@@ -13,6 +13,26 @@ pub fn headline(contest: Contest, count: Count) -> Text {
 }
 
 pub fn explanation(contest: Contest, count: Count) -> Text {
+  "{the_result(contest, count)}{the_overvotes(contest)}{the_skips(contest)}"
+}
+
+fn the_overvotes(contest: Contest) -> Str {
+  if not contest.ballots.any((marks, _) => marks.has(:overvote)) { return "" }
+  match contest.settings.overvotes {
+    :stop => " A ballot stopped if it came to an overvote."
+    :pass_over => " Overvotes were passed over."
+  }
+}
+
+fn the_skips(contest: Contest) -> Str {
+  if not contest.ballots.any((marks, _) => marks.has(:skipped)) { return "" }
+  match contest.settings.skips {
+    :pass_over => " Skipped ranks were passed over."
+    :two_stop => " A single skipped rank was passed over, but two in a row before a later mark stopped a ballot."
+  }
+}
+
+fn the_result(contest: Contest, count: Count) -> Text {
   if count.open_tie() is some(tie) {
     return "{names(contest, tie.candidates)} are tied for last in round {tie.round + 1}, with "
       + "{counted(tie.votes, "vote")} each. No ballot moves until a decision is recorded."

@@ -1,13 +1,14 @@
 import ../rules/ballot_text
-import ../rules/marks { ranked }
+import ../rules/marks { Settings, ranked }
 import ../rules/outcome { Decision, Tie }
 
-fn told(lines: Str) -> (Text, Text) {
+fn told(lines: Str, settings: Settings = Settings {}) -> (Text, Text) {
   var contest = Contest("Test")
   for name in ["Ann", "Bo", "Cy", "Di", "Ed", "Flo"] {
     if lines.contains(name) { contest.add_candidate(name) }
   }
 
+  contest.set_settings(settings)
   _ = ballot_text.add_lines(edit contest, lines)
   count = contest.count() else panic("there are ballots")
   (headline(contest, count), explanation(contest, count))
@@ -81,6 +82,19 @@ test "a paused count names no winner" {
   expect told("2: Ann\n1: Bo\n1: Cy\n1: Di").1
     == "Bo, Cy and Di are tied for last in round 1, with 1 vote each. "
       + "No ballot moves until a decision is recorded."
+}
+
+test "it says how overvotes and skipped ranks were treated, if there are any, however it ended" {
+  start = each("3: Ann\n1: Bo", "4: Ann\n3: Bo\n2: Cy", "2: Ann\n1: Bo\n1: Cy")
+  other = Settings { overvotes: :pass_over, skips: :two_stop }
+  (_, plain) = told(start)
+  expect told(start, settings: other).1 == plain
+  expect told("{start}\novervote").1 == "{plain} A ballot stopped if it came to an overvote."
+  with_skips = start.replace("Ann", "skipped > Ann")
+  expect told(with_skips).1 == "{plain} Skipped ranks were passed over."
+  expect told("{with_skips}\novervote", settings: other).1
+    == "{plain} Overvotes were passed over. A single skipped rank was passed over, but two in a row "
+      + "before a later mark stopped a ballot."
 }
 
 fn decide(edit contest: Contest, tie: Tie) {

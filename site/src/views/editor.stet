@@ -7,13 +7,14 @@ import ./ballot_paper { BallotPaper }
 import ./candidates { Candidates }
 import ./contest_file { FileButtons }
 import ./paste_dialog { PasteButton }
+import ./settings { SettingsPane }
 import ./stack_table { StackTable }
 import ./totals { Totals }
 
 pub view Editor() {
   <Standing/>
   <div class="panes">
-    <Candidates/>
+    <div class="setup"><Candidates/><SettingsPane/></div>
     <BallotPaper key={store.contest.title}/>
     <StackTable/>
   </div>
