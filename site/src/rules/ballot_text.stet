@@ -68,10 +68,12 @@ fn split_size(roll: [Entry], line: Str) -> (StackSize, Str) {
   }
 
   if size is some(ballots) { return (ballots, line[before.size + 1..]) }
-  fail Problem { message: "“{written}” isn't a whole number from 1 to 10,000,000." }
+  fail Problem { message: not_a_size(written) }
 }
 
-fn read_size(written: Str) -> StackSize? {
+pub fn not_a_size(written: Str) -> Text { "“{written}” isn't a whole number from 1 to 10,000,000." }
+
+pub fn read_size(written: Str) -> StackSize? {
   number = try written.replace(",", "").to_int()
 
   // Commas have to be in their places, so that "1,5" isn't taken for fifteen.
@@ -80,11 +82,11 @@ fn read_size(written: Str) -> StackSize? {
 }
 
 // A candidate, with the look of their name and of each word in it.
-data Entry { id: Id, name: Text, look: Text, words: List<Text> }
+pub type Entry { id: Id, name: Text, look: Text, words: List<Text> }
 
 // A word counts with or without the punctuation around it, so "Lee" fits "Ann Lee, Jr.". It never
 // ends in a colon, since "2:" is two blank ballots even if "Option 2: Pool" is running.
-fn Entry.of(candidate: Candidate) -> Entry {
+pub fn Entry.of(candidate: Candidate) -> Entry {
   look = look_of(candidate.name)
   written = unicode.words(look).map(word => Text(word))
   bare = written.map(word => Text(unicode.trim_where(word, unicode.is_punctuation_or_symbol)))
@@ -105,12 +107,12 @@ table mark_for_word(look: Str) -> Mark? {
 }
 
 // Whether it's one of the words for a mark, or fits anyone.
-fn is_known(roll: [Entry], name: Str) -> Bool {
+pub fn is_known(roll: [Entry], name: Str) -> Bool {
   look = look_of(name)
   mark_for_word(look) is not none or not called(roll, look).is_empty()
 }
 
-fn read_mark(roll: [Entry], name: Str) -> Mark {
+pub fn read_mark(roll: [Entry], name: Str) -> Mark {
   if name.is_empty() { fail Problem { message: "A name is missing beside a “>”." } }
 
   look = look_of(name)

@@ -1,0 +1,202 @@
+// Ballots from a spreadsheet, with a column for each rank and a row for each ballot or stack.
+import csv
+import unicode
+import ./ballot_text { Entry, is_known, not_a_size, read_mark, read_size }
+import ./ballots { StackSize }
+import ./contest { Contest }
+import ./labels { look_of, shows_nothing }
+import ./marks { Mark, max_ranks, without_end_skips }
+
+// The message says where the mistake is.
+pub data BadSheet { message: Text }
+
+// Those who would become candidates, if staff agreed.
+pub data NewNames { names: List<Text> }
+
+// A text that's under some rank, and the first place where it is. `rank` counts from 0.
+data Cell { text: Text, row: Int, rank: Int }
+
+// `cells` has a position in the sheet's `cells` for each rank.
+data Row { number: Int, size: StackSize, cells: List<Size> }
+
+// Each text is in `cells` once, so that 100,000 rows take only a few names to be matched.
+pub type Sheet { cells: List<Cell>, rows: List<Row> }
+
+pub fn Sheet.from_csv(text: Str) -> Sheet { read_rows(csv.repair(text, ','), ',') }
+
+// A spreadsheet doesn't escape the quotes in most of the cells that it copies.
+pub fn Sheet.from_paste(text: Str) -> Sheet {
+  // No sheet's only column has a comma in its name, so these are the lines of a CSV file.
+  if not text.has('\t') and text.trim().cut('\n').0.has(',') { return Sheet.from_csv(text) }
+  read_rows(csv.repair(text, '\t', csv.Leniency { quotes: :allow_stray }), '\t')
+}
+
+fn read_rows(text: Str, separator: csv.Separator) -> Sheet {
+  var reader = csv.reader(text, separator)
+  if not next_row(edit reader) { fail BadSheet { message: "The sheet is empty." } }
+  columns = Columns.of(reader.row, reader.row_number)
+
+  var sheet = Sheet { cells: [], rows: [] }, positions = Map<Text, Size>()
+  while next_row(edit reader) {
+    (row, number) = (reader.row, reader.row_number)
+    if row.size > columns.width {
+      fail BadSheet { message: "Row {number} has more cells than the sheet has columns." }
+    }
+
+    // With no Count column, a row of empty cells is the only way to give a blank ballot.
+    if columns.count is not none and row.all(cell => cell.is_blank()) { continue }
+
+    var cells = List<Size>()
+    for rank, column in columns.ranks {
+      written = cell_at(row, column)
+      if not positions.has(written) {
+        positions[written] = sheet.cells.size
+        sheet.cells.push(Cell { text: unicode.words(written).join(" "), row: number, rank })
+      }
+
+      cells.push(positions.get(written) else panic("it has just been added"))
+    }
+
+    sheet.rows.push(Row { number, size: columns.size_of(row, number), cells })
+  }
+
+  sheet
+}
+
+// The reader passes over lines that have nothing on them, and this those that have only spaces.
+fn next_row(edit reader: csv.Reader) -> Bool {
+  loop {
+    has_row = reader.next() catch error {
+      fail BadSheet { message: "Line {error.line} can't be read: {error.kind.message()}." }
+    }
+
+    if not has_row { return false }
+    [only] = reader.row[..] else return true
+    if only.is_empty() or not only.is_blank() { return true }
+  }
+}
+
+// A row may leave off its last cells.
+fn cell_at(row: [Text], column: Size) -> Str {
+  if column < row.size { row[column] } else { "" }
+}
+
+// Where the ranks are, first rank first, and the Count.
+data Columns { width: Size, ranks: List<Size>, count: Size? }
+
+fn Columns.of(names: [Text], row: Int) -> Columns {
+  var ranks = Map<Int, Size>(), count: Size? = none
+  for column, name in names {
+    look = look_of(name)
+    if look == "count" {
+      if count is not none { fail BadSheet { message: "Row {row} has Count twice." } }
+      count = column
+    }
+
+    digits = look.strip_prefix("rank")?.trim() else continue
+    if digits.is_empty() or not digits.bytes.all(byte => byte.is_digit()) { continue }
+    rank = read_rank(digits)
+      else fail BadSheet { message: "Row {row} has Rank {digits}, but ranks go from 1 to 10." }
+
+    if ranks.has(rank) {
+      fail BadSheet { message: "Row {row} has Rank {rank} twice." }
+    }
+
+    ranks[rank] = column
+  }
+
+  last = ranks.keys().max()
+    else fail BadSheet { message: "Row {row} has no Rank column. It has to name one “Rank 1”." }
+
+  var in_order = List<Size>()
+  for rank in 1..=last {
+    column = ranks.get(rank)
+      else fail BadSheet { message: "Row {row} has Rank {last}, but no Rank {rank}." }
+    in_order.push(column)
+  }
+
+  Columns { width: names.size, ranks: in_order, count }
+}
+
+fn read_rank(digits: Str) -> Int? {
+  rank = try digits.to_int()
+  if 1 <= rank <= max_ranks { rank } else { none }
+}
+
+fn Columns.size_of(self, row: [Text], number: Int) -> StackSize {
+  written = unicode.trim(cell_at(row, @count else return 1))
+  if written.is_empty() { return 1 }
+  read_size(written)
+    else fail BadSheet { message: "Row {number}, under Count: {not_a_size(written)}" }
+}
+
+// Adds every row's ballots and returns how many there were. It fails with NewNames only if nothing
+// else is wrong, and some who would become candidates aren't among those `agreed` to.
+pub fn add_sheet(edit contest: Contest, sheet: Sheet, agreed: [Text]) -> Int {
+  claim if fails { identical(contest, old contest) }
+  claim if succeeds {
+    result == sheet.rows.sum(row => Int(row.size))
+      and contest.all_ballots() == old contest.all_ballots() + result
+  }
+
+  claim contest.title == old contest.title and contest.settings == old contest.settings
+  claim contest.decisions == old contest.decisions
+
+  // It takes nothing from the ballots that were already there.
+  claim every marks: List<Mark> {
+    (contest.ballots.get(marks) else 0) >= (old contest.ballots.get(marks) else 0)
+  }
+
+  // Everyone who was running still is, and nobody joins them unless staff have agreed.
+  spec running = old contest.candidates.size
+  claim contest.candidates.size >= running
+    and contest.candidates[..running] == old contest.candidates
+  claim every newcomer in contest.candidates[running..] { agreed.has(newcomer.name) }
+
+  var updated = contest, added = 0
+  add_newcomers(edit updated, sheet.cells)
+
+  // The newcomers are on this roll, so a text that fits one of them and something else is refused.
+  roll = updated.candidates.map(Entry.of)
+  meanings = sheet.cells.map(cell => cell.mark(roll))
+  for row in sheet.rows {
+    updated.add_ballots(
+      without_end_skips(row.cells.map(at => meanings[at])),
+      row.size,
+    ) catch refusal {
+      fail BadSheet { message: "Row {row.number}: {refusal.message}" }
+    }
+
+    added += row.size
+  }
+
+  names = updated.candidates[contest.candidates.size..].map(it => Text(it.name))
+  if not names.all(name => agreed.has(name)) { fail NewNames { names } }
+  contest = updated
+  added
+}
+
+// Only those who were already running are matched by one word of their name. Otherwise "Ann" and
+// "Ann Lee" would be one person or two, depending on which row came first.
+fn add_newcomers(edit contest: Contest, cells: [Cell]) {
+  roll = contest.candidates.map(Entry.of)
+  var looks = Set<Text>()
+  for cell in cells {
+    look = look_of(cell.text)
+    if shows_nothing(cell.text) or is_known(roll, cell.text) or looks.has(look) { continue }
+    contest.add_candidate(cell.text) catch refusal {
+      fail cell.mistake("“{cell.text}” can't become a candidate. {refusal.message}")
+    }
+
+    looks.add(look)
+  }
+}
+
+fn Cell.mark(self, roll: [Entry]) -> Mark {
+  if shows_nothing(@text) { return :skipped }
+  read_mark(roll, @text) catch problem { fail @mistake(problem.message) }
+}
+
+fn Cell.mistake(self, message: Str) -> BadSheet {
+  BadSheet { message: "Row {@row}, under Rank {@rank + 1}: {message}" }
+}
