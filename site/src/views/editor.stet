@@ -8,6 +8,7 @@ import ./candidates { Candidates }
 import ./contest_file { FileButtons }
 import ./paste_dialog { PasteButton }
 import ./settings { SettingsPane }
+import ./sheet_dialog { SheetButton }
 import ./stack_table { StackTable }
 import ./totals { Totals }
 
@@ -35,6 +36,7 @@ view Standing() {
     </div>
     <div class="row">
       <PasteButton/>
+      <SheetButton/>
       <FileButtons/>
       <button disabled={store.count is none} on.click={focus.show(:count)}>
         "See the count"<Icon name={icons.arrow_right}/>

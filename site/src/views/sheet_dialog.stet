@@ -1,0 +1,105 @@
+// Adds the ballots in a spreadsheet, from a CSV file or from pasted rows.
+import browser
+import icons { Icon }
+import uploads
+import widgets/dialog
+import widgets/toasts
+import ../rules/sheet { BadSheet, NewNames, Sheet, add_sheet }
+import ../store
+import ../story/words { counted, listed }
+
+// The rows outlast the dialog, so that someone can close it to rename a candidate.
+var draft = ""
+
+pub view SheetButton() {
+  var is_open = false
+
+  <button on.click={@is_open = true}><Icon name={icons.sheet}/>"Import a sheet"</button>
+  if @is_open { <SheetDialog on.close={@is_open = false}/> }
+}
+
+view SheetDialog(on.close) {
+  var problem = ""
+
+  // With no file, it imports the pasted rows.
+  action submit(file: File?) {
+    skip if running
+
+    @problem = ""
+    added = await import_from(file) catch bad {
+      @problem = "{bad.message} Nothing was added."
+      return
+    }
+
+    toasts.show("Added {counted(added else return, "ballot")}.")
+    if file is none { @draft = "" }
+    await on.close()
+  }
+
+  <dialog.Dialog aria-label="Import a sheet" on.close={on.close()}>
+    <form on.submit={submit(none)}>
+      <h2>"Import a sheet"</h2>
+      <p class="muted">
+        "The first row names the columns “Rank 1” up to at most “Rank 10”, and perhaps “Count”. A rank "
+        "holds a name, “overvote”, or a skip: nothing, “skipped” or “undervote”."
+      </p>
+      <div class="row">
+        <uploads.FileButton
+          accept=".csv,text/csv"
+          multiple={false}
+          on.files={for file in value { submit(file) }}
+        >
+          <Icon name={icons.folder_open}/>"Choose a CSV file"
+        </uploads.FileButton>
+      </div>
+      <label>
+        "Or paste a spreadsheet's rows"
+        <textarea
+          rows="8"
+          wrap="off"
+          spellcheck="false"
+          value={edit @draft}
+          on.input={@problem = ""}
+        ></textarea>
+      </label>
+      if @problem != "" { <p class="danger" role="alert">{@problem}</p> }
+      <footer>
+        <button type="button" on.click={on.close()}>"Close"</button>
+        <button class="primary" disabled={@draft.is_blank()}>"Import these rows"</button>
+      </footer>
+    </form>
+  </dialog.Dialog>
+}
+
+// Returns how many ballots were added, or none if staff didn't agree to the new names.
+fn import_from(file: File?) -> Int? fails BadSheet {
+  sheet = if file is some(chosen) { await read_file(chosen) } else { Sheet.from_paste(@draft) }
+
+  // Another tab may change the candidates while staff are being asked, and they're then asked
+  // again.
+  var answered = List<Text>()
+  loop {
+    agreed = copy answered
+    answered = {
+      return store.change(it => add_sheet(edit it, sheet, agreed))
+    } catch NewNames(found) {
+      found.names
+    }
+
+    if not await ask_about(answered) { return none }
+  }
+}
+
+fn read_file(file: File) -> Sheet {
+  text = await Files.read_text(file)
+    else fail BadSheet { message: "That file can't be read as text. Save it as “CSV UTF-8”." }
+  Sheet.from_csv(text)
+}
+
+fn ask_about(names: [Text]) -> Bool {
+  await dialog.confirm(
+    "Add {counted(names.size, "new candidate")}?",
+    detail: "The sheet has {listed(names.map(name => "“{name}”"))}, and no candidate is called that.",
+    accept: "Add and import",
+  )
+}

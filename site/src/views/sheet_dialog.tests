@@ -1,0 +1,180 @@
+import test_tabs { BrowserTab, css, open_tab, role, wait }
+import ../steps { headline, rows, start_contest }
+
+with test_tabs
+
+const precincts = """
+  Precinct,Count,Rank 1,Rank 2,Rank 3,Rank 4
+  "Mill, East",44,Ann,,,
+  North,35,Bo,,,
+  North,6,Cy,Bo,,
+  North,6,Cy,overvote,Ann,
+  South,5,Cy,skipped,undervote,Bo
+  South,3,Di,Di,Cy,Bo
+  South,2,Di,,,
+  South,3,OVERVOTE,Ann,,
+  South,2,,,,
+  """
+
+const by_default: List<Text> = [
+  "Bo | 35 | 35 | +14 49",
+  "Ann | 44 | 44 | 44",
+  "Cy | 17 | +3 20 | out",
+  "Di | 5 | out | out",
+  "Exhausted | 0 | +2 2 | +6 8",
+  "by overvote | 0 | 0 | +6 6",
+  "with no choice left | 0 | +2 2 | 2",
+  "Total | 101 | 101 | 101",
+]
+
+fn choose_file(tab: BrowserTab, bytes: [u8]) {
+  tab.add_file("ballots.csv", "text/csv", bytes)
+  tab.type(css("dialog input[type=file]"), "ballots.csv")
+  wait(1s)
+}
+
+fn open_importer(names: [Str]) -> BrowserTab {
+  tab = open_tab("/")
+  start_contest(tab, names)
+  tab.click("Import a sheet")
+  tab
+}
+
+fn import_precincts() -> BrowserTab {
+  tab = open_importer([])
+  choose_file(tab, precincts)
+  tab.click("Add and import")
+  tab
+}
+
+test "new names are listed, and a sheet is added as one step only if they're agreed to" {
+  tab = open_importer([])
+  empty = tab.stored(:unsent, "contest")
+  choose_file(tab, precincts)
+  expect tab.has_text(css("dialog.confirm"), "“Ann”, “Bo”, “Cy” and “Di”")
+  tab.click("Cancel")
+  expect tab.stored(:unsent, "contest") == empty
+
+  choose_file(tab, precincts)
+  tab.click("Add and import")
+  expect tab.is_visible("Added 106 ballots.") and tab.count(css("dialog")) == 0
+  expect tab.texts(css("#totals")) == ["101 valid ballots, and 2 blank and 3 spoiled set aside"]
+  tab.click("See the count")
+  expect rows(tab) == by_default and headline(tab) == "Bo started second and won"
+  tab.click("Undo")
+  expect tab.stored(:unsent, "contest") == empty
+}
+
+test "the same rows with tabs give the same count, and are added only once" {
+  tab = open_importer([])
+  tab.paste(
+    "Or paste a spreadsheet's rows",
+    precincts.replace(",", "\t").replace("\"Mill\t East\"", "Mill, East"),
+  )
+  tab.click("Import these rows")
+  tab.click("Add and import")
+  tab.click("Import a sheet")
+  expect tab.is_disabled("Import these rows")
+  tab.click("Close")
+  tab.click("See the count")
+  expect rows(tab) == by_default
+}
+
+test "with overvotes passed over the other candidate wins, here and wherever it's opened" {
+  passed_over: List<Text> = [
+    "Ann | 47 | 47 | +6 53",
+    "Bo | 35 | 35 | +14 49",
+    "Cy | 17 | +3 20 | out",
+    "Di | 5 | out | out",
+    "Exhausted | 0 | +2 2 | 2",
+    "with no choice left | 0 | +2 2 | 2",
+    "Total | 104 | 104 | 104",
+  ]
+
+  here = import_precincts()
+  here.type("An overvote", "Is passed over")
+  here.click("Download")
+  file = here.downloads()[0]
+  here.reload()
+  expect rows(here) == passed_over
+  expect here.texts(css("#totals")) == ["104 valid ballots, and 2 blank set aside"]
+
+  there = open_tab("/", browser: "other")
+  there.click("Enter ballots")
+  there.add_file("contest.json", "application/json", file.body)
+  there.type(css("input[type=file]"), "contest.json")
+  wait(1s)
+  there.click("See the count")
+  expect rows(there) == passed_over
+  there.click("Enter ballots")
+  there.type("An overvote", "Stops the ballot")
+  there.click("See the count")
+  expect rows(there) == by_default
+}
+
+test "with two skips stopping a ballot there's a tie, whose decision lapses and returns" {
+  tab = import_precincts()
+  tab.type("Skipped ranks", "Two in a row stop the ballot")
+  tab.click("See the count")
+  expect tab.has_text(
+    css("#explanation"),
+    "Ann and Bo are tied for last in round 3, with 44 votes each.",
+  )
+  expect rows(tab).last_items(5) == [
+    "Exhausted | 0 | +2 2 | +11 13",
+    "by overvote | 0 | 0 | +6 6",
+    "by skipped ranks | 0 | 0 | +5 5",
+    "with no choice left | 0 | +2 2 | 2",
+    "Total | 101 | 101 | 101",
+  ]
+
+  tab.press_in("17 first choices for Cy", "enter")
+  expect tab.texts(css(".finishes span:not(.dot), .finishes b"))
+    == ["Stopped at an overvote", "6", "Stopped at skipped ranks", "5", "Bo", "6"]
+  tab.click(role(:radio, "Bo"))
+  tab.type("How it was decided", "Coin toss")
+  tab.click("Record decision")
+  expect headline(tab) == "Ann started first and won"
+
+  tab.click("Enter ballots")
+  tab.type("Skipped ranks", "Are passed over")
+  tab.click("See the count")
+  expect rows(tab) == by_default and tab.texts(css(".log .badge")) == ["No longer applies"]
+  tab.click("Enter ballots")
+  tab.type("Skipped ranks", "Two in a row stop the ballot")
+  expect headline(tab) == "Ann started first and won"
+}
+
+test "a mistake is shown and adds nothing, and a sheet with no new name isn't asked about" {
+  tab = open_importer(["Ann Lee, Jr.", "Bo Lee"])
+  before = tab.stored(:unsent, "contest")
+  good = "rank 2,RANK 1\nbo,\"Ann Lee, Jr.\""
+  for (bytes, message) in [
+    ("{good}\nLee,bo".bytes.list(), "Row 3, under Rank 2: “Lee” could be Ann Lee, Jr. or Bo Lee."),
+    (
+      concat(["Rank 1\nN", [0xfa], "ez"]),
+      "That file can't be read as text. Save it as “CSV UTF-8”.",
+    ),
+  ] {
+    choose_file(tab, bytes)
+    expect tab.is_visible("{message} Nothing was added.")
+      and tab.stored(:unsent, "contest") == before
+  }
+
+  choose_file(tab, good)
+  expect tab.value("Ballots marked Ann Lee, Jr. > Bo Lee") == "1" and tab.count(css(".line")) == 2
+}
+
+test "if another tab removes a candidate while staff are asked, they're asked again" {
+  tab = open_importer(["Ann"])
+  choose_file(tab, "Rank 1\nAnn\nBo")
+  expect tab.is_visible("Add 1 new candidate?")
+  saved = tab.stored(:unsent, "contest") else panic("the contest is saved")
+  tab.store(:unsent, "contest", saved.replace("Ann", "Cy"), is_heard: false)
+  tab.click("Add and import")
+  expect tab.has_text(css("dialog.confirm"), "“Ann” and “Bo”")
+  wait(1s)
+  tab.click("Add and import")
+  expect tab.texts(css(".line")) == ["Cy", "Ann", "Bo"]
+  expect tab.texts(css("#totals")) == ["2 valid ballots"]
+}
