@@ -2,11 +2,13 @@
 import ./rules/ballot_text
 import ./rules/contest { Contest }
 import ./rules/files { flaw_in }
+import ./rules/marks { Settings }
 
-pub table Example | label: Str                | title: Str {
-  comeback        | "A win from second place" | "Mayor of Port Alder"
-  tie             | "A tie that decides it"   | "Naming the new ferry"
-  crowd           | "A crowded field"         | "Council seat, Millrace Ward"
+pub table Example | label: Str                    | title: Str {
+  comeback        | "A win from second place"     | "Mayor of Port Alder"
+  tie             | "A tie that decides it"       | "Naming the new ferry"
+  crowd           | "A crowded field"             | "Council seat, Millrace Ward"
+  marks           | "Ballots as voters mark them" | "Harbor commissioner"
 }
 
 pub fn Example.contest(self) -> Contest {
@@ -14,6 +16,7 @@ pub fn Example.contest(self) -> Contest {
     :comeback => (comeback_names, comeback_ballots)
     :tie => (tie_names, tie_ballots)
     :crowd => (crowd_names, crowd_ballots)
+    :marks => (marks_names, marks_ballots)
   }
 
   var contest = Contest(@title)
@@ -105,10 +108,44 @@ const crowd_ballots = """
   22: Roy
   """
 
+const marks_names = "Nora Quist, Omar Vega, Pia Walsh, Ravi Young"
+const marks_ballots = """
+  1184: Quist
+  231: Quist > Quist > Quist
+  46: Quist > overvote > Vega
+  835: Vega
+  247: Vega > Walsh
+  58: skipped > Vega > Quist
+  318: Walsh > Vega
+  142: Walsh > Quist
+  97: Walsh > overvote > Quist
+  84: Walsh > skipped > skipped > Vega
+  63: Walsh > Young > Walsh > Vega
+  71: Walsh
+  88: Young > Young > Walsh > Vega
+  52: Young > skipped > Quist
+  29: Young > overvote > Walsh > Quist
+  34: Young
+  41: overvote > Quist
+  17: skipped > skipped > Vega
+  23:
+  """
+
 test "each example is what its label says" {
   comeback = Example.comeback.contest().count() else panic("it has ballots")
   expect comeback.rounds[0].tally.votes[..2] == [3907, 3105] and comeback.winner() == 1
   expect Example.tie.contest().count()?.open_tie()?.votes == 79
   expect Example.crowd.contest().count()?.winner() == 2
   for example in Example.all { expect flaw_in(example.contest()) is none }
+}
+
+test "the example of marks has every kind, and either setting changes its winner" {
+  var contest = Example.marks.contest()
+  expect contest.blank_ballots() == 23 and contest.spoiled_ballots() == 41
+  expect contest.ballots.has([:candidate(0), :candidate(0), :candidate(0)])
+  expect contest.count()?.winner() == 1
+  for settings in [Settings { overvotes: :pass_over }, Settings { skips: :two_stop }] {
+    contest.set_settings(settings)
+    expect contest.count()?.winner() == 0
+  }
 }
