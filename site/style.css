@@ -14,6 +14,7 @@ h1, h2, h3, p { overflow-wrap: anywhere }
 .page { max-width: 84rem; margin: 0 auto; padding: 0 clamp(1rem, 3vw, 2rem) 4rem }
 h1 { font-size: clamp(1.7rem, 2.75vw, 2.4rem); line-height: 1.1 }
 h2 { margin: 0; font-family: var(--font-heading); font-size: 1.3rem }
+dialog.confirm h2 { margin-bottom: 1rem }
 
 .sheet { border: 1px solid var(--border); border-radius: 0.75rem; background: var(--sheet) }
 .sheet :is(tr, th) { --row-background: var(--sheet); background: var(--sheet) }

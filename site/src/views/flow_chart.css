@@ -59,6 +59,7 @@ path.later { opacity: 0.1 }
 /* This lets five rounds fit on a phone without scrolling. */
 @media (max-width: 30rem) {
   .scroller { margin-inline: -0.5rem }
+  .rounds { height: 2.4rem }
 }
 
 @media (prefers-reduced-motion: no-preference) {

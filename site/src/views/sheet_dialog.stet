@@ -99,7 +99,7 @@ fn read_file(file: File) -> Sheet {
 fn ask_about(names: [Text]) -> Bool {
   await dialog.confirm(
     "Add {counted(names.size, "new candidate")}?",
-    detail: "The sheet has {listed(names.map(name => "“{name}”"))}, and no candidate is called that.",
+    detail: "Nobody who is running fits {listed(names.map(name => "“{name}”"))}.",
     accept: "Add and import",
   )
 }
