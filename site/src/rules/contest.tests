@@ -1,4 +1,6 @@
-import ./marks { every_setting, marked, ranked }
+import ../by_hand { HandCount }
+import ./ballots { Reason, pile_for }
+import ./marks { every_marking, every_setting, marked, ranked }
 import ./samples { FewBallots, FewId }
 
 fn three_way() -> Contest {
@@ -94,6 +96,45 @@ test "the settings say which ballots are valid and which are spoiled, and change
 
   contest.set_settings(Settings {})
   expect contest.count() == before.count()
+}
+
+table as_told_by_hand(reason: Reason) -> Str {
+  :overvote       => "Stopped at an overvote"
+  :skipped_ranks  => "Stopped at skipped ranks"
+  :no_choice_left => "Ran out of choices"
+}
+
+test "every way of marking five ranks is read as it would be by hand" {
+  settings = every_setting[each(0..4)]
+  var contest = Contest("Test")
+  var hand = HandCount {
+    names: ["0", "1"],
+    out: ["0", "1"],
+    passes_overvotes: settings.overvotes == :pass_over,
+    two_skips_stop: settings.skips == :two_stop,
+  }
+
+  for name in hand.names { contest.add_candidate(name) }
+  contest.set_settings(settings)
+  for marks in every_marking(5) { contest.add_ballots(marks, 1) }
+  for stack in contest.stacks() {
+    paper = stack.marks.map(mark => match mark {
+      :candidate(id) => "{id}"
+      :overvote => "overvote"
+      else => "skipped"
+    })
+
+    hand.add(paper)
+    for round, standing in [List<Id>() + [0, 1], [1], []] {
+      expect hand.finish(paper, round) == match pile_for(stack.ranking, standing) {
+        :candidate(id) => "{id}"
+        :exhausted => Text(as_told_by_hand(stack.reason()))
+      }
+    }
+  }
+
+  expect contest.count()?.valid_ballots() == hand.papers.size
+  expect (contest.blank_ballots(), contest.spoiled_ballots()) == (hand.blank, hand.spoiled)
 }
 
 test "a removed candidate is struck from the ballots and the decisions" {

@@ -4,30 +4,52 @@ import test_tabs { BrowserTab, css, open_tab, role }
 import ../by_hand { HandCount, ran_out }
 import ../rules/ballot_text { add_lines }
 import ../rules/contest { Contest }
+import ../rules/marks { Settings, every_setting }
 import ../steps { headline }
 
 with test_tabs
 
 // So few ballots make ties common. Someone is removed and then added again, so that a candidate's
-// Id isn't their place in the list.
-fn open_random_contest(edit rng: random.Rng) -> (BrowserTab, HandCount) {
+// Id isn't their place in the list. With `settings`, the voters make slips.
+fn open_random_contest(edit rng: random.Rng, settings: Settings?) -> (BrowserTab, HandCount) {
   var names: List<Text> = ["Ann", "Bo", "Cy", "Di", "Ed", "Flo"]
-  var contest = Contest("Random"), papers = List<List<Text>>()
+  var contest = Contest("Random"), hand = HandCount { names }
+  if settings is some(chosen) {
+    contest.set_settings(chosen)
+    hand.passes_overvotes = chosen.overvotes == :pass_over
+    hand.two_skips_stop = chosen.skips == :two_stop
+  }
+
   rng.shuffle(edit names)
   for name in names { contest.add_candidate(name) }
   contest.remove_candidate(0)
   contest.add_candidate(names[0])
   for _ in 0..12 {
     rng.shuffle(edit names)
-    (paper, copies) = (names[..1 + rng.below(5)].list(), 1 + rng.below(3))
+    var paper = names[..1 + rng.below(5)].list()
+    copies = 1 + rng.below(3)
+    if settings is not none { add_slips(edit paper, edit rng) }
     _ = add_lines(edit contest, "{copies}: {paper.join(" > ")}\n1:")
-    papers.append(List.filled(copies, paper))
+    for _ in 0..copies { hand.add(paper) }
+    hand.add([])
   }
 
   tab = open_tab("/")
   tab.store(:unsent, "contest", json.encode(contest))
   tab.reload()
-  (tab, HandCount { names: names.sorted(), papers })
+  (tab, hand)
+}
+
+fn add_slips(edit paper: List<Text>, edit rng: random.Rng) {
+  for _ in 0..2 {
+    at = rng.below(paper.size + 1)
+    match rng.below(4) {
+      0 => paper.insert(at, "overvote")
+      1 => paper.insert(at, copy paper[0])
+      2 => paper.insert(at, "skipped")
+      else => for _ in 0..2 { paper.insert(at, "skipped") }
+    }
+  }
 }
 
 // The page has to pause at each tie that the count by hand comes to, and at no other.
@@ -78,6 +100,28 @@ fn expect_table(tab: BrowserTab, hand: HandCount) {
     )
   }
 
+  for (label, finish) in [
+    ("by overvote", "Stopped at an overvote"),
+    ("by skipped ranks", "Stopped at skipped ranks"),
+    ("with no choice left", "Ran out of choices"),
+  ] {
+    sizes = List.filled_by(
+      rounds,
+      round => hand.papers.count(paper => hand.finish(paper, round) == finish),
+    )
+    shown = rows
+      .first_where(row => row[0] == label)
+      .map(
+        row => row[1..].map(
+          cell => cell.words().list().last()?.to_int() else panic("it's a number")
+        )
+      )
+    expect shown == if sizes.sum() == 0 { none } else { sizes }
+  }
+
+  spoiled = if hand.spoiled == 0 { "" } else { " and {hand.spoiled} spoiled" }
+  expect tab.texts(css("#totals"))
+    == ["{hand.papers.size} valid ballots, and {hand.blank} blank{spoiled} set aside"]
   expect tab.texts(css(".figures .total")) == List.filled(rounds, "{hand.papers.size}")
 }
 
@@ -106,18 +150,16 @@ fn expect_transfers(tab: BrowserTab, hand: HandCount, round: Int) {
 fn expect_finishes(tab: BrowserTab, hand: HandCount, round: Int) {
   receiver = tab.texts(css(".bundle .name")).first() else return
   tab.click(css(".bundles li:first-child button"))
-  ends = hand.moved(round, receiver).map(paper => hand.holder(paper, hand.out.size))
+  ends = hand.moved(round, receiver).map(paper => hand.finish(paper, hand.out.size))
   shown = tab.texts(css(".finishes span:not(.dot)"))
-    .map(name => name.replace("Ran out of choices", ran_out))
   expect Set.of(shown) == Set.of(ends)
   expect tab.texts(css(".finishes b")) == shown.map(name => "{ends.count(end => end == name)}")
   tab.click("Stop following")
 }
 
-test "the page agrees with a count done paper by paper, through every tie" {
-  set_time_limit(2m)
-  var rng = random.new(each(0..12))
-  var (tab, hand) = open_random_contest(edit rng)
+fn expect_agreement(seed: Int, settings: Settings?) {
+  var rng = random.new(seed)
+  var (tab, hand) = open_random_contest(edit rng, settings)
   count_to_the_end(tab, edit hand, edit rng)
   expect_table(tab, hand)
   expect_piles(tab, hand, hand.out.size)
@@ -127,4 +169,15 @@ test "the page agrees with a count done paper by paper, through every tie" {
     expect_transfers(tab, hand, round)
     expect_finishes(tab, hand, round)
   }
+}
+
+test "the page agrees with a count done paper by paper, through every tie" {
+  set_time_limit(2m)
+  expect_agreement(each(0..12), none)
+}
+
+test "it also agrees when ballots have overvotes, skips and repeats, under each setting" {
+  set_time_limit(2m)
+  seed = each(0..8)
+  expect_agreement(100 + seed, every_setting[seed % 4])
 }
