@@ -21,6 +21,8 @@ live saved =
 
 pub live contest = @saved.value
 pub live count = @contest.count()
+pub live blank_ballots = @contest.blank_ballots()
+pub live spoiled_ballots = @contest.spoiled_ballots()
 pub live can_undo = @history.can_undo()
 pub live can_redo = @history.can_redo()
 pub live is_unreadable = @saved.is_unreadable or (@saved.found is none and @earlier.is_unreadable)

@@ -1,13 +1,13 @@
 // What the staff have entered: the candidates, the ballots and the decisions on ties.
 import json { Json }
 import unicode
-import ./ballots { Id, Stack, StackSize, ballots_of, max_candidates, max_stack, total }
+import ./ballots { Id, Stack, StackSize, ballots_of, max_candidates, max_stack }
 import ./count { Count }
 import ./labels {
   is_label, look_of, looks_like_exhausted, max_name_length, max_reason_length, max_title_length,
   shows_nothing,
 }
-import ./marks { Mark, Settings, max_ranks, struck }
+import ./marks { Mark, Settings, are_blank, max_ranks, struck }
 import ./outcome { Decision, Tie }
 
 pub type Name = Text where not it.is_blank()
@@ -129,9 +129,21 @@ pub fn Contest.stacks(self) -> List<Stack> {
   @ballots.map((marks, ballots) => Stack.of(marks, ballots, @settings))
 }
 
-pub fn Contest.blank_ballots(self) -> Int { total(@stacks().filter(stack => stack.is_blank())) }
+pub fn Contest.blank_ballots(self) -> Int {
+  claim result == @stacks().sum(stack => if stack.is_blank() { Int(stack.ballots) } else { 0 })
 
-pub fn Contest.spoiled_ballots(self) -> Int { total(@stacks().filter(stack => stack.is_spoiled())) }
+  @ballots.map((marks, ballots) => if are_blank(marks) { Int(ballots) } else { 0 }).sum()
+}
+
+pub fn Contest.spoiled_ballots(self) -> Int {
+  claim result == @stacks().sum(stack => if stack.is_spoiled() { Int(stack.ballots) } else { 0 })
+
+  @ballots
+    .map((marks, ballots) => {
+      if Stack.of(marks, ballots, @settings).is_spoiled() { Int(ballots) } else { 0 }
+    })
+    .sum()
+}
 
 pub fn Contest.count(self) -> Count? {
   claim (result is none) == every stack in @stacks() { stack.ranking.is_empty() }

@@ -1,5 +1,5 @@
 import ../by_hand { HandCount }
-import ./ballots { Reason, pile_for }
+import ./ballots { Reason, pile_for, total }
 import ./marks { every_marking, every_setting, marked, ranked }
 import ./samples { FewBallots, FewId }
 

@@ -1,2 +1,2 @@
-/* With a height of its own, it needn't be sized to fit 100,000 rows. */
-textarea { field-sizing: fixed; height: 10rem; font-family: ui-monospace, monospace }
+textarea { min-height: 10rem; max-height: 35vh; font-family: ui-monospace, monospace }
+#pasted { outline: none }

@@ -11,6 +11,9 @@ import ../story/words { counted, listed }
 // The rows outlast the dialog, so that someone can close it to rename a candidate.
 var draft = ""
 
+// A browser takes far longer to lay out 100,000 rows in a field than the page takes to import them.
+const most_bytes_shown = 200_000
+
 pub view SheetButton() {
   var is_open = false
 
@@ -52,16 +55,7 @@ view SheetDialog(on.close) {
           <Icon name={icons.folder_open}/>"Choose a CSV file"
         </uploads.FileButton>
       </div>
-      <label>
-        "Or paste a spreadsheet's rows"
-        <textarea
-          rows="8"
-          wrap="off"
-          spellcheck="false"
-          value={edit @draft}
-          on.input={@problem = ""}
-        ></textarea>
-      </label>
+      <PastedRows on.edit={@problem = ""}/>
       if @problem != "" { <p class="danger" role="alert">{@problem}</p> }
       <footer>
         <button type="button" on.click={on.close()}>"Close"</button>
@@ -69,6 +63,38 @@ view SheetDialog(on.close) {
       </footer>
     </form>
   </dialog.Dialog>
+}
+
+view PastedRows(on.edit) {
+  fn set(text: Str) {
+    @draft = text
+    on.edit()
+  }
+
+  if @draft.size > most_bytes_shown {
+    <p class="row" id="pasted" tabindex="-1" autofocus>
+      "Pasted {counted(@draft.lines().size, "line")}, which is too much to show."
+      <button type="button" class="small" on.click={set("")}>"Clear"</button>
+    </p>
+  } else {
+    <label>
+      "Or paste a spreadsheet's rows"
+      <textarea
+        rows="8"
+        wrap="off"
+        spellcheck="false"
+        autofocus
+        value={edit @draft}
+        on.input={on.edit()}
+        on.paste={
+          if @draft.is_blank() and event.text.size > most_bytes_shown {
+            event.prevent_default()
+            set(event.text)
+          }
+        }
+      ></textarea>
+    </label>
+  }
 }
 
 // Returns how many ballots were added, or none if staff didn't agree to the new names.

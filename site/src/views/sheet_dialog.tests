@@ -178,3 +178,17 @@ test "if another tab removes a candidate while staff are asked, they're asked ag
   expect tab.texts(css(".line")) == ["Cy", "Ann", "Bo"]
   expect tab.texts(css("#totals")) == ["2 valid ballots"]
 }
+
+test "100,000 pasted rows aren't laid out in the field, and are all imported" {
+  set_time_limit(2m)
+  tab = open_importer(["Ann", "Bo"])
+  text = "Rank 1\tRank 2\n" + "Ann\tBo\nAnn\t\n\tBo\novervote\tBo\n".repeat(25_000)
+  tab.paste("Or paste a spreadsheet's rows", text + "Bo\tBo\tBo")
+  tab.click("Import these rows")
+  expect tab.has_text(role(:alert), "Row 100002 has more cells")
+  tab.click("Clear")
+  tab.paste("Or paste a spreadsheet's rows", text)
+  expect tab.has_text(css("#pasted"), "Pasted 100,001 lines") and tab.count(css("textarea")) == 0
+  tab.click("Import these rows")
+  expect tab.texts(css("#totals")) == ["75,000 valid ballots, and 25,000 spoiled set aside"]
+}

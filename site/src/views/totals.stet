@@ -3,10 +3,7 @@ import ../story/words { counted }
 
 // Accounts for every ballot that was entered.
 pub view Totals(...p) {
-  live aside = [
-    (store.contest.blank_ballots(), "blank"),
-    (store.contest.spoiled_ballots(), "spoiled"),
-  ]
+  live aside = [(store.blank_ballots, "blank"), (store.spoiled_ballots, "spoiled")]
     .filter(((ballots, _)) => ballots > 0)
     .map(((ballots, kind)) => "{ballots.with_commas()} {kind}")
 
