@@ -77,7 +77,10 @@ pub fn HandCount.passed_over(self, paper: [Text], round: Int) -> List<Text> {
   var names = List<Text>(), has_left = false
   for rank, name in paper {
     // It gets this far only if someone who was marked here, and was never out, would have had it.
-    reached = HandCount { ..self, names: @names + ["?"], papers: [] }.finish(paper[..rank].list() + ["?"], round + 1)
+    reached = HandCount { ..self, names: @names + ["?"], papers: [] }.finish(
+      paper[..rank].list() + ["?"],
+      round + 1,
+    )
     if reached != "?" or name == @holder(paper, round + 1) { break }
     if has_left and @names.has(name) and not paper[..rank].has(name) { names.push(name) }
     if name == @out[round] { has_left = true }

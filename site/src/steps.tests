@@ -39,5 +39,8 @@ pub fn is_to_scale(lengths: [F64], numbers: [Int]) -> Bool {
 // The table of rounds, a row at a time.
 pub fn rows(tab: BrowserTab) -> List<Text> {
   columns = tab.count(css(".figures thead th"))
-  tab.texts(css(".figures tbody :is(td, th)")).chunks(columns).list().map(cells => cells.join(" | "))
+  tab.texts(css(".figures tbody :is(td, th)"))
+    .chunks(columns)
+    .list()
+    .map(cells => cells.join(" | "))
 }

@@ -13,7 +13,7 @@ pub fn add_lines(edit contest: Contest, text: Str) -> Int {
   claim if fails { identical(contest, old contest) }
   claim if succeeds { contest.all_ballots() == old contest.all_ballots() + result }
   claim contest.candidates == old contest.candidates and contest.decisions == old contest.decisions
-  claim contest.title == old contest.title
+  claim contest.title == old contest.title and contest.settings == old contest.settings
 
   // It takes nothing from the ballots that were already there.
   claim every marks: List<Mark> {

@@ -17,9 +17,40 @@ pub data Stack { marks: List<Mark>, stop: Size, ranking: List<Id>, ballots: Stac
 pub fn Stack.of(marks: [Mark], ballots: StackSize, settings: Settings) -> Stack {
   claim result.marks == marks and result.ballots == ballots
 
+  // It counts for whoever is standing and marked highest, unless something above them stops it.
+  claim every standing: List<Id> {
+    every id: Id {
+      (pile_for(result.ranking, standing) == :candidate(id)) == any rank in 0..marks.size {
+        marks[rank] == :candidate(id) and standing.has(id) and every higher in 0..rank {
+          not settings.stops_at(marks, higher) and not is_for_one_of(marks[higher], standing)
+        }
+      }
+    }
+  }
+
+  // Its reason is the first that it meets, and it has no choice left only if nothing stops it.
+  claim (result.reason() == :no_choice_left)
+    == every rank in 0..marks.size { not settings.stops_at(marks, rank) }
+  claim (result.reason() == :overvote) == any rank in 0..marks.size {
+    marks[rank] == :overvote
+      and settings.stops_at(marks, rank)
+      and every higher in 0..rank { not settings.stops_at(marks, higher) }
+  }
+
+  // It's exactly one of valid, blank and spoiled.
+  claim result.is_valid() == any rank in 0..marks.size {
+    marks[rank] is :candidate(_)
+      and every higher in 0..rank { not settings.stops_at(marks, higher) }
+  }
+
+  claim result.is_blank() == every mark in marks { mark is :skipped | :removed }
+  claim [result.is_valid(), result.is_blank(), result.is_spoiled()].count(it => it) == 1
+
   stop = settings.find_stop(marks)
   Stack { marks, stop, ranking: choices_in(marks[..stop]), ballots }
 }
+
+spec fn is_for_one_of(mark: Mark, ids: [Id]) -> Bool { mark is :candidate(id) and ids.has(id) }
 
 // Where a ballot lies during a round. It's exhausted once everyone in its ranking is out.
 pub type Pile = candidate(Id) | exhausted
@@ -83,11 +114,13 @@ pub spec fn ballots_in(pile: Pile, stacks: [Stack], standing: [Id]) -> Int {
 }
 
 pub spec fn exhausted_by(reason: Reason, stacks: [Stack], standing: [Id]) -> Int {
-  stacks.sum(stack => if pile_for(stack.ranking, standing) == :exhausted and stack.reason() == reason {
-    Int(stack.ballots)
-  } else {
-    0
-  })
+  stacks.sum(
+    stack => if pile_for(stack.ranking, standing) == :exhausted and stack.reason() == reason {
+      Int(stack.ballots)
+    } else {
+      0
+    }
+  )
 }
 
 test "a ballot skips everyone who has been eliminated" {

@@ -301,6 +301,23 @@ pub fn fates(count: Count, stack: Stack) -> List<Fate> {
 // There's one for each mark. `of_choices` is from `fates`, and is empty for a spoiled ballot.
 pub fn mark_fates(stack: Stack, of_choices: [Fate]) -> List<Fate> {
   require of_choices.size == stack.ranking.size
+  require of_choices.all(fate => fate is :held | :skipped | :final | :unused)
+  claim result.size == stack.marks.size
+
+  // A ballot is said to have stopped only at its stop, and only if it counts for nobody.
+  claim every rank, fate in result {
+    (fate == :cut_off) == (rank > stack.stop)
+      and (fate == :stopped) == (rank == stack.stop and not of_choices.has(:final))
+  }
+
+  // A name's first mark says what became of that choice, and no other mark is said to have counted.
+  claim every rank, mark in stack.marks {
+    if rank < stack.stop and mark is :candidate(id) and not stack.marks[..rank].has(mark) {
+      any at, choice in stack.ranking { choice == id and result[rank] == of_choices[at] }
+    } else {
+      result[rank] is not :held | :skipped | :final
+    }
+  }
 
   // A ballot that still counts for someone hasn't got past their first mark.
   resting = of_choices.find(:final).map(at => Mark.candidate(stack.ranking[at]))

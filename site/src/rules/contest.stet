@@ -1,7 +1,7 @@
 // What the staff have entered: the candidates, the ballots and the decisions on ties.
 import json { Json }
 import unicode
-import ./ballots { Id, Stack, StackSize, ballots_of, max_candidates, max_stack }
+import ./ballots { Id, Stack, StackSize, ballots_of, max_candidates, max_stack, pile_for }
 import ./count { Count }
 import ./labels {
   is_label, look_of, looks_like_exhausted, max_name_length, max_reason_length, max_title_length,
@@ -160,7 +160,34 @@ pub fn Contest.count(self) -> Count? {
 
   spec stacks = @stacks()
   prove ballots_of(stacks) == @all_ballots()
+  prove every stack in stacks { not (stack.is_valid() and stack.is_blank()) }
+  proof each_is_of_one_kind(stacks)
   Count.of(@candidates.map(candidate => candidate.id), @stacks(), @decisions)
+}
+
+proof fn each_is_of_one_kind(stacks: [Stack]) {
+  require every stack in stacks { not (stack.is_valid() and stack.is_blank()) }
+  claim ballots_of(stacks)
+    == ballots_of(stacks.filter(stack => stack.is_valid()))
+      + stacks.sum(stack => if stack.is_blank() { Int(stack.ballots) } else { 0 })
+      + stacks.sum(stack => if stack.is_spoiled() { Int(stack.ballots) } else { 0 })
+
+  if stacks.size > 0 { each_is_of_one_kind(stacks[..stacks.size - 1]) }
+}
+
+// In no round does a ballot count for anyone who is out, or who is marked only after its stop.
+pub proof fn counts_only_before_its_stop(contest: Contest, round: Size, stack: Stack, id: Id) {
+  claim if contest.count() returns some(count)
+      and round < count.rounds.size
+      and count.stacks.has(stack)
+      and pile_for(stack.ranking, count.rounds[round].tally.standing) == :candidate(id) {
+    contest.ballots.has(stack.marks)
+      and count.rounds[round].tally.standing.has(id)
+      and any rank in 0..stack.marks.size {
+        stack.marks[rank] == :candidate(id)
+          and every higher in 0..rank { not contest.settings.stops_at(stack.marks, higher) }
+      }
+  }
 }
 
 pub fn Contest.set_settings(edit self, settings: Settings) {

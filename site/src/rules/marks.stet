@@ -86,6 +86,17 @@ pub fn Settings.find_stop(self, marks: [Mark]) -> Size {
 pub fn choices_in(marks: [Mark]) -> List<Id> {
   claim every id: Id { result.has(id) == marks.has(:candidate(id)) }
 
+  // Nobody is listed twice, or ahead of someone who was marked above them.
+  claim every at, id in result {
+    any rank in 0..marks.size {
+      marks[rank] == :candidate(id)
+        and every other: Id {
+          result[..at].has(other) == marks[..rank].has(:candidate(other))
+        }
+        and not marks[..rank].has(:candidate(id))
+    }
+  }
+
   var choices = List<Id>()
   for mark in marks {
     if mark is :candidate(id) and not choices.has(id) { choices.push(id) }
@@ -103,10 +114,33 @@ pub fn without_end_skips(marks: [Mark]) -> List<Mark> {
   marks[..last + 1]
 }
 
+// How many skips come straight after another.
+spec fn double_skips(marks: [Mark]) -> Int {
+  claim result >= 0
+
+  if marks.size < 2 { return 0 }
+  is_double = marks[marks.size - 2] == :skipped and marks[marks.size - 1] == :skipped
+  double_skips(marks[..marks.size - 1]) + if is_double { 1 } else { 0 }
+}
+
 // Takes a candidate off a ballot, and closes the gap unless that would join two skips.
 pub fn struck(marks: [Mark], id: Id) -> List<Mark> {
+  // Every other name and overvote stays, in its order.
+  claim result.filter(mark => mark is :candidate(_) | :overvote)
+    == marks.filter(mark => mark is :candidate(_) | :overvote and mark != :candidate(id))
+  claim result.size <= marks.size
+
+  // It makes no skipped rank, and joins no two.
+  claim result.count(mark => mark == :skipped) <= marks.count(mark => mark == :skipped)
+  claim double_skips(result) <= double_skips(marks)
+
   var kept = List<Mark>()
   for rank, mark in marks {
+    invariant double_skips(kept) <= double_skips(marks[..rank])
+    invariant if kept.last() == :skipped and marks.get(rank) == :skipped {
+      rank > 0 and marks[rank - 1] == :skipped
+    }
+
     if mark != :candidate(id) {
       kept.push(mark)
     } else if kept.last() == :skipped and marks.get(rank + 1) == :skipped {
@@ -114,5 +148,14 @@ pub fn struck(marks: [Mark], id: Id) -> List<Mark> {
     }
   }
 
-  without_end_skips(kept)
+  rest = without_end_skips(kept)
+  proof a_start_has_no_more(kept, rest.size)
+  rest
+}
+
+proof fn a_start_has_no_more(marks: [Mark], size: Size) {
+  require size <= marks.size
+  claim double_skips(marks[..size]) <= double_skips(marks)
+
+  if size < marks.size { a_start_has_no_more(marks[..marks.size - 1], size) }
 }

@@ -14,7 +14,8 @@ pub fn pile_story(contest: Contest, count: Count, pile: Pile) -> Text {
 
 fn exhausted_story(count: Count) -> Text {
   last = count.rounds[count.last_round()].tally
-  reasons = reasons_in(last).map(it => "{last.reasons.size_of(it).with_commas()} {reason_phrase(it)}")
+  reasons =
+    reasons_in(last).map(it => "{last.reasons.size_of(it).with_commas()} {reason_phrase(it)}")
   "A ballot is exhausted when everyone before its stop, or its end, has been eliminated. That "
     + "happened to {counted(last.exhausted, "ballot")}, or "
     + "{percent(last.exhausted, count.valid_ballots())} of the valid ones"

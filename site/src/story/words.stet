@@ -32,14 +32,14 @@ pub fn bundle_name(contest: Contest, bundle: Bundle) -> Text {
 
 // These go after "exhausted", or after a number of exhausted ballots.
 pub table reason_phrase(reason: Reason) -> Str {
-  :overvote => "by overvote"
-  :skipped_ranks => "by skipped ranks"
+  :overvote       => "by overvote"
+  :skipped_ranks  => "by skipped ranks"
   :no_choice_left => "with no choice left"
 }
 
 pub table reason_name(reason: Reason) -> Str {
-  :overvote => "Stopped at an overvote"
-  :skipped_ranks => "Stopped at skipped ranks"
+  :overvote       => "Stopped at an overvote"
+  :skipped_ranks  => "Stopped at skipped ranks"
   :no_choice_left => ran_out_name
 }
 
@@ -49,9 +49,7 @@ pub fn reasons_in(tally: Tally) -> List<Reason> {
 }
 
 // As in "Ann, Bo and Cy".
-pub fn names(contest: Contest, ids: [Id]) -> Text {
-  listed(ids.map(id => contest.name_of(id)))
-}
+pub fn names(contest: Contest, ids: [Id]) -> Text { listed(ids.map(id => contest.name_of(id))) }
 
 pub fn listed(all: [Text]) -> Text {
   if all.size < 2 { return all.join("") }

@@ -8,7 +8,8 @@ live is_paused = store.count?.open_tie() is not none
 
 // A ballot's marks in order, each with what became of it. There's no count if no ballot is valid.
 pub view Ranking(stack: Stack) {
-  live outcomes = mark_fates(stack, if store.count is some(count) { fates(count, stack) } else { [] })
+  live outcomes =
+    mark_fates(stack, if store.count is some(count) { fates(count, stack) } else { [] })
 
   <ol class="ranking">
     for rank, mark in stack.marks key rank {
@@ -48,23 +49,23 @@ view Choice(mark: Mark, name: Str, fate: Fate) {
 }
 
 table note_on(mark: Mark, fate: Fate) -> Str? {
-  _ | :skipped => "skipped"
+  _             | :skipped     => "skipped"
   :candidate(_) | :passed_over => "repeated"
-  _ | :passed_over => "passed over"
-  _ | :stopped => "stopped here"
-  _ | :would_stop => "would stop here"
-  _ | _ => none
+  _             | :passed_over => "passed over"
+  _             | :stopped     => "stopped here"
+  _             | :would_stop  => "would stop here"
+  _             | _            => none
 }
 
 table describe(fate: Fate, is_paused: Bool) -> Str {
-  :held    | _     => "Counted here until this candidate went out"
-  :skipped | _     => "Already out when the ballot got this far"
-  :final   | false => "Counted here in the last round"
-  :final   | true  => "Counted here at the pause"
-  :unused  | false => "Never needed"
-  :unused  | true  => "Not needed so far"
-  :passed_over | _ => "Passed over: an overvote, a skipped rank, or a repeated or removed name"
-  :stopped | _ => "The ballot stopped here, at an overvote or a second skipped rank in a row"
-  :would_stop | _ => "The ballot would stop here, if it got this far"
-  :cut_off | _ => "Can't count, since it's after the stop"
+  :held        | _     => "Counted here until this candidate went out"
+  :skipped     | _     => "Already out when the ballot got this far"
+  :final       | false => "Counted here in the last round"
+  :final       | true  => "Counted here at the pause"
+  :unused      | false => "Never needed"
+  :unused      | true  => "Not needed so far"
+  :passed_over | _     => "Passed over: an overvote, a skipped rank, or a repeated or removed name"
+  :stopped     | _     => "The ballot stopped here, at an overvote or a second skipped rank in a row"
+  :would_stop  | _     => "The ballot would stop here, if it got this far"
+  :cut_off     | _     => "Can't count, since it's after the stop"
 }
