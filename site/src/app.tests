@@ -17,6 +17,16 @@ test "every screen fits a phone" {
   }
 }
 
+test "so do the example of marks and the dialog for sheets" {
+  tab = open_tab("/")
+  tab.resize(375, 800)
+  choose(tab, "Ballots as voters mark them")
+  for step in ["Exhausted", "+553 Pia Walsh", "Enter ballots", "Import a sheet"] {
+    tab.click(step)
+    expect not tab.overflows_horizontally(css("html, dialog"))
+  }
+}
+
 test "random use never breaks the page" {
   set_time_limit(2m)
   tab = open_tab("/")

@@ -52,6 +52,7 @@ proof fn piles_agree(pile: Pile, a: [Stack], b: [Stack], a_standing: [Id], b_sta
   require is_permutation(a, b) and are_same_people(a_standing, b_standing)
   claim ballots_in(pile, a, a_standing) == ballots_in(pile, b, b_standing)
 
+  // A ballot's pile depends on who is standing, and not on how they're listed.
   prove every stack in a {
     pile_for(stack.ranking, a_standing) == pile_for(stack.ranking, b_standing)
   }

@@ -1,5 +1,5 @@
 import test_tabs { css, open_tab, wait }
-import ../steps { choose, headline }
+import ../steps { choose, headline, rows }
 
 with test_tabs
 
@@ -42,10 +42,16 @@ test "an earlier version's save or download counts as it did" {
   }
 
   expect tab.texts(css("#totals")) == ["390 valid ballots, and 3 blank set aside"]
+  expect (tab.value("An overvote"), tab.value("Skipped ranks")) == ("stop", "pass_over")
   tab.click("See the count")
   expect tab.texts(css(".log b, .log .badge, .alert")) == ["Round 2: Dauntless eliminated."]
   expect tab.texts(css(".pile-label b")).join(" ")
     == "132 88 72 67 31 132 96 79 79 4 179 102 96 13 217 102 71"
+  expect rows(tab).last_items(3) == [
+    "Exhausted | 0 | +4 4 | +9 13 | +58 71",
+    "with no choice left | 0 | +4 4 | +9 13 | +58 71",
+    "Total | 390 | 390 | 390 | 390",
+  ]
 }
 
 test "a file that isn't a contest changes nothing" {
