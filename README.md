@@ -33,15 +33,18 @@ alternative.
   who was skipped.
 - **Center a candidate** by picking their name, to see the bundles that arrived and left.
 - **Follow a bundle** by picking its ribbon. The chart and the table then have only those ballots,
-  down to where they finished or ran out of choices. Pick a ribbon there to narrow it further.
+  down to where they finished, stopped or ran out of choices. Pick a ribbon there to narrow it.
+- **See why ballots are exhausted** in the table, by centering that pile, or by following a bundle.
 - **Decide a tie.** Record who goes out and how that was decided, or have the page draw lots.
 - **Enter ballots** on a ballot paper, or paste lines such as `120: Okafor > Reyes`. The Contests
-  menu has three examples and an empty contest.
+  menu has four examples and an empty contest.
+- **Import a sheet,** as a CSV file or as rows pasted from a spreadsheet.
+- **Choose how overvotes and skipped ranks are read,** under "Reading the marks" on the same screen.
 
 The browser keeps one contest, even through a crash, and you can download it and open it elsewhere.
 The page asks before it replaces a contest that has any of your work in it. Changes can be undone
 until the page is reloaded, or another tab changes the contest. Press `?` for the keys, and for what
-the marks on a ballot's choices mean.
+the marks on a ballot mean.
 
 ## The rules
 
@@ -89,9 +92,10 @@ Where it's silent, the page decides as follows.
 - A name is matched by how it looks, to a whole name or else to one word of a name. It's refused if
   it fits two candidates. So is a line such as `2001: Odyssey`, if that could be either a name, or a
   number and a name.
-- A sheet is a CSV file in UTF-8, or pasted rows. Its first row names the columns "Rank 1" up to at
-  most "Rank 10", in any order or case, with none missing or twice. An optional "Count" says how
-  many ballots a row stands for. Other columns and empty lines are ignored.
+- A sheet is a CSV file in UTF-8, or pasted rows, which can have tabs or be the lines of such a file.
+  Its first row names the columns "Rank 1" up to at most "Rank 10", in any order or case, with or
+  without the space, and with none missing or twice. An optional "Count" says how many ballots a row
+  stands for. Other columns and empty lines are ignored.
 - A row may leave off its last cells, but is refused if it has more than the first row. Rows are
   numbered as a spreadsheet numbers them.
 - Names in a sheet that fit nobody are listed, and become candidates if staff agree. Each spelling
@@ -114,21 +118,33 @@ Where it's silent, the page decides as follows.
   with an empty reason still settles its tie.
 - If two tabs save within about 5 ms of each other, one change can be lost, since a browser has no
   lock on this storage.
+- A browser has room for about 180,000 ballots of ten ranks that are all marked differently. Past
+  that, the page says that it couldn't save, and goes on counting. 100,000 such rows take about
+  three seconds to import, and about one for each later change.
 - Unfinished entries aren't saved. A half-marked ballot or a half-typed reason goes when its screen
-  is left, and text that's waiting to be pasted goes at a reload.
+  is left, and text that's waiting to be added goes at a reload.
 
 ## What's proved
 
 The proofs are of the code in site/src/rules, for calls that return. They stop at the values that it
 hands to the page, and don't say what's drawn, or that a button calls the right rule.
 
+**Reading a ballot**
+
+- It counts for whoever is standing and marked highest, unless an overvote or two skips above them
+  stop it, as the settings say. It never counts for anyone who is marked only after its stop.
+- It's exactly one of valid, blank and spoiled, and those add up to all that were entered.
+- Its reason is the first that it meets, and is "no choice left" only if nothing stops it.
+- Changing a setting changes nothing else, so changing it back gives the very same contest. No other
+  edit changes a setting.
+
 **The count**
 
-- It has every candidate and every ballot that was entered, apart from blank ones. Valid and blank
-  ballots add up to all that were entered.
-- In every round, votes plus exhausted ballots equal the valid ballots.
+- It has every candidate, and every valid ballot that was entered.
+- In every round, votes plus exhausted ballots equal the valid ballots. Each reason has the right
+  number of ballots, and they add up to the exhausted ballots.
 - Each ballot counts for its highest choice who is still standing, and is exhausted only if it has
-  none. Ballots leave only the candidate who has just gone out, and never go to one who is out.
+  none before its stop. Ballots leave only the candidate who has just gone out, and never go to one who is out.
 - The winner is whoever has a majority of the ballots in play in the last round, and nobody is
   eliminated once someone has one. Nobody goes out while someone with fewer votes stays in.
 - It can't go on forever, or run out of candidates or of ballots in play. It stops with a winner, or
@@ -156,22 +172,25 @@ hands to the page, and don't say what's drawn, or that a button calls the right 
   trail has the right sender and number of ballots.
 - Each choice on a ballot is rightly marked as counted, skipped or not needed, in the rounds so far.
   A bundle is never said to have skipped someone who was still standing.
+- A ballot is marked as stopped only at its stop, and only if it counts for nobody. A bundle is
+  given a reason only if all of its ballots have that one.
 
 **Entering a contest**
 
 - Adding, correcting or removing a stack of ballots changes no other. Adding or renaming a candidate
   changes nobody else, and no ballot. Removing a candidate leaves the number of ballots as it was.
-- Once their ranking and number have been read, ballots are refused only if they rank someone twice
-  or someone who isn't running, or if there would be too many marked the same way.
-- A paste adds as many ballots as it reports, and takes none from any stack. One that's refused
-  changes nothing.
+  Each keeps its other names and overvotes in order, and gains no skip and no two skips in a row.
+- Once their marks and number have been read, ballots are refused only if they have too many ranks
+  or name someone who isn't running, or if there would be too many marked the same way.
+- A paste or an import adds as many ballots as it reports, and takes none from any stack. One that's
+  refused changes nothing. An import adds no candidate but those on the list that was agreed to.
 - A file is opened or written only if its title, names and reasons are within the limits above, none
   is blank, and no name is another's or the exhausted pile's. No edit of such a contest breaks that.
 
 ## What's checked as the page runs
 
-- A saved or opened contest is refused if its ballots or decisions don't fit its candidates, or if
-  it has two decisions for one tie.
+- A saved or opened contest is refused if its ballots or decisions don't fit its candidates, if a
+  ballot has more than ten ranks, or if it has two decisions for one tie.
 - An index or a sum that's out of range stops with an error, and doesn't give a wrong figure. It
   isn't proved that this never happens.
 
@@ -179,20 +198,26 @@ hands to the page, and don't say what's drawn, or that a button calls the right 
 
 - Which texts show nothing, which names look alike, that the limits on length and number are the
   ones above, and that a good title, name or reason is taken, or a candidate removed, when asked.
-- Which ballots a pasted line stands for, the rankings that are left when a candidate is removed,
-  and that a bundle's note names everyone it skipped.
+- Which ballots a pasted line or a sheet's row stands for, which names are new, and which sheets are
+  refused.
+- That removing a candidate lets no ballot past its stop, for every way of marking six ranks among
+  two candidates.
+- That a bundle's note names everyone it skipped, and which of a ballot's other marks are shown as
+  passed over.
 - Saving, Undo, two tabs, asking before a contest is replaced, and that a file is read back as the
-  contest that was written. A crash was tried by hand, and the tests only check where it's saved.
+  contest that was written, or that an earlier version wrote. A crash was tried by hand, and the
+  tests only check where it's saved.
 - Everything that's drawn or put into words, and what each control does. Page tests read back the
-  figures, and compare them with answers that were worked out separately. Twelve random contests are
-  taken through their ties on the page, and compared with a count done paper by paper. The largest
-  contest tried has 10 candidates and a few thousand different rankings.
+  figures, and compare them with answers that were worked out separately. Twenty random contests,
+  eight of them with every kind of mark, are taken through their ties on the page, and compared with
+  a count done paper by paper. The largest tests have 10 candidates and a few thousand different
+  rankings, and a sheet of 100,000 rows. 100,000 different ballots were tried by hand.
 
 ## The code
 
 | In site/src | What it has |
 |-|-|
-| rules/ | The count, its bundles, the contest and its files, with their claims |
+| rules/ | Marks, the count, its bundles, the contest, its files and sheets, with their claims |
 | drawing/ | The geometry of the two drawings |
 | story/ | The sentences |
 | store.stet, focus.stet | What's saved, and what's being looked at |
