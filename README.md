@@ -92,8 +92,8 @@ Where it's silent, the page decides as follows.
 - A name is matched by how it looks, to a whole name or else to one word of a name. It's refused if
   it fits two candidates. So is a line such as `2001: Odyssey`, if that could be either a name, or a
   number and a name.
-- A sheet is a CSV file in UTF-8, or pasted rows, which can have tabs or be the lines of such a file.
-  Its first row names the columns "Rank 1" up to at most "Rank 10", in any order or case, with or
+- A sheet is a CSV file in UTF-8, or pasted rows, with tabs or else as such a file has them. Its
+  first row names the columns "Rank 1" up to at most "Rank 10", in any order or case, with or
   without the space, and with none missing or twice. An optional "Count" says how many ballots a row
   stands for. Other columns and empty lines are ignored.
 - A row may leave off its last cells, but is refused if it has more than the first row. Rows are
@@ -144,7 +144,8 @@ hands to the page, and don't say what's drawn, or that a button calls the right 
 - In every round, votes plus exhausted ballots equal the valid ballots. Each reason has the right
   number of ballots, and they add up to the exhausted ballots.
 - Each ballot counts for its highest choice who is still standing, and is exhausted only if it has
-  none before its stop. Ballots leave only the candidate who has just gone out, and never go to one who is out.
+  none before its stop. Ballots leave only the candidate who has just gone out, and never go to one
+  who is out.
 - The winner is whoever has a majority of the ballots in play in the last round, and nobody is
   eliminated once someone has one. Nobody goes out while someone with fewer votes stays in.
 - It can't go on forever, or run out of candidates or of ballots in play. It stops with a winner, or
