@@ -211,6 +211,12 @@ pub fn departures(count: Count, stacks: [Stack], id: Id) -> List<Bundle> {
   moving = bundles.filter(bundle => bundle.ballots > 0)
   prove moving.sum(bundle => bundle.ballots) == bundles.sum(bundle => bundle.ballots)
   prove moving.sum(bundle => bundle.ballots) == held_by(count, stacks, :candidate(id), round - 1)
+
+  // Sorting only reorders them, so it's enough that no two go to the same pile before that.
+  prove every i, a in moving {
+    every j, b in moving { i == j or a.route.to != b.route.to }
+  }
+
   moving.sorted_by(bundle => (bundle.route.to == :exhausted, -bundle.ballots))
 }
 
