@@ -14,17 +14,10 @@ been tried only in Chromium. Its contests are invented, and it isn't meant for a
 
 ## Open questions
 
-The ticket on sheets doesn't settle these. Each says what the page does today, and then the
-alternative.
-
-- **Is an empty Count a mistake?** The row is one ballot, as a pasted line with no number is. The
-  sheet could be refused.
-- **Is a row of empty cells a ballot?** It's one blank ballot, unless the sheet has a Count column,
-  when it's taken for an empty line. It could always be ignored, but a sheet that has only ranks
-  would then lose its blank ballots.
-- **Should skips after a ballot's last mark be shown?** They aren't kept, since they never change a
-  count, and a sheet has one for every rank that the voter didn't use. So `Cy > skipped` is listed
-  with `Cy`. They could be kept, and listed apart.
+- **What should "Settle by first choices" do when the fewest first choices are shared,** as they are
+  in every tie in round 1? Its ticket has one press reach a winner, but names nobody to go out here,
+  and a tie is never settled by list order. So the press stops at that tie, keeps what it has
+  settled, and says why. It could go on to look at later rounds, or draw lots.
 
 ## Using it
 
@@ -70,11 +63,26 @@ Where it's silent, the page decides as follows.
 - A contest that an earlier version saved or downloaded opens with the default settings, and counts
   as it did. That version may not see, or be able to read, the changes that are made from then on.
 
+**Settling ties by first choices**
+
+- A press records a decision against the tied candidate who had the fewest votes in round 1, and
+  does the same at each later tie that has no decision. It ignores what's picked or typed in the
+  form, and the page says how many ties it settled.
+- It goes on until someone wins, or until two or more in a tie share the fewest first choices. That
+  tie stays paused, for a decision by hand or by lots.
+- The reason gives that candidate's first choices and then the others', smallest first, as in
+  "Fewest first choices: 4, against 5 and 6". They stay as they were when it was recorded.
+- A press changes no ballot, setting or earlier decision, and is one step to undo. It's refused if
+  another tab has changed the contest so that the form's tie is no longer waiting.
+- These are ordinary decisions, and the button isn't a setting. So one applies for as long as its
+  tie does, even if the first choices change, and a new tie waits for another press.
+
 **Reading a ballot**
 
 - A ballot's marks are kept, and are read in rank order at each count, by the contest's two
   settings. An overvote stops the ballot (the default), or is passed over. Skipped ranks are passed
   over (the default), or two in a row stop the ballot. Skips after its last mark never stop it.
+- Skips after a ballot's last mark aren't kept, so `Cy > skipped` is listed with `Cy`.
 - A repeated name is passed over, and isn't a skipped rank. Nor is an overvote that's passed over.
 - Every ballot is exactly one of valid, blank and spoiled. It's blank if it has only skips, and
   spoiled if it has marks but can't reach any candidate. Those two are set aside, and are neither
@@ -96,6 +104,8 @@ Where it's silent, the page decides as follows.
   first row names the columns "Rank 1" up to at most "Rank 10", in any order or case, with or
   without the space, and with none missing or twice. An optional "Count" says how many ballots a row
   stands for. Other columns and empty lines are ignored.
+- A Count that's empty or left off is a mistake, since it may mean none or many, unless every cell
+  of its row is empty. Such a row is ignored. In a sheet with no Count column, it's one blank ballot.
 - A row may leave off its last cells, but is refused if it has more than the first row. Rows are
   numbered as a spreadsheet numbers them.
 - Names in a sheet that fit nobody are listed, and become candidates if staff agree. Each spelling
