@@ -125,7 +125,12 @@ fn read_rank(digits: Str) -> Int? {
 
 fn Columns.size_of(self, row: [Text], number: Int) -> StackSize {
   written = unicode.trim(cell_at(row, @count else return 1))
-  if written.is_empty() { return 1 }
+  if written.is_empty() {
+    fail BadSheet {
+      message: "Row {number}, under Count: Say how many ballots this row stands for.",
+    }
+  }
+
   read_size(written)
     else fail BadSheet { message: "Row {number}, under Count: {not_a_size(written)}" }
 }

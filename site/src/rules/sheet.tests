@@ -25,7 +25,7 @@ test "the columns can be in any order or case, among others" {
 }
 
 test "a rank can be an overvote or a skip, and a row can stop short" {
-  rows = "Rank 1,Rank 2,Rank 3,Count\nOvervote, ,Bo,2\nundervote,SKIPPED,Ann,\nBo,Bo\nBo,bo,,4"
+  rows = "Count,Rank 1,Rank 2,Rank 3\n2,Overvote, ,Bo\n1,undervote,SKIPPED,Ann\n1,Bo,Bo\n4,Bo,bo,"
   expect adds(Sheet.from_csv(rows), [("o-1", 2), ("--0", 1), ("11", 5)])
 }
 
@@ -112,6 +112,17 @@ test "any mistake refuses the whole sheet, and says where" {
     ),
   ] {
     expect refusal_of(text) == message
+  }
+}
+
+test "a Count that's empty or left off is refused, unless its whole row is empty" {
+  for row in ["South,,Bo", "South,,", ",,Bo", "South, \u{a0},Bo", "South"] {
+    expect refusal_of("Ward,Count,Rank 1\nNorth,5,Ann\n{row}")
+      == "Row 3, under Count: Say how many ballots this row stands for."
+  }
+
+  for row in [",,", ",", " , , ", ",\u{a0},"] {
+    expect adds(Sheet.from_csv("Ward,Count,Rank 1\nNorth,5,Ann\n{row}"), [("0", 5)])
   }
 }
 

@@ -165,6 +165,20 @@ test "a mistake is shown and adds nothing, and a sheet with no new name isn't as
   expect tab.value("Ballots marked Ann Lee, Jr. > Bo Lee") == "1" and tab.count(css(".line")) == 2
 }
 
+test "an empty Count refuses the sheet, but an empty row doesn't" {
+  tab = open_importer(["Ann", "Bo"])
+  before = tab.stored(:unsent, "contest")
+  good = "Ward,Count,Rank 1\nNorth,5,Ann"
+  choose_file(tab, "{good}\n{each("South,,Bo", "South,,")}")
+  expect tab.is_visible(
+    "Row 3, under Count: Say how many ballots this row stands for. Nothing was added."
+  )
+  expect tab.stored(:unsent, "contest") == before
+
+  choose_file(tab, "{good}\n,,")
+  expect tab.is_visible("Added 5 ballots.") and tab.texts(css("#totals")) == ["5 valid ballots"]
+}
+
 test "if another tab removes a candidate while staff are asked, they're asked again" {
   tab = open_importer(["Ann"])
   choose_file(tab, "Rank 1\nAnn\nBo")
