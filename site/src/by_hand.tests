@@ -67,6 +67,19 @@ pub fn HandCount.last_placed(self, round: Int) -> List<Text> {
   @standing(round).filter(name => @pile(name, round).size == fewest)
 }
 
+// Which of those who are tied had the fewest first choices, if only one did, and the reason to
+// give.
+pub fn HandCount.look_back(self, tied: [Text]) -> (Text, Text)? {
+  firsts = tied.map(name => (@pile(name, 0).size, copy name)).sorted()
+  if firsts[0].0 == firsts[1].0 { return none }
+  var reason = "Fewest first choices: {firsts[0].0}, against {firsts[1].0}"
+  for at in 2..firsts.size {
+    reason.add("{if at == firsts.size - 1 { " and" } else { "," }} {firsts[at].0}")
+  }
+
+  (firsts[0].1, reason)
+}
+
 // The papers that go to `receiver` at the end of a round.
 pub fn HandCount.moved(self, round: Int, receiver: Str) -> List<List<Text>> {
   @pile(@out[round], round).filter(paper => @holder(paper, round + 1) == receiver)

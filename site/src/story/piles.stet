@@ -2,7 +2,8 @@
 import ../rules/ballots { Pile }
 import ../rules/contest { Contest }
 import ../rules/count { Count }
-import ./words { counted, listed, percent, place, reason_phrase, reasons_in }
+import ../rules/labels { listed }
+import ./words { counted, percent, place, reason_phrase, reasons_in }
 
 pub fn pile_story(contest: Contest, count: Count, pile: Pile) -> Text {
   :candidate(id) = pile else return exhausted_story(count)

@@ -2,7 +2,7 @@
 import ../rules/ballots { Id, Pile, Reason }
 import ../rules/bundles { Bundle }
 import ../rules/contest { Contest }
-import ../rules/labels { exhausted_name, ran_out_name }
+import ../rules/labels { exhausted_name, listed, ran_out_name }
 import ../rules/marks { Mark }
 import ../rules/tally { Reasons, Tally }
 
@@ -50,11 +50,6 @@ pub fn reasons_in(tally: Tally) -> List<Reason> {
 
 // As in "Ann, Bo and Cy".
 pub fn names(contest: Contest, ids: [Id]) -> Text { listed(ids.map(id => contest.name_of(id))) }
-
-pub fn listed(all: [Text]) -> Text {
-  if all.size < 2 { return all.join("") }
-  "{all[..all.size - 1].join(", ")} and {all[all.size - 1]}"
-}
 
 pub fn mark_name(contest: Contest, mark: Mark) -> Text {
   match mark {
