@@ -5,9 +5,11 @@ import unicode
 import widgets/toasts
 import ../rules/ballots { Id }
 import ../rules/contest { Refusal }
+import ../rules/first_choices { settle_ties, with_fewest }
 import ../rules/labels { shows_nothing }
 import ../rules/outcome { Decision, Tie }
 import ../store
+import ../story/words { counted, names }
 
 pub view TieForm(tie: Tie) {
   var chosen: Id? = none
@@ -56,6 +58,13 @@ pub view TieForm(tie: Tie) {
       <button type="button" data-tip="Picks one at random, and records that" on.click={draw_lots()}>
         <Icon name={icons.dices}/>"Draw lots"
       </button>
+      <button
+        type="button"
+        data-tip="Eliminates whoever had the fewest votes in round 1, here and at later ties"
+        on.click={settle_by_first_choices(tie)}
+      >
+        "Settle by first choices"
+      </button>
     </div>
     if @problem != "" { <p class="danger" role="alert">{@problem}</p> }
   </form>
@@ -69,4 +78,24 @@ fn record(tie: Tie, eliminated: Id, reason: Str) {
   }
 
   toasts.show("Recorded: {store.contest.name_of(eliminated)} is eliminated.")
+}
+
+fn settle_by_first_choices(tie: Tie) {
+  now = Clock.now()
+  settled = store.change(it => settle_ties(edit it, tie, now)) catch refusal {
+    toasts.show(refusal.message, kind: :error)
+    return
+  }
+
+  done = "Settled {counted(settled, "tie")} by first choices."
+  if store.count is some(count) and count.open_tie() is some(left) {
+    level = names(store.contest, with_fewest(left, count.rounds[0].tally))
+    toasts.show(
+      "{done} {level} share the fewest, so the tie in round {left.round + 1} still needs a decision.",
+      kind: :warning,
+      duration: 10s,
+    )
+  } else {
+    toasts.show(done)
+  }
 }
