@@ -29,6 +29,7 @@ been tried only in Chromium. Its contests are invented, and it isn't meant for a
   down to where they finished, stopped or ran out of choices. Pick a ribbon there to narrow it.
 - **See why ballots are exhausted** in the table, by centering that pile, or by following a bundle.
 - **Decide a tie.** Record who goes out and how that was decided, or have the page draw lots.
+  Or press "Settle by first choices", to look back to round 1 at this tie and at later ones.
 - **Enter ballots** on a ballot paper, or paste lines such as `120: Okafor > Reyes`. The Contests
   menu has four examples and an empty contest.
 - **Import a sheet,** as a CSV file or as rows pasted from a spreadsheet.
@@ -105,7 +106,7 @@ Where it's silent, the page decides as follows.
   without the space, and with none missing or twice. An optional "Count" says how many ballots a row
   stands for. Other columns and empty lines are ignored.
 - A Count that's empty or left off is a mistake, since it may mean none or many, unless every cell
-  of its row is empty. Such a row is ignored. In a sheet with no Count column, it's one blank ballot.
+  of its row is empty. Such a row is ignored, or is one blank ballot if there's no Count column.
 - A row may leave off its last cells, but is refused if it has more than the first row. Rows are
   numbered as a spreadsheet numbers them.
 - Names in a sheet that fit nobody are listed, and become candidates if staff agree. Each spelling
@@ -130,7 +131,8 @@ Where it's silent, the page decides as follows.
   lock on this storage.
 - A browser has room for about 180,000 ballots of ten ranks that are all marked differently. Past
   that, the page says that it couldn't save, and goes on counting. 100,000 such rows take about
-  three seconds to import, and about one for each later change.
+  three seconds to import, and about one for each later change. A press that settles eight ties
+  among them takes about three.
 - Unfinished entries aren't saved. A half-marked ballot or a half-typed reason goes when its screen
   is left, and text that's waiting to be added goes at a reload.
 
@@ -174,6 +176,10 @@ hands to the page, and don't say what's drawn, or that a button calls the right 
   No edit gives one tie two decisions.
 - Withdrawing a decision keeps every other. The only other edit that drops any is removing a
   candidate, which drops just those on their ties.
+- Settling by first choices adds as many decisions as it reports, and changes no ballot, candidate,
+  setting or earlier decision. If it's refused, it changes nothing.
+- Each decision that it adds is against someone who had fewer votes in round 1 than everyone else in
+  that tie. Unless it's refused, it leaves the count paused only where two share the fewest.
 
 **Bundles**
 
@@ -211,6 +217,9 @@ hands to the page, and don't say what's drawn, or that a button calls the right 
   ones above, and that a good title, name or reason is taken, or a candidate removed, when asked.
 - Which ballots a pasted line or a sheet's row stands for, which names are new, and which sheets are
   refused.
+- That settling by first choices isn't refused when its tie is waiting, that the count then uses
+  each of its decisions, and which figures their reasons give. 200 random contests are compared with
+  a count by hand.
 - That removing a candidate lets no ballot past its stop, for every way of marking six ranks among
   two candidates.
 - That a bundle's note names everyone it skipped, and which of a ballot's other marks are shown as
