@@ -138,23 +138,29 @@ Where it's silent, the page decides as follows.
 
 ## What's proved
 
-The proofs are of the code in site/src/rules, for calls that return. They stop at the values that it
-hands to the page, and don't say what's drawn, or that a button calls the right rule.
+The proofs cover the rules in site/src/rules, and say nothing of a step that crashes or hangs. They
+don't cover how pasted text or a sheet is turned into ballots, what's drawn or put into words, or
+that a button calls the right rule. Nor do they cover Undo, Redo or opening another contest, which
+replace the whole contest and aren't called edits below.
+
+A *stack* is all the ballots that are marked the same way. A ballot's *stop* is the overvote, or the
+second skip in a row, at which the settings end it.
 
 **Reading a ballot**
 
 - It counts for whoever is standing and marked highest, unless an overvote or two skips above them
   stop it, as the settings say. It never counts for anyone who is marked only after its stop.
 - It's exactly one of valid, blank and spoiled, and those add up to all that were entered.
-- Its reason is the first that it meets, and is "no choice left" only if nothing stops it.
+- If it's exhausted, the reason given is the first that it meets. That's "no choice left" only if
+  nothing stops it.
 - Changing a setting changes nothing else, so changing it back gives the very same contest. No other
   edit changes a setting.
 
 **The count**
 
 - It has every candidate, and every valid ballot that was entered.
-- In every round, votes plus exhausted ballots equal the valid ballots. Each reason has the right
-  number of ballots, and they add up to the exhausted ballots.
+- In every round, votes plus exhausted ballots equal the valid ballots. The exhausted ballots are
+  rightly divided among the three reasons.
 - Each ballot counts for its highest choice who is still standing, and is exhausted only if it has
   none before its stop. Ballots leave only the candidate who has just gone out, and never go to one
   who is out.
@@ -167,9 +173,8 @@ hands to the page, and don't say what's drawn, or that a button calls the right 
 
 - If nobody has a majority and last place is shared, the count pauses and nobody goes out, unless
   there's a decision for that very tie. Then it eliminates the candidate named there.
-- Listing the candidates, the ballots or the decisions in another order changes no round's outcome.
-  That's with each candidate keeping the number that the page gave them. Entering them in another
-  order gives them other numbers, and is only tested.
+- Reordering a contest's lists of candidates, ballots or decisions changes no round's outcome.
+  Entering the candidates afresh in another order is only tested.
 - Drawing lots is one draw, in which each tied candidate has one lot. That the browser's random
   numbers are fair is taken on trust.
 - A decision is recorded only for the tie that's waiting, and only with a reason that isn't blank.
@@ -178,29 +183,35 @@ hands to the page, and don't say what's drawn, or that a button calls the right 
   candidate, which drops just those on their ties.
 - Settling by first choices adds as many decisions as it reports, and changes no ballot, candidate,
   setting or earlier decision. If it's refused, it changes nothing.
-- Each decision that it adds is against someone who had fewer votes in round 1 than everyone else in
-  that tie. Unless it's refused, it leaves the count paused only where two share the fewest.
+- Each decision that it adds is against someone who, at the time of the press, has fewer first
+  choices than everyone else in that tie. A later change to the ballots or settings can make that
+  untrue while the decision still applies.
+- Unless it's refused, it leaves the count paused only where two or more share the fewest.
 
 **Bundles**
 
 - The bundles that arrive at a candidate add up to exactly their votes, and so do those that leave
   one who goes out. Each has the right sender and number of ballots, and is listed once.
-- Following a bundle keeps the ballots that were in it, once each, and no others. Each step of a
-  trail has the right sender and number of ballots.
+- Following a bundle keeps the ballots that were in it, once each, and no others. So does narrowing
+  it, and each step has the right sender and number of ballots.
 - Each choice on a ballot is rightly marked as counted, skipped or not needed, in the rounds so far.
   A bundle is never said to have skipped someone who was still standing.
 - A ballot is marked as stopped only at its stop, and only if it counts for nobody. A bundle is
-  given a reason only if all of its ballots have that one.
+  said to be exhausted for one reason only if all of its ballots are.
 
 **Entering a contest**
 
 - Adding, correcting or removing a stack of ballots changes no other. Adding or renaming a candidate
-  changes nobody else, and no ballot. Removing a candidate leaves the number of ballots as it was.
-  Each keeps its other names and overvotes in order, and gains no skip and no two skips in a row.
-- Once their marks and number have been read, ballots are refused only if they have too many ranks
-  or name someone who isn't running, or if there would be too many marked the same way.
+  changes nobody else, and no ballot.
+- Removing a candidate leaves the number of ballots as it was. Each ballot keeps its other names and
+  overvotes in order, and gains no skip and no two skips in a row. Adding together the stacks that
+  become alike is only tested.
+- Adding one stack is refused only if it has too many ranks, names someone who isn't running, or
+  would make too many marked the same way. Which pastes and sheets are refused is only tested.
 - A paste or an import adds as many ballots as it reports, and takes none from any stack. One that's
   refused changes nothing. An import adds no candidate but those on the list that was agreed to.
+  It isn't proved that every row is read, or read rightly, and REVIEWS.md has a case of each going
+  wrong.
 - A file is opened or written only if its title, names and reasons are within the limits above, none
   is blank, and no name is another's or the exhausted pile's. No edit of such a contest breaks that.
 
@@ -215,8 +226,8 @@ hands to the page, and don't say what's drawn, or that a button calls the right 
 
 - Which texts show nothing, which names look alike, that the limits on length and number are the
   ones above, and that a good title, name or reason is taken, or a candidate removed, when asked.
-- Which ballots a pasted line or a sheet's row stands for, which names are new, and which sheets are
-  refused.
+- That every pasted line and every row of a sheet is read, which ballots it stands for, and which
+  names are new.
 - That settling by first choices isn't refused when its tie is waiting, that the count then uses
   each of its decisions, and which figures their reasons give. 200 random contests are compared with
   a count by hand.
