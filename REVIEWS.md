@@ -80,3 +80,59 @@ README.md allows each of these, but they could hurt a user. I saw them all.
 
 Two smaller things: changing the title clears a half-marked ballot, and a winner who was never
 behind, but was level in one round, is said to have started first and then "took the lead".
+
+## 2027-01-09, of d6859ff
+
+The code is the same as in the review above, so I looked where that one didn't, and didn't try its
+bugs again. I used the built page in Chromium on Linux. I tried:
+
+- 150 random contests, opened from files, against bundles worked out separately. All agreed: 970
+  centered candidates, the bundles and skip notes of 572 rounds, and 276 steps of following a bundle
+  and narrowing it, up to four deep.
+- The explanation for 13 ways of gaining and losing the lead, and clicks along the ribbons.
+- Undo's key in each kind of field, clicking straight out of an edited field, correcting a sorted
+  table, and reordering a ballot by keys.
+- Numbers in English, German and French browsers, odd titles as file names, the row numbers in a
+  sheet's refusals, and a browser that blocks storage.
+- "Paste ballots" with 100,000 lines of ten ranks, which took 11 seconds in all.
+
+### Bugs
+
+I found two, both on "Enter ballots", and none in the count or its bundles.
+
+**1. Ctrl+Z can change a stack to a number that nobody entered, and so change the winner.** With Ann
+and Bo running, paste `10: Ann` and `20: Bo`. Then:
+
+1. Under "Ballots entered", select Ann's 10, press Backspace, type 12 and press Enter.
+2. On the ballot paper, pick Ann, click in "Ballots marked this way", and press Enter. Ann has 13.
+3. Press Ctrl+Z, which Help gives as Undo, and click "See the count".
+
+- Right: Ann has 12, as the last change is undone. Leaving her with 13 would do too, since the key
+  was pressed in a field. Either way, Bo wins.
+- Seen: the focus jumps to Ann's row, which now says 1310. The click saves that, with no message:
+  "1,330 valid ballots", and "Ann won on first choices alone". It's still so after a reload.
+- It can also take back the wrong change. From the same paste, type 30 over Ann's 10 and press Enter,
+  and then do steps 2 and 3 with Bo. Ann should lead by 30 to 20 or 21. Instead her correction is
+  lost, Bo's new ballot stays, and Bo wins by 21 to 10.
+- With the focus outside a field, Ctrl+Z undid the right change.
+
+**2. The first pick after typing a title is lost, so the second choice is entered as the first.** In
+an empty contest, add Ann and Bo. Type "Mayor" under "Contest", without pressing Enter. On the ballot
+paper, which has no marks yet, click Ann, then Bo, and then "Add ballots".
+
+- Right: "Added 1 ballot: Ann > Bo", as it is if Enter is pressed after the title, or if the field
+  that was edited is a candidate's name.
+- Seen: "Added 1 ballot: Bo". The click on Ann does nothing, even after a pause of two seconds. This
+  one is minor, since the paper shows that her box is empty.
+
+### For the owner to decide
+
+- **"Took the lead" can leave out an earlier lead.** Paste `10: Ann`, `9: Bo`, `6: Cy > Bo`,
+  `4: Di > Ann` and `2: Ed > Bo`. The text to copy says "Bo took the lead in round 4", but he first
+  took it in round 2, by 11 to 10, and lost it in round 3. Only a winner who started alone in first
+  place is said to have fallen behind.
+- **A click on a dark ribbon often follows the pale one that it crosses.** In the first example, I
+  clicked at nine points down the middle of "640 ballots from Erik Lind to Victor Hale". Five
+  followed Imani Okafor's or Sofia Reyes's first choices. The panel does name what was followed.
+- **A German or French browser refuses "1,200" as a stack's number,** though that's how the page
+  writes it. It refuses "1.200" too.
