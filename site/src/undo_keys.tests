@@ -1,4 +1,5 @@
 // A browser has an Undo of its own for typing, and these tests press its keys in Chromium.
+import random
 import test_tabs { BrowserTab, css, open_tab }
 import ./steps { headline, paste, start_contest }
 
@@ -62,4 +63,84 @@ test "Ctrl+Z in a field doesn't take back an earlier title" {
   tab.press("ctrl+z")
   tab.click("See the count")
   expect tab.is_visible("ferry") and piles(tab) == ["21 Bo", "10 Ann"]
+}
+
+fn saved(tab: BrowserTab) -> Text {
+  tab.stored(:unsent, "contest") else panic("it has been saved")
+}
+
+const fields: List<Text> = [
+  "Contest",
+  "Ballots marked Bo",
+  "Ballots marked this way",
+  "New candidate",
+  "Find a candidate",
+]
+
+// Each of these makes one change to the contest.
+type Entry = title | name | correction | ballots | candidate
+
+fn enter(tab: BrowserTab, entry: Entry, digit: Int) {
+  keys: List<Text> = ["backspace", "3", "{digit}"]
+  match entry {
+    :title => type_over(tab, "Contest", keys)
+    :name => type_over(tab, css(".pane li.color-0 input"), ["backspace", "n", "{digit}"])
+    :correction => type_over(tab, "Ballots marked Bo", ["backspace", "{digit}", "0", "0"])
+    :ballots => {
+      tab.click("Rank Bo")
+      type_over(tab, "Ballots marked this way", keys)
+    }
+    :candidate => type_over(tab, "New candidate", keys)
+  }
+}
+
+type Place = same_field | any_field | button | field_in_dialog | button_in_dialog
+
+// A field's text is saved when the focus leaves it, so this then visits each of them.
+fn press_at(tab: BrowserTab, place: Place, field: Str, key: Str) {
+  match place {
+    :same_field => tab.press(key)
+    :any_field => tab.press_in(field, key)
+    :button => tab.press_in("Download", key)
+    :field_in_dialog | :button_in_dialog => {
+      tab.click("Paste ballots")
+      tab.press_in(if place == :field_in_dialog { css("textarea") } else { "Cancel" }, key)
+      tab.press("escape")
+    }
+  }
+
+  for other in fields + [css(".pane li.color-0 input")] { tab.focus(other) }
+}
+
+fn typed(tab: BrowserTab) -> List<Text> { fields.map(field => tab.value(field)) }
+
+test "whatever was entered, Undo and Redo step through those entries or do nothing" {
+  set_time_limit(2m)
+  var rng = random.new(each(0..6))
+  tab = open_ann_and_bo()
+  var versions: List<(Text, List<Text>)> = [(saved(tab), typed(tab))]
+  for digit in 1..=8 {
+    enter(tab, Entry.all[rng.below(5)], digit)
+    versions.push((saved(tab), typed(tab)))
+    var at = versions.size - 1
+    for press in 0..3 {
+      place = if press == 0 { Place.same_field } else { Place.all[rng.below(5)] }
+      key = ["ctrl+z", "ctrl+z", "ctrl+shift+z", "ctrl+y"][rng.below(4)]
+      press_at(tab, place, fields[rng.below(fields.size)], key)
+      if place == :button and key == "ctrl+z" and at > 0 { at -= 1 }
+      if place == :button and key == "ctrl+shift+z" and at < versions.size - 1 { at += 1 }
+      expect (saved(tab), typed(tab)) == versions[at]
+    }
+
+    versions.truncate(at + 1)
+  }
+}
+
+test "text that's waiting in a dialog can be taken back and restored" {
+  tab = open_ann_and_bo()
+  tab.click(each("Paste ballots", "Import a sheet"))
+  for (key, text) in [("7", "7"), ("ctrl+z", ""), ("ctrl+shift+z", "7")] {
+    tab.press(key)
+    expect tab.value(css("textarea")) == text
+  }
 }
