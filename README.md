@@ -60,6 +60,9 @@ Where it's silent, the page decides as follows.
   trace, and lots drawn again, so the log isn't an audit trail.
 - Removing a candidate strikes them from every ballot, and drops the decisions on their ties. It
   never makes a skipped rank, or joins two: between two skips, the rank stays, marked "removed".
+- Undo and Redo, by key or button, never leave a number, name or title that nobody entered. In a
+  dialog, their keys take back or restore the text that's waiting there. In any other field they do
+  nothing.
 - Undo and Redo don't erase a change that another tab has saved.
 - A contest that an earlier version saved or downloaded opens with the default settings, and counts
   as it did. That version may not see, or be able to read, the changes that are made from then on.
@@ -238,6 +241,9 @@ second skip in a row, at which the settings end it.
 - Saving, Undo, two tabs, asking before a contest is replaced, and that a file is read back as the
   contest that was written, or that an earlier version wrote. A crash was tried by hand, and the
   tests only check where it's saved.
+- That the keys for Undo and Redo leave only what was entered. Random sessions press them in
+  Chromium, in fields, on buttons and in a dialog. The page relies on the browser to say which field
+  its own Undo is about to change.
 - Everything that's drawn or put into words, and what each control does. Page tests read back the
   figures, and compare them with answers that were worked out separately. Twenty random contests,
   eight of them with every kind of mark, are taken through their ties on the page, and compared with

@@ -1,3 +1,4 @@
+import browser
 import widgets/dialog
 import widgets/shortcuts
 import widgets/tabs
@@ -19,7 +20,7 @@ view Page() {
     if @listener.press(key, commands.available) is some(action) { commands.run(action) }
   }
 
-  <div class="page" on.keydown={press(event)}>
+  <div class="page" on.keydown={press(event)} on.beforeinput={limit_browser_undo(event.handle)}>
     <Masthead/>
     <main>
       if store.is_unreadable {
@@ -42,6 +43,15 @@ view Page() {
     <toasts.ToastList/>
     <tooltips.Tooltips/>
   </div>
+}
+
+// A browser keeps one history of typing for the whole page. Its own Undo and Redo would replay that
+// in a field whose text has since been entered or replaced, whichever has the focus. So they're left
+// only to the text that's waiting in a dialog, whose field goes when it's entered.
+fn limit_browser_undo(handle: EventHandle) {
+  input = browser.event_of(handle)?.as<InputEvent>() else return
+  if input.input_type is not "historyUndo" | "historyRedo" { return }
+  if input.target?.as<Element>()?.closest("dialog") is none { input.prevent_default() }
 }
 
 view NoCount() {
