@@ -179,6 +179,45 @@ test "an empty Count refuses the sheet, but an empty row doesn't" {
   expect tab.is_visible("Added 5 ballots.") and tab.texts(css("#totals")) == ["5 valid ballots"]
 }
 
+fn paste_rows(tab: BrowserTab, text: Str) {
+  tab.paste("Or paste a spreadsheet's rows", text)
+  tab.click("Import these rows")
+}
+
+fn piles(tab: BrowserTab) -> List<Text> {
+  tab.click("See the count")
+  tab.texts(css(".pile-label"))
+}
+
+fn stray_quote_in(row: Int, separator: Str) -> Text {
+  "Row {row} begins a cell that holds both a line break and a {separator}, so it may have "
+    + "swallowed other rows. A stray quote mark may be the cause. Nothing was added."
+}
+
+test "ditto marks refuse a sheet, unless they're written as a CSV file should have them" {
+  tab = open_importer(["Ann", "Bo"])
+  before = tab.stored(:unsent, "contest")
+  dittos = "Ward,Count,Rank 1\nNorth,10,Ann\n\",8,Bo\n\",3,Bo"
+  paste_rows(tab, dittos.replace(",", "\t"))
+  expect tab.is_visible(stray_quote_in(3, "tab")) and tab.stored(:unsent, "contest") == before
+  choose_file(tab, dittos)
+  expect tab.is_visible(stray_quote_in(3, "comma")) and tab.stored(:unsent, "contest") == before
+
+  choose_file(tab, dittos.replace("\"", "\"".repeat(4)))
+  expect piles(tab) == ["11 Bo", "10 Ann"]
+}
+
+test "quote marks in two rows' notes refuse a sheet, but a note on two lines doesn't" {
+  tab = open_importer(["Ann", "Bo"])
+  before = tab.stored(:unsent, "contest")
+  paste_rows(tab, "Count\tRank 1\tNote\n10\tAnn\t\"torn\n8\tBo\tok\n3\tBo\tfold 2\"")
+  expect tab.is_visible(stray_quote_in(2, "tab")) and tab.stored(:unsent, "contest") == before
+
+  tab.type("Or paste a spreadsheet's rows", "")
+  paste_rows(tab, "Count\tRank 1\tNote\n10\tAnn\t\"torn\nat the fold\"\n8\tBo\tok\n3\tBo")
+  expect piles(tab) == ["11 Bo", "10 Ann"]
+}
+
 test "if another tab removes a candidate while staff are asked, they're asked again" {
   tab = open_importer(["Ann"])
   choose_file(tab, "Rank 1\nAnn\nBo")
