@@ -172,6 +172,32 @@ test "a sheet adds the ballots that it was written for" (
   expect adds(sheet, expected.map((marks, size) => (marks[..], size)))
 }
 
+// What someone might type beside a ballot, with no thought for escaping it.
+table Aside | text: Str {
+  nothing   | ""
+  plain     | "ok"
+  ditto     | "\""
+  opening   | "\"torn"
+  closing   | "fold 2\""
+  quoted    | "\"torn\""
+  two_lines | "\"torn\nfold\""
+}
+
+fn read_with(commas: Str, has_tabs: Bool) -> Sheet {
+  if has_tabs { Sheet.from_paste(commas.replace(",", "\t")) } else { Sheet.from_csv(commas) }
+}
+
+test "whatever quote marks are beside the ballots, a sheet is refused or has every row" (
+  asides: List<(Aside, Aside)>,
+  has_tabs: Bool,
+) {
+  lines = [Text("Ward,Count,Rank 1,Note")]
+    + List.filled_by(asides.size, at => "{asides[at].0.text},{at + 1},Bo,{asides[at].1.text}")
+  text = lines.join(each("\n", "\r\n", "\r"))
+  sheet = read_with(text, has_tabs) catch _ { return }
+  expect sheet.rows.map(row => Int(row.size)) == List.filled_by(asides.size, at => at + 1)
+}
+
 test "any rows are read or refused" (text: Text) {
   var contest = contest_of(["Ann"])
   _ = add_agreeing(edit contest, Sheet.from_csv("Count,Rank 1,Rank 2\n{text}")) catch _ { 0 }
