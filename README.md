@@ -112,6 +112,9 @@ Where it's silent, the page decides as follows.
   of its row is empty. Such a row is ignored, or is one blank ballot if there's no Count column.
 - A row may leave off its last cells, but is refused if it has more than the first row. Rows are
   numbered as a spreadsheet numbers them.
+- A sheet is refused if any cell holds both a line break and the sheet's separator, whether that's a
+  tab or a comma, since two stray quote marks make one such cell of all the rows between them. The
+  page gives the row where it begins. Other cells can be on several lines.
 - Names in a sheet that fit nobody are listed, and become candidates if staff agree. Each spelling
   that looks different is another candidate. The sheet is refused if a new candidate would make one
   of its other cells unclear, as a new "Ann Lee" does to a "Lee" that fitted only Bo Lee.
@@ -130,6 +133,10 @@ Where it's silent, the page decides as follows.
   such titles, names and reasons in. If the browser holds a contest that has one, it's kept and
   counted as it was, under a warning, and can't be downloaded until it's corrected. So a decision
   with an empty reason still settles its tie.
+- A real note that has both a line break and the sheet's separator is refused too, so take out one
+  of them. Two stray quote marks with only one of those between them, such as two ditto marks in one
+  row, are still read as the ends of one cell. That can move or lose a row's marks with no message.
+  In a CSV file, write a ditto mark as `""""`.
 - If two tabs save within about 5 ms of each other, one change can be lost, since a browser has no
   lock on this storage.
 - A browser has room for about 180,000 ballots of ten ranks that are all marked differently. Past

@@ -33,11 +33,11 @@ pub fn Sheet.from_paste(text: Str) -> Sheet {
 
 fn read_rows(text: Str, separator: csv.Separator) -> Sheet {
   var reader = csv.reader(text, separator)
-  if not next_row(edit reader) { fail BadSheet { message: "The sheet is empty." } }
+  if not next_row(edit reader, separator) { fail BadSheet { message: "The sheet is empty." } }
   columns = Columns.of(reader.row, reader.row_number)
 
   var sheet = Sheet { cells: [], rows: [] }, positions = Map<Text, Size>()
-  while next_row(edit reader) {
+  while next_row(edit reader, separator) {
     (row, number) = (reader.row, reader.row_number)
     if row.size > columns.width {
       fail BadSheet { message: "Row {number} has more cells than the sheet has columns." }
@@ -64,16 +64,29 @@ fn read_rows(text: Str, separator: csv.Separator) -> Sheet {
 }
 
 // The reader passes over lines that have nothing on them, and this those that have only spaces.
-fn next_row(edit reader: csv.Reader) -> Bool {
+fn next_row(edit reader: csv.Reader, separator: csv.Separator) -> Bool {
   loop {
     has_row = reader.next() catch error {
       fail BadSheet { message: "Line {error.line} can't be read: {error.kind.message()}." }
     }
 
     if not has_row { return false }
+    if reader.row.any(cell => could_be_rows(cell, separator)) {
+      message = "Row {reader.row_number} begins a cell that holds both a line break and a "
+        + "{if separator == '\t' { "tab" } else { "comma" }}, so it may have swallowed other rows. "
+        + "A stray quote mark may be the cause."
+      fail BadSheet { message }
+    }
+
     [only] = reader.row[..] else return true
     if only.is_empty() or not only.is_blank() { return true }
   }
+}
+
+// Whatever lies between two stray quote marks is read as one cell, and nothing tells that from a
+// note that was quoted on purpose.
+fn could_be_rows(cell: Str, separator: csv.Separator) -> Bool {
+  cell.has(separator) and (cell.has('\n') or cell.has('\r'))
 }
 
 // A row may leave off its last cells.

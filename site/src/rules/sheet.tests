@@ -39,7 +39,9 @@ test "empty lines are ignored, and so is an empty row if there's a Count" {
 test "pasted cells can have commas, quotes and line breaks" {
   expect adds(Sheet.from_paste("Rank 1\nAnn Lee, Jr.\nBo"), [("0", 1), ("1", 1)])
   expect adds(
-    Sheet.from_paste("Note\tRank 1\tRank 2\n\"Torn\" 2\" down\tBo\t\n\"a\tb\nc\"\t\tAnn\n\t\t"),
+    Sheet.from_paste(
+      "Note\tRank 1\tRank 2\n\"Torn\" 2\" down\tBo\t\n\"a\tb\"\t\tAnn\n\"a,b\nc\"\t\t"
+    ),
     [("1", 1), ("-0", 1), ("", 1)],
   )
   expect adds(Sheet.from_paste("Count,Rank 1\n2,Bo"), [("1", 2)])
@@ -113,6 +115,29 @@ test "any mistake refuses the whole sheet, and says where" {
   ] {
     expect refusal_of(text) == message
   }
+}
+
+test "a cell with a line break and the separator is refused wherever it is, and by its first row" {
+  (text, row) = each(
+    ("Rank 1,\"a,\nb\"\nBo", 1),
+    ("Rank 1,Note\nBo,\"a\nb\"\n\nBo,\"a\n\n,b\"", 4),
+    ("Rank 1\n\"Ann Lee,\nJr.\"", 2),
+    ("Count,Rank 1\n\",\n\"", 2),
+    ("Rank 1\nBo,Bo,\",\n\"", 2),
+  )
+
+  has_tabs = each(false, true)
+  _ = read_with(text.replace("\n", each("\n", "\r\n", "\r")), has_tabs) catch bad {
+    expect bad.message.starts_with("Row {row} begins a cell that holds both a line break and a ")
+    return
+  }
+
+  panic("it wasn't refused")
+}
+
+test "a cell on two lines is read if it has only the other kind of sheet's separator" {
+  expect adds(Sheet.from_csv("Note,Rank 1\n\"a\tb\nc\",Bo"), [("1", 1)])
+  expect adds(Sheet.from_paste("Rank 1\n\"Ann Lee,\nJr.\""), [("0", 1)])
 }
 
 test "a Count that's empty or left off is refused, unless its whole row is empty" {
