@@ -68,6 +68,17 @@ test "a name is matched as it looks, and never given to a rival" {
   expect pasted(contest_of(["Ann Lee, Jr.", "Bo Lee"]), "5: Lee") is none
 }
 
+test "a dash or an ampersand isn't a word of a name" {
+  var contest = contest_of(["Park", "Pool - indoor", "Arts & Crafts"])
+  for sign in ["-", "&"] {
+    message = "No candidate is called “{sign}”."
+    expect add_lines(edit contest, "5: Park > {sign}") fails BadLine { number: 1, message }
+  }
+
+  for name in ["Pool", "indoor", "Pool - indoor"] { expect pasted(contest, name) == (1, [1]) }
+  expect pasted(contest_of(["Pool - indoor", "-"]), "-") == (1, [1])
+}
+
 test "where an earlier version let two share a name, the first in the list doesn't get the ballots" {
   saved = json.encode(contest_of(["Ann", "Bo"])).replace("Bo", "ANN")
   expect pasted(json.decode<Contest>(saved), "5: ANN") is none

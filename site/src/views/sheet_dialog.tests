@@ -218,6 +218,21 @@ test "quote marks in two rows' notes refuse a sheet, but a note on two lines doe
   expect piles(tab) == ["11 Bo", "10 Ann"]
 }
 
+test "a dash in a rank is asked about, and isn't a vote for a name that has a dash in it" {
+  tab = open_importer(["Library", "Park", "Pool - indoor"])
+  before = tab.stored(:unsent, "contest")
+  dashes = "Count,Rank 1,Rank 2\n10,Library,-\n8,Pool,-\n5,Park,-"
+  choose_file(tab, dashes)
+  expect tab.is_visible("Nobody who is running fits “-”.")
+  tab.click("Cancel")
+  expect tab.stored(:unsent, "contest") == before
+
+  choose_file(tab, dashes.replace("-", ""))
+  tab.click("See the count")
+  expect tab.texts(css(".pile-label[data-round='2']"))
+    == ["10 Library", "8 Pool - indoor", "5 Exhausted"]
+}
+
 test "if another tab removes a candidate while staff are asked, they're asked again" {
   tab = open_importer(["Ann"])
   choose_file(tab, "Rank 1\nAnn\nBo")
