@@ -2,7 +2,7 @@
 import unicode
 import ./ballots { Id, StackSize }
 import ./contest { Candidate, Contest, Refusal }
-import ./labels { look_of }
+import ./labels { has_letter_or_digit, look_of }
 import ./marks { Mark, max_ranks, without_end_skips }
 
 pub data Problem { message: Text }
@@ -83,13 +83,26 @@ pub fn read_size(written: Str) -> StackSize? {
 
 // A candidate, with the look of their name and of each word in it.
 pub type Entry { id: Id, name: Text, look: Text, words: List<Text> }
+  claim @look == look_of(@name)
+  claim every word in @words { is_word_of(word, @look) }
+
+spec fn is_word_of(word: Str, look: Str) -> Bool {
+  has_letter_or_digit(word)
+    and any part in unicode.words(look) { word == part or word == without_punctuation(part) }
+}
+
+fn without_punctuation(word: Str) -> Str {
+  unicode.trim_where(word, unicode.is_punctuation_or_symbol)
+}
 
 // A word counts with or without the punctuation around it, so "Lee" fits "Ann Lee, Jr.". It never
 // ends in a colon, since "2:" is two blank ballots even if "Option 2: Pool" is running.
 pub fn Entry.of(candidate: Candidate) -> Entry {
+  claim result.id == candidate.id and result.name == candidate.name
+
   look = look_of(candidate.name)
   written = unicode.words(look).map(word => Text(word))
-  bare = written.map(word => Text(unicode.trim_where(word, unicode.is_punctuation_or_symbol)))
+  bare = written.map(word => Text(without_punctuation(word)))
   words = (written + bare).filter(word => not word.is_empty() and not word.ends_with(":"))
   Entry { id: candidate.id, name: candidate.name, look, words }
 }
@@ -113,6 +126,14 @@ pub fn is_known(roll: [Entry], name: Str) -> Bool {
 }
 
 pub fn read_mark(roll: [Entry], name: Str) -> Mark {
+  // Nobody gets a ballot through a mark that's neither their name nor a word of it.
+  claim if succeeds and result is :candidate(id) {
+    any entry in roll {
+      entry.id == id
+        and (look_of(name) == look_of(entry.name) or is_word_of(look_of(name), look_of(entry.name)))
+    }
+  }
+
   if name.is_empty() { fail Problem { message: "A name is missing beside a “>”." } }
 
   look = look_of(name)

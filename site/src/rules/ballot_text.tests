@@ -124,6 +124,36 @@ test "a pasted name goes to whoever a reader would take it for" (
   expect pasted(contest, typed.spelling.of(typed.words())) == meant.map(at => (1, [Id(at)].list()))
 }
 
+table Part  | text: Str           | is_word: Bool {
+  latin     | "Pool"              | true
+  cyrillic  | "Парк"              | true
+  chinese   | "公园"              | true
+  hindi     | "पार्क"              | true
+  digit     | "7"                 | true
+  arabic    | "\u{663}"           | true
+  ethiopic  | "\u{1369}"          | true
+  roman     | "Ⅷ"                 | true
+  bracketed | "(b)"               | true
+  dash      | "-"                 | false
+  long_dash | "—"                 | false
+  dots      | "..."               | false
+  ampersand | "&"                 | false
+  line      | "_"                 | false
+  ship      | "🚢"                | false
+  keycap    | "#\u{fe0f}\u{20e3}" | false
+  accent    | "\u{20e3}"          | false
+}
+
+type Parts = List<Part> where 1 <= it.size <= 3
+
+test "a part of a name fits it only if it has a letter or a digit, or is all of it" (parts: Parts) {
+  contest = contest_of(["Ann", parts.map(part => part.text).join(" ")])
+  for typed in Part.all {
+    fits = parts == [typed] or (typed.is_word and parts.has(typed))
+    expect pasted(contest, "5: {typed.text}") == if fits { (5, [1]) } else { none }
+  }
+}
+
 test "a number in a name isn't taken for a number of ballots" {
   var films = contest_of(["2001: Odyssey", "Alien"])
   message = "“2001” could be a number of ballots or part of a name. For one ballot, begin with "

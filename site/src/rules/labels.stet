@@ -22,6 +22,14 @@ pub fn look_of(text: Str) -> Text {
 
 pub fn shows_nothing(text: Str) -> Bool { text.is_blank() or look_of(text).is_empty() }
 
+// Some scripts' digits, such as the Ethiopic ones, aren't decimal, so any numeral counts.
+pub fn has_letter_or_digit(text: Str) -> Bool {
+  text.chars.any(character => {
+    unicode.is_letter(character)
+      or unicode.category(character) is :decimal_number | :letter_number | :other_number
+  })
+}
+
 pub fn looks_like_exhausted(name: Str) -> Bool {
   look_of(name) == look_of(exhausted_name) or look_of(name) == look_of(ran_out_name)
 }
