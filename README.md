@@ -104,6 +104,9 @@ Where it's silent, the page decides as follows.
 - A name is matched by how it looks, to a whole name or else to one word of a name. It's refused if
   it fits two candidates. So is a line such as `2001: Odyssey`, if that could be either a name, or a
   number and a name.
+- Something with no letter or digit, in any script, isn't a word of a name. So "-" doesn't fit
+  "Pool - indoor", but only a candidate whose whole name it is. Otherwise a sheet asks about it, and
+  a pasted line is refused. Any numeral counts as a digit, even "Ⅷ".
 - A sheet is a CSV file in UTF-8, or pasted rows, with tabs or else as such a file has them. Its
   first row names the columns "Rank 1" up to at most "Rank 10", in any order or case, with or
   without the space, and with none missing or twice. An optional "Count" says how many ballots a row

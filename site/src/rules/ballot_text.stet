@@ -103,7 +103,7 @@ pub fn Entry.of(candidate: Candidate) -> Entry {
   look = look_of(candidate.name)
   written = unicode.words(look).map(word => Text(word))
   bare = written.map(word => Text(without_punctuation(word)))
-  words = (written + bare).filter(word => not word.is_empty() and not word.ends_with(":"))
+  words = (written + bare).filter(word => has_letter_or_digit(word) and not word.ends_with(":"))
   Entry { id: candidate.id, name: candidate.name, look, words }
 }
 
