@@ -233,6 +233,38 @@ test "a dash in a rank is asked about, and isn't a vote for a name that has a da
     == ["10 Library", "8 Pool - indoor", "5 Exhausted"]
 }
 
+fn messages(tab: BrowserTab) -> List<Text> {
+  tab.texts(css(".toast")).filter(text => text.starts_with("Added"))
+}
+
+test "a misnamed Count is named as ignored, in a message that stays until it's dismissed" {
+  tab = open_importer(["Ann", "Bo"])
+  choose_file(tab, "Votes,Rank 1\n10,Ann\n2,Bo\n3,Bo")
+  wait(1m)
+  expect tab.is_visible(
+    "Added 3 ballots. There's no Count column, so each row was taken as one ballot. "
+      + "Ignored column: “Votes”."
+  )
+
+  tab.click("Dismiss")
+  wait(1s)
+  expect messages(tab) == []
+}
+
+test "a misnamed rank is named as ignored" {
+  tab = open_importer(["Ann", "Bo", "Cy"])
+  choose_file(tab, "Ward,Count,Rank 1,Rank #2\nN,10,Ann,\nN,8,Bo,\nS,5,Cy,Bo")
+  expect tab.is_visible("Added 23 ballots. Ignored columns: “Ward” and “Rank #2”.")
+}
+
+test "an import that ignores nothing says only what it added, and briefly" {
+  tab = open_importer(["Ann", "Bo", "Cy"])
+  choose_file(tab, "Count,Rank 1,Rank 2\n10,Ann,\n8,Bo,\n5,Cy,Bo")
+  expect tab.is_visible("Added 23 ballots.") and messages(tab).size == 1
+  wait(10s)
+  expect messages(tab) == [] and piles(tab).last_items(2) == ["13 Bo", "10 Ann"]
+}
+
 test "if another tab removes a candidate while staff are asked, they're asked again" {
   tab = open_importer(["Ann"])
   choose_file(tab, "Rank 1\nAnn\nBo")
