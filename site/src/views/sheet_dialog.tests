@@ -234,7 +234,9 @@ test "a dash in a rank is asked about, and isn't a vote for a name that has a da
 }
 
 fn messages(tab: BrowserTab) -> List<Text> {
-  tab.texts(css(".toast")).filter(text => text.starts_with("Added"))
+  tab.texts(css(".toast"))
+    .filter(text => text.starts_with("Added"))
+    .map(text => text.replace(" ×", ""))
 }
 
 test "a misnamed Count is named as ignored, in a message that stays until it's dismissed" {
@@ -263,6 +265,63 @@ test "an import that ignores nothing says only what it added, and briefly" {
   expect tab.is_visible("Added 23 ballots.") and messages(tab).size == 1
   wait(10s)
   expect messages(tab) == [] and piles(tab).last_items(2) == ["13 Bo", "10 Ann"]
+}
+
+// A column that the page has no use for, with what's in each of two rows.
+table Extra | heading: Str | upper: Str | lower: Str {
+  ward      | "Ward"       | "N"        | "S"
+  votes     | "VOTES"      | "5"        | "7"
+  almost    | "Rank #2"    | ""         | "Bo"
+  bare_rank | "Rank"       | "Bo"       | "Bo"
+  unused    | "Note"       | ""         | ""
+  nameless  | ""           | ""         | "x"
+  hidden    | " \u{200b}"  | "x"        | ""
+  empty     | ""           | " "        | ""
+}
+
+type Extras = List<Extra> where it.size <= 4
+
+test "every column is either read, named in the message, or nameless and empty" (
+  left: Extras,
+  right: Extras,
+  has_count: Bool,
+) {
+  ballots: List<Text> = if has_count {
+    ["Count,Rank 1", "2,Ann", "4,Bo"]
+  } else {
+    ["Rank 1", "Ann", "Bo"]
+  }
+
+  var lines = List<Text>()
+  for row, middle in ballots {
+    cells = (left + right).map(extra => Text([extra.heading, extra.upper, extra.lower][row]))
+    lines.push((cells[..left.size].list() + [middle] + cells[left.size..].list()).join(","))
+  }
+
+  var ignored = List<Text>()
+  for at, extra in left + right {
+    number = at + if at < left.size { 1 } else if has_count { 3 } else { 2 }
+    match extra {
+      :empty => continue
+      :nameless | :hidden => ignored.push("column {number} (no name)")
+      else => ignored.push("“{extra.heading}”")
+    }
+  }
+
+  tab = open_importer(["Ann", "Bo"])
+  choose_file(tab, lines.join("\n"))
+  var expected = "Added {if has_count { 6 } else { 2 }} ballots."
+  if not ignored.is_empty() {
+    if not has_count {
+      expected.add(" There's no Count column, so each row was taken as one ballot.")
+    }
+
+    expected.add(" Ignored column{if ignored.size > 1 { "s" } else { "" }}: {listed(ignored)}.")
+  }
+
+  expect messages(tab) == [expected]
+  wait(1m)
+  expect messages(tab).is_empty() == ignored.is_empty()
 }
 
 test "if another tab removes a candidate while staff are asked, they're asked again" {
