@@ -111,6 +111,9 @@ Where it's silent, the page decides as follows.
   first row names the columns "Rank 1" up to at most "Rank 10", in any order or case, with or
   without the space, and with none missing or twice. An optional "Count" says how many ballots a row
   stands for. Other columns and empty lines are ignored.
+- The message after an import names every column that was ignored, as written and in order. It gives
+  a nameless one by its number, unless that's all empty. If it names any, it stays until it's
+  dismissed, and where there's no Count column, it says that each row was taken as one ballot.
 - A Count that's empty or left off is a mistake, since it may mean none or many, unless every cell
   of its row is empty. Such a row is ignored, or is one blank ballot if there's no Count column.
 - A row may leave off its last cells, but is refused if it has more than the first row. Rows are
@@ -140,6 +143,8 @@ Where it's silent, the page decides as follows.
   of them. Two stray quote marks with only one of those between them, such as two ditto marks in one
   row, are still read as the ends of one cell. That can move or lose a row's marks with no message.
   In a CSV file, write a ditto mark as `""""`.
+- The page doesn't guess what a column means. One called "Votes" or "Rank #2" is ignored, and the
+  rows are added without it. So read the message, and if need be, undo and rename the column.
 - If two tabs save within about 5 ms of each other, one change can be lost, since a browser has no
   lock on this storage.
 - A browser has room for about 180,000 ballots of ten ranks that are all marked differently. Past

@@ -16,6 +16,9 @@ h1 { font-size: clamp(1.7rem, 2.75vw, 2.4rem); line-height: 1.1 }
 h2 { margin: 0; font-family: var(--font-heading); font-size: 1.3rem }
 dialog.confirm h2 { margin-bottom: 1rem }
 
+/* A message can name any number of columns, and its button has to stay within reach. */
+.toast > span { max-height: 60dvh; overflow-y: auto; overflow-wrap: anywhere }
+
 .sheet { border: 1px solid var(--border); border-radius: 0.75rem; background: var(--sheet) }
 .sheet :is(tr, th) { --row-background: var(--sheet); background: var(--sheet) }
 

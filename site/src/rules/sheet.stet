@@ -19,8 +19,16 @@ data Cell { text: Text, row: Int, rank: Int }
 // `cells` has a position in the sheet's `cells` for each rank.
 data Row { number: Int, size: StackSize, cells: List<Size> }
 
+// A column that's neither a rank nor the Count. `number` counts from 1.
+pub type Ignored = named(Text) | nameless(number: Int)
+
 // Each text is in `cells` once, so that 100,000 rows take only a few names to be matched.
-pub type Sheet { cells: List<Cell>, rows: List<Row> }
+pub type Sheet {
+  cells: List<Cell> = [],
+  rows: List<Row> = [],
+  pub readonly ignored: List<Ignored> = [],
+  pub readonly has_count: Bool,
+}
 
 pub fn Sheet.from_csv(text: Str) -> Sheet { read_rows(csv.repair(text, ','), ',') }
 
@@ -34,13 +42,19 @@ pub fn Sheet.from_paste(text: Str) -> Sheet {
 fn read_rows(text: Str, separator: csv.Separator) -> Sheet {
   var reader = csv.reader(text, separator)
   if not next_row(edit reader, separator) { fail BadSheet { message: "The sheet is empty." } }
-  columns = Columns.of(reader.row, reader.row_number)
+  names = copy reader.row
+  columns = Columns.of(names, reader.row_number)
 
-  var sheet = Sheet { cells: [], rows: [] }, positions = Map<Text, Size>()
+  var sheet = Sheet { has_count: columns.count is not none }, positions = Map<Text, Size>()
+  var is_empty = names.map(name => shows_nothing(name))
   while next_row(edit reader, separator) {
     (row, number) = (reader.row, reader.row_number)
     if row.size > columns.width {
       fail BadSheet { message: "Row {number} has more cells than the sheet has columns." }
+    }
+
+    for column, cell in row {
+      if is_empty[column] and not shows_nothing(cell) { is_empty[column] = false }
     }
 
     // With no Count column, a row of empty cells is the only way to give a blank ballot.
@@ -58,6 +72,12 @@ fn read_rows(text: Str, separator: csv.Separator) -> Sheet {
     }
 
     sheet.rows.push(Row { number, size: columns.size_of(row, number), cells })
+  }
+
+  for column, name in names {
+    if is_empty[column] or columns.ranks.has(column) or columns.count == column { continue }
+    written = unicode.trim(name)
+    sheet.ignored.push(if shows_nothing(name) { :nameless(column + 1) } else { :named(written) })
   }
 
   sheet

@@ -30,12 +30,12 @@ view SheetDialog(on.close) {
     skip if running
 
     @problem = ""
-    added = await import_from(file) catch bad {
+    was_added = await import_from(file) catch bad {
       @problem = "{bad.message} Nothing was added."
       return
     }
 
-    toasts.show("Added {counted(added else return, "ballot")}.")
+    if not was_added { return }
     if file is none { @draft = "" }
     await on.close()
   }
@@ -98,8 +98,8 @@ view PastedRows(on.edit) {
   }
 }
 
-// Returns how many ballots were added, or none if staff didn't agree to the new names.
-fn import_from(file: File?) -> Int? fails BadSheet {
+// Returns false if staff didn't agree to the new names.
+fn import_from(file: File?) -> Bool fails BadSheet {
   sheet = if file is some(chosen) { await read_file(chosen) } else { Sheet.from_paste(@draft) }
 
   // Another tab may change the candidates while staff are being asked, and they're then asked
@@ -108,13 +108,35 @@ fn import_from(file: File?) -> Int? fails BadSheet {
   loop {
     agreed = copy answered
     answered = {
-      return store.change(it => add_sheet(edit it, sheet, agreed))
+      report(sheet, store.change(it => add_sheet(edit it, sheet, agreed)))
+      return true
     } catch NewNames(found) {
       found.names
     }
 
-    if not await ask_about(answered) { return none }
+    if not await ask_about(answered) { return false }
   }
+}
+
+// An ignored column may be a misnamed Count or rank, so a message that names one stays.
+fn report(sheet: Sheet, added: Int) {
+  var message = "Added {counted(added, "ballot")}."
+  if sheet.ignored.is_empty() {
+    toasts.show(message)
+    return
+  }
+
+  if not sheet.has_count {
+    message.add(" There's no Count column, so each row was taken as one ballot.")
+  }
+
+  columns = sheet.ignored.map(column => match column {
+    :named(name) => "“{name}”"
+    :nameless(number) => "column {number} (no name)"
+  })
+
+  message.add(" Ignored column{if columns.size == 1 { "" } else { "s" }}: {listed(columns)}.")
+  toasts.show(message, kind: :warning, duration: 0s)
 }
 
 fn read_file(file: File) -> Sheet {

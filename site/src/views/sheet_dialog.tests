@@ -57,7 +57,8 @@ test "new names are listed, and a sheet is added as one step only if they're agr
 
   choose_file(tab, precincts)
   tab.click("Add and import")
-  expect tab.is_visible("Added 106 ballots.") and tab.count(css("dialog")) == 0
+  expect tab.is_visible("Added 106 ballots. Ignored column: “Precinct”.")
+    and tab.count(css("dialog")) == 0
   expect tab.texts(css("#totals")) == ["101 valid ballots, and 2 blank and 3 spoiled set aside"]
   tab.click("See the count")
   expect rows(tab) == by_default and headline(tab) == "Bo started second and won"
@@ -176,7 +177,8 @@ test "an empty Count refuses the sheet, but an empty row doesn't" {
   expect tab.stored(:unsent, "contest") == before
 
   choose_file(tab, "{good}\n,,")
-  expect tab.is_visible("Added 5 ballots.") and tab.texts(css("#totals")) == ["5 valid ballots"]
+  expect tab.is_visible("Added 5 ballots. Ignored column: “Ward”.")
+    and tab.texts(css("#totals")) == ["5 valid ballots"]
 }
 
 fn paste_rows(tab: BrowserTab, text: Str) {
@@ -267,6 +269,26 @@ test "an import that ignores nothing says only what it added, and briefly" {
   expect messages(tab) == [] and piles(tab).last_items(2) == ["13 Bo", "10 Ann"]
 }
 
+test "a message that names 40 columns can be read and dismissed on a phone" {
+  stem = each(Text("Field "), "scanner_audit_".repeat(5))
+  names = List.filled_by(40, at => "{stem}{at + 1}")
+  tab = open_importer(["Ann"])
+  tab.resize(360, 640)
+  choose_file(tab, "Rank 1,{names.join(",")}\nAnn")
+  wait(1m)
+  expect names.all(name => tab.has_text(css(".toast"), "“{name}”"))
+  box = tab.bounding_box(css(".toast"))
+  expect box.x >= 0.0
+    and box.x + box.width <= 360.0
+    and box.y >= 0.0
+    and box.y + box.height <= 640.0
+  expect not tab.overflows_horizontally(css(".toast, .toast > span"))
+
+  tab.click("Dismiss")
+  wait(1s)
+  expect messages(tab) == []
+}
+
 // A column that the page has no use for, with what's in each of two rows.
 table Extra | heading: Str | upper: Str | lower: Str {
   ward      | "Ward"       | "N"        | "S"
@@ -286,6 +308,7 @@ test "every column is either read, named in the message, or nameless and empty" 
   right: Extras,
   has_count: Bool,
 ) {
+  set_time_limit(2m)
   ballots: List<Text> = if has_count {
     ["Count,Rank 1", "2,Ann", "4,Bo"]
   } else {
