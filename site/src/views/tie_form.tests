@@ -161,6 +161,7 @@ test "two tabs can't both decide one tie" {
 }
 
 const settle = "Settle by first choices"
+const one_tie = "8: Ann\n5: Bo\n3: Cy > Bo\n2: Di > Cy > Bo"
 const two_ties = "8000: Ann\n5000: Bo\n3000: Cy > Bo\n2000: Di > Cy"
 
 fn open_pasted(lines: Str) -> BrowserTab {
@@ -177,8 +178,18 @@ fn piles_in(tab: BrowserTab, round: Int) -> List<Text> {
   tab.texts(css(".pile-label[data-round='{round}']"))
 }
 
+fn open_elsewhere(file: [u8]) -> BrowserTab {
+  tab = open_tab("/", browser: "other")
+  tab.click("Enter ballots")
+  tab.add_file("contest.json", "application/json", file)
+  tab.type(css("input[type=file]"), "contest.json")
+  wait(1s)
+  tab.click("See the count")
+  tab
+}
+
 test "first choices settle a tie whatever is in the form, and that's saved and downloaded" {
-  here = open_pasted("8: Ann\n5: Bo\n3: Cy > Bo\n2: Di > Cy > Bo")
+  here = open_pasted(one_tie)
   expect here.has_text(css("#explanation"), "Bo and Cy are tied for last in round 2, with 5 votes")
   here.click(role(:radio, "Bo"))
   here.type("How it was decided", "Coin toss")
@@ -186,15 +197,8 @@ test "first choices settle a tie whatever is in the form, and that's saved and d
   expect here.is_visible("Settled 1 tie by first choices.")
   here.click("Enter ballots")
   here.click("Download")
-  file = here.downloads()[0]
+  there = open_elsewhere(here.downloads()[0].body)
   here.reload()
-
-  there = open_tab("/", browser: "other")
-  there.click("Enter ballots")
-  there.add_file("contest.json", "application/json", file.body)
-  there.type(css("input[type=file]"), "contest.json")
-  wait(1s)
-  there.click("See the count")
   for tab in [here, there] {
     expect log_of(tab) == ["Round 2: Cy eliminated.", "Fewest first choices: 3, against 5"]
     expect piles_in(tab, 3) == ["10 Bo", "8 Ann"] and headline(tab) == "Bo started second and won"
@@ -313,4 +317,72 @@ test "a press goes by the first choices that another tab has just saved" {
   tab.store(:unsent, "contest", corrected, is_heard: false)
   tab.click(settle)
   expect log_of(tab) == ["Round 2: Cy eliminated.", "Fewest first choices: 4,000, against 5,000"]
+}
+
+fn correct(tab: BrowserTab, marked: Str, ballots: Int) {
+  tab.type("Ballots marked {marked}", "{ballots}")
+  tab.press("enter")
+}
+
+fn warning(round: Int, loser: Str, firsts: Str) -> Text {
+  "{loser} goes out in round {round} for having the fewest first choices, but doesn't now have "
+    + "fewer than everyone else in that tie. First choices are now {firsts}. The decision still "
+    + "applies, and can be withdrawn under “Decisions on ties”."
+}
+
+// They have to be the same on both screens and in the log. This leaves the tab on the count.
+fn warnings(tab: BrowserTab) -> List<Text> {
+  tab.click("Enter ballots")
+  shown = tab.texts(css("main .alert"))
+  tab.click("The count")
+  expect tab.texts(css(".summary .alert")) == shown
+  expect tab.texts(css(".log li .alert")).sorted() == shown.sorted()
+  shown
+}
+
+test "a decision by first choices is warned of once its candidate no longer has the fewest" {
+  here = open_pasted(one_tie)
+  here.click(settle)
+  expect warnings(here) == []
+
+  here.click("Enter ballots")
+  correct(here, "Bo", 3)
+  correct(here, "Cy > Bo", 5)
+  here.click("Remove ballots marked Di > Cy > Bo")
+  paste(here, "2: Di > Bo")
+  outdated = [warning(2, "Cy", "3 for Bo and 5 for Cy")]
+  expect warnings(here) == outdated
+
+  here.click("Enter ballots")
+  here.click("Download")
+  there = open_elsewhere(here.downloads()[0].body)
+  here.reload()
+  for tab in [here, there] {
+    expect warnings(tab) == outdated and piles_in(tab, 3) == ["10 Bo", "8 Ann"]
+    expect log_of(tab) == ["Round 2: Cy eliminated.", "Fewest first choices: 3, against 5"]
+  }
+
+  here.click("Withdraw the decision against Cy in round 2")
+  here.click(settle)
+  expect warnings(here) == [] and piles_in(here, 3) == ["8 Ann", "5 Cy", "5 Exhausted"]
+}
+
+test "there's no warning while the candidate has the fewest, or the decision doesn't apply" {
+  tab = open_pasted(one_tie)
+  tab.click(settle)
+  entry = log_of(tab)
+  tab.click("Enter ballots")
+  correct(tab, "Cy > Bo", 4)
+  correct(tab, "Di > Cy > Bo", 1)
+  expect warnings(tab) == [] and log_of(tab) == entry
+
+  tab.click("Enter ballots")
+  correct(tab, "Bo", 4)
+  expect warnings(tab) == [] and log_of(tab) == entry + ["No longer applies"]
+
+  tab.click("Enter ballots")
+  paste(tab, "1: Di > Bo")
+  expect warnings(tab) == [warning(2, "Cy", "4 for Bo and 4 for Cy")] and log_of(tab) == entry
+  tab.click("Undo")
+  expect warnings(tab) == []
 }
