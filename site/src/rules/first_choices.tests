@@ -67,7 +67,7 @@ test "a press is refused unless its tie is the one that's waiting" {
 }
 
 // So few ballots make ties common.
-fn random_contest(seed: Int) -> (Contest, HandCount) {
+pub fn random_contest(seed: Int) -> (Contest, HandCount) {
   settings = every_setting[seed % 4]
   var rng = random.new(seed), contest = Contest("Random")
   var hand = HandCount {

@@ -1,4 +1,8 @@
+import json
+import random
 import test_tabs { BrowserTab, css, open_tab, role, wait }
+import ../rules/first_choices { random_contest }
+import ../rules/labels { listed }
 import ../steps { choose, headline, paste, rows, start_contest }
 
 with test_tabs
@@ -9,9 +13,9 @@ fn open_tie() -> BrowserTab {
   tab
 }
 
-fn decide(tab: BrowserTab, loser: Str) {
+fn decide(tab: BrowserTab, loser: Str, reason: Str = "Coin toss") {
   tab.click(role(:radio, loser))
-  tab.type("How it was decided", "Coin toss")
+  tab.type("How it was decided", reason)
   tab.click("Record decision")
 }
 
@@ -385,4 +389,33 @@ test "there's no warning while the candidate has the fewest, or the decision doe
   expect warnings(tab) == [warning(2, "Cy", "4 for Bo and 4 for Cy")] and log_of(tab) == entry
   tab.click("Undo")
   expect warnings(tab) == []
+}
+
+// A reason that's typed by hand can go with any figures, as one that has outlived them does.
+test "whoever goes out for the fewest first choices has fewer than the others, or the page warns" {
+  seed = each(0..40)
+  var (contest, hand) = random_contest(seed)
+  var rng = random.new(seed), expected = List<Text>()
+  tab = open_tab("/")
+  tab.store(:unsent, "contest", json.encode(contest))
+  tab.reload()
+  while hand.winner() is none {
+    last = hand.last_placed(hand.out.size)
+    loser = last[rng.below(last.size)]
+    hand.out.push(loser)
+    if last.size == 1 { continue }
+
+    is_by_first_choices = rng.below(4) > 0
+    decide(
+      tab,
+      loser,
+      "{if is_by_first_choices { "" } else { "Not " }}Fewest first choices: 1, against 2",
+    )
+    if is_by_first_choices and hand.look_back(last)?.0 != loser {
+      firsts = last.map(name => "{hand.pile(name, 0).size} for {name}")
+      expected.push(warning(hand.out.size, loser, listed(firsts)))
+    }
+
+    expect warnings(tab) == expected
+  }
 }
