@@ -80,6 +80,12 @@ Where it's silent, the page decides as follows.
   another tab has changed the contest so that the form's tie is no longer waiting.
 - These are ordinary decisions, and the button isn't a setting. So one applies for as long as its
   tie does, even if the first choices change, and a new tie waits for another press.
+- Whoever goes out for "Fewest first choices:" still has fewer than everyone else in their tie, or
+  the page warns. That goes for any decision that applies and whose reason begins with just those
+  words, even if it was typed by hand or saved by an earlier version.
+- The warning is beside the result on both screens, and on that entry in the log. It gives the round
+  and today's first choices for those who were tied, and says that the decision can be withdrawn. It
+  goes once it's no longer true. It isn't part of the explanation that's copied.
 
 **Reading a ballot**
 
@@ -204,6 +210,9 @@ second skip in a row, at which the settings end it.
 - Each decision that it adds is against someone who, at the time of the press, has fewer first
   choices than everyone else in that tie. A later change to the ballots or settings can make that
   untrue while the decision still applies.
+- The decisions that are picked out for a warning are exactly those that the count uses, whose reason
+  begins "Fewest first choices:", and whose candidate doesn't have fewer than everyone else in the
+  tie. The button's reasons all begin that way. Showing the warning is only tested.
 - Unless it's refused, it leaves the count paused only where two or more share the fewest.
 
 **Bundles**

@@ -1,9 +1,12 @@
 // Settling ties by looking back: whoever had the fewest votes in round 1 goes out.
 import ./ballots { Id }
 import ./contest { Contest, Refusal }
+import ./count { Count }
 import ./labels { listed }
 import ./outcome { Decision, Tie }
 import ./tally { Tally }
+
+const reason_start = "Fewest first choices:"
 
 spec fn has_fewest(id: Id, tie: Tie, first: Tally) -> Bool {
   tie.candidates.has(id) and every other in tie.candidates { first.votes[id] <= first.votes[other] }
@@ -31,8 +34,11 @@ pub fn with_fewest(tie: Tie, first: Tally) -> List<Id> {
 }
 
 fn reason_against(loser: Id, tie: Tie, first: Tally) -> Text {
+  // This is how `outdated_decisions` knows such a decision.
+  claim result.starts_with(reason_start)
+
   others = tie.candidates.filter(id => id != loser).map(id => first.votes[id]).sorted()
-  "Fewest first choices: {first.votes[loser].with_commas()}, "
+  "{reason_start} {first.votes[loser].with_commas()}, "
     + "against {listed(others.map(votes => votes.with_commas()))}"
 }
 
@@ -95,4 +101,35 @@ pub fn settle_ties(edit contest: Contest, waiting: Tie, now: Moment) -> Int {
   settled = updated.decisions.size - contest.decisions.size
   contest = updated
   settled
+}
+
+// The decisions that the count uses, and that give first choices as their reason, against someone
+// who no longer has fewer than everyone else in the tie.
+pub fn outdated_decisions(count: Count) -> List<Decision> {
+  // Whoever goes out for that reason still has fewer than the others, or the decision is listed.
+  claim every round in count.rounds {
+    if round.outcome is :decided(decision) and decision.reason.starts_with(reason_start) {
+      votes = count.rounds[0].tally.votes
+      result.has(decision) or every rival in decision.tie.candidates {
+        rival == decision.eliminated or votes[decision.eliminated] < votes[rival]
+      }
+    }
+  }
+
+  // There are no false alarms.
+  claim every decision in result {
+    votes = count.rounds[0].tally.votes
+    decision.reason.starts_with(reason_start)
+      and (any round in count.rounds { round.outcome == :decided(decision) })
+      and any rival in decision.tie.candidates {
+        rival != decision.eliminated and votes[rival] <= votes[decision.eliminated]
+      }
+  }
+
+  count.rounds.filter_map(round => {
+    :decided(decision) = round.outcome else return none
+    if not decision.reason.starts_with(reason_start) { return none }
+    fewest = with_fewest(decision.tie, count.rounds[0].tally)
+    if fewest == [decision.eliminated] { none } else { decision }
+  })
 }

@@ -2,6 +2,8 @@
 import ../rules/ballots { Id }
 import ../rules/contest { Contest }
 import ../rules/count { Count }
+import ../rules/labels { listed }
+import ../rules/outcome { Decision }
 import ../rules/tally { Tally }
 import ./words { counted, names, percent, place }
 
@@ -14,6 +16,15 @@ pub fn headline(contest: Contest, count: Count) -> Text {
 
 pub fn explanation(contest: Contest, count: Count) -> Text {
   "{the_result(contest, count)}{the_overvotes(contest)}{the_skips(contest)}"
+}
+
+pub fn outdated_warning(contest: Contest, count: Count, decision: Decision) -> Text {
+  votes = count.rounds[0].tally.votes
+  firsts = decision.tie.candidates.map(id => "{votes[id].with_commas()} for {contest.name_of(id)}")
+  "{contest.name_of(decision.eliminated)} goes out in round {decision.tie.round + 1} for having the "
+    + "fewest first choices, but doesn't now have fewer than everyone else in that tie. First "
+    + "choices are now {listed(firsts)}. The decision still applies, and can be withdrawn under "
+    + "“Decisions on ties”."
 }
 
 fn the_overvotes(contest: Contest) -> Str {

@@ -3,6 +3,7 @@ import locale
 import ../rules/outcome { Decision, Tie }
 import ../store
 import ../story/words { counted, names }
+import ./warnings { Warnings }
 
 pub view DecisionLog() {
   if store.contest.decisions.is_empty() { return }
@@ -33,6 +34,7 @@ view Entry(decision: Decision) {
         "Recorded {locale.date_time(decision.recorded_at)}."
         if not @applies { " The count no longer comes to this tie." }
       </small>
+      <Warnings shown={warnings.current.filter(it => it.tie == @tie)} role="note"/>
     </div>
     if not @applies { <span class="badge warning">"No longer applies"</span> }
     <button

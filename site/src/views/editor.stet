@@ -11,10 +11,23 @@ import ./settings { SettingsPane }
 import ./sheet_dialog { SheetButton }
 import ./stack_table { StackTable }
 import ./totals { Totals }
+import ./warnings { Warning, Warnings }
 
 pub view Editor() {
+  var held = List<Warning>()
+
+  // A press enters the field that it leaves. A warning that came or went then would move the panes,
+  // and the click would miss. The time is for a press with no release, as on a select.
+  action hold_warnings() {
+    restart if running
+
+    @held = warnings.current
+    await sleep(1s)
+  }
+
   <Standing/>
-  <div class="panes">
+  <Warnings shown={if hold_warnings.running { @held } else { warnings.current }}/>
+  <div class="panes" on.mousedown={hold_warnings()} on.mouseup={hold_warnings.stop()}>
     <div class="setup"><Candidates/><SettingsPane/></div>
     <BallotPaper key={store.contest.title}/>
     <StackTable/>

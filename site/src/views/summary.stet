@@ -10,6 +10,7 @@ import ../story/result { explanation, headline }
 import ./colors { bundle_color }
 import ./tie_form { TieForm }
 import ./totals { Totals }
+import ./warnings { Warnings }
 
 pub view Summary(count: Count) {
   live title = headline(store.contest, count)
@@ -28,6 +29,7 @@ pub view Summary(count: Count) {
     <div>
       <p class="eyebrow">{store.contest.title}</p>
       <h1>{@title}</h1>
+      <Warnings shown={warnings.current}/>
       <p class="explanation">
         <span id="explanation">{@text}</span>
         " "

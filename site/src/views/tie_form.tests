@@ -391,6 +391,23 @@ test "there's no warning while the candidate has the fewest, or the decision doe
   expect warnings(tab) == []
 }
 
+test "a warning doesn't cost the click that brings it on, and goes with its candidate" {
+  tab = open_pasted(one_tie)
+  tab.click(settle)
+  tab.click("Enter ballots")
+  correct(tab, "Cy > Bo", 5)
+  tab.click("Remove ballots marked Di > Cy > Bo")
+  paste(tab, "1: Di > Bo")
+  tab.type("Ballots marked Bo", "4")
+  tab.click("Rank Ann")
+  expect tab.attribute("Rank Ann", "aria-pressed") == "true"
+  expect warnings(tab) == [warning(2, "Cy", "4 for Bo and 5 for Cy")]
+
+  tab.click("Enter ballots")
+  tab.click("Remove Cy")
+  expect warnings(tab) == []
+}
+
 // A reason that's typed by hand can go with any figures, as one that has outlived them does.
 test "whoever goes out for the fewest first choices has fewer than the others, or the page warns" {
   seed = each(0..40)
