@@ -12,13 +12,6 @@ been tried only in Chromium. Its contests are invented, and it isn't meant for a
     stet test           # runs the tests
     stet release        # writes the site to site/dist
 
-## Open questions
-
-- **What should "Settle by first choices" do when the fewest first choices are shared,** as they are
-  in every tie in round 1? Its ticket has one press reach a winner, but names nobody to go out here,
-  and a tie is never settled by list order. So the press stops at that tie, keeps what it has
-  settled, and says why. It could go on to look at later rounds, or draw lots.
-
 ## Using it
 
 - **Read the result.** The top of the page explains it in words that you can copy.
@@ -73,7 +66,8 @@ Where it's silent, the page decides as follows.
   does the same at each later tie that has no decision. It ignores what's picked or typed in the
   form, and the page says how many ties it settled.
 - It goes on until someone wins, or until two or more in a tie share the fewest first choices. That
-  tie stays paused, for a decision by hand or by lots.
+  tie stays paused, for a decision by hand or by lots. The press doesn't look at later rounds, or
+  draw lots itself.
 - The reason gives that candidate's first choices and then the others', smallest first, as in
   "Fewest first choices: 4, against 5 and 6". They stay as they were when it was recorded.
 - A press changes no ballot, setting or earlier decision, and is one step to undo. It's refused if
