@@ -157,9 +157,9 @@ Where it's silent, the page decides as follows.
 ## What's proved
 
 The proofs cover the rules in site/src/rules, and say nothing of a step that crashes or hangs. They
-don't cover how pasted text or a sheet is turned into ballots, what's drawn or put into words, or
-that a button calls the right rule. Nor do they cover Undo, Redo or opening another contest, which
-replace the whole contest and aren't called edits below.
+don't cover how pasted text or a sheet is split into ballots and marks, what's drawn or put into
+words, or that a button calls the right rule. Nor do they cover Undo, Redo or opening another
+contest, which replace the whole contest and aren't called edits below.
 
 A *stack* is all the ballots that are marked the same way. A ballot's *stop* is the overvote, or the
 second skip in a row, at which the settings end it.
@@ -204,9 +204,9 @@ second skip in a row, at which the settings end it.
 - Each decision that it adds is against someone who, at the time of the press, has fewer first
   choices than everyone else in that tie. A later change to the ballots or settings can make that
   untrue while the decision still applies.
-- The decisions that are picked out for a warning are exactly those that the count uses, whose reason
-  begins "Fewest first choices:", and whose candidate doesn't have fewer than everyone else in the
-  tie. The button's reasons all begin that way. Showing the warning is only tested.
+- The decisions that are picked out for a warning are exactly those that the count uses, whose
+  reason begins "Fewest first choices:", and whose candidate doesn't have fewer than everyone else
+  in the tie. The button's reasons all begin that way. Showing the warning is only tested.
 - Unless it's refused, it leaves the count paused only where two or more share the fewest.
 
 **Bundles**
@@ -231,8 +231,10 @@ second skip in a row, at which the settings end it.
   would make too many marked the same way. Which pastes and sheets are refused is only tested.
 - A paste or an import adds as many ballots as it reports, and takes none from any stack. One that's
   refused changes nothing. An import adds no candidate but those on the list that was agreed to.
-  It isn't proved that every row is read, or read rightly, and REVIEWS.md has a case of each going
-  wrong.
+  It isn't proved that every row is read, or read rightly.
+- A mark that's looked up among the candidates is taken for one only if it looks like their whole
+  name, or like a word of it that has a letter or digit, with or without the punctuation around it.
+  That a good name is found, and that the right text is looked up, are only tested.
 - A file is opened or written only if its title, names and reasons are within the limits above, none
   is blank, and no name is another's or the exhausted pile's. No edit of such a contest breaks that.
 
@@ -245,13 +247,15 @@ second skip in a row, at which the settings end it.
 
 ## What's only tested
 
-- Which texts show nothing, which names look alike, that the limits on length and number are the
-  ones above, and that a good title, name or reason is taken, or a candidate removed, when asked.
+- Which texts show nothing, which names look alike, what's a letter, a digit or punctuation, that
+  the limits on length and number are the ones above, and that a good title, name or reason is
+  taken, or a candidate removed, when asked.
 - That every pasted line and every row of a sheet is read, which ballots it stands for, and which
-  names are new.
+  names are new. Random sheets with stray quote marks are refused or keep every row, and random
+  extra columns are all named in the message.
 - That settling by first choices isn't refused when its tie is waiting, that the count then uses
   each of its decisions, and which figures their reasons give. 200 random contests are compared with
-  a count by hand.
+  a count by hand. So are the warnings that the page shows for 40.
 - That removing a candidate lets no ballot past its stop, for every way of marking six ranks among
   two candidates.
 - That a bundle's note names everyone it skipped, and which of a ballot's other marks are shown as

@@ -45,8 +45,8 @@ view Page() {
   </div>
 }
 
-// A browser keeps one history of typing for the whole page. Its own Undo and Redo would replay that
-// in a field whose text has since been entered or replaced, whichever has the focus. So they're left
+// A browser keeps one history of typing for the whole page. Wherever the focus is, its own Undo and
+// Redo would replay that in a field whose text has since been entered or replaced. So they're left
 // only to the text that's waiting in a dialog, whose field goes when it's entered.
 fn limit_browser_undo(handle: EventHandle) {
   input = browser.event_of(handle)?.as<InputEvent>() else return
