@@ -204,10 +204,10 @@ second skip in a row, at which the settings end it.
 - Each decision that it adds is against someone who, at the time of the press, has fewer first
   choices than everyone else in that tie. A later change to the ballots or settings can make that
   untrue while the decision still applies.
+- Unless it's refused, it leaves the count paused only where two or more share the fewest.
 - The decisions that are picked out for a warning are exactly those that the count uses, whose
   reason begins "Fewest first choices:", and whose candidate doesn't have fewer than everyone else
   in the tie. The button's reasons all begin that way. Showing the warning is only tested.
-- Unless it's refused, it leaves the count paused only where two or more share the fewest.
 
 **Bundles**
 

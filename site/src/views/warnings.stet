@@ -7,10 +7,8 @@ import ../story/result { outdated_warning }
 pub data Warning { key tie: Tie, text: Text }
 
 pub live current: List<Warning> = if store.count is some(count) {
-  outdated_decisions(count).map(it => Warning {
-    tie: it.tie,
-    text: outdated_warning(store.contest, count, it),
-  })
+  outdated_decisions(count)
+    .map(it => Warning { tie: it.tie, text: outdated_warning(store.contest, count, it) })
 } else {
   []
 }
