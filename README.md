@@ -49,8 +49,7 @@ Where it's silent, the page decides as follows.
   the last two.
 - A decision settles one exact tie: the same round, candidates and number of votes. If the ballots
   change so that the count doesn't come to that tie, the decision stays in the log, marked "No
-  longer applies". It applies again if that tie comes back. It can be withdrawn or undone with no
-  trace, and lots drawn again, so the log isn't an audit trail.
+  longer applies". It applies again if that tie comes back.
 - Removing a candidate strikes them from every ballot, and drops the decisions on their ties. It
   never makes a skipped rank, or joins two: between two skips, the rank stays, marked "removed".
 - Undo and Redo, by key or button, never leave a number, name or title that nobody entered. In a
@@ -59,6 +58,13 @@ Where it's silent, the page decides as follows.
 - Undo and Redo don't erase a change that another tab has saved.
 - A contest that an earlier version saved or downloaded opens with the default settings, and counts
   as it did. That version may not see, or be able to read, the changes that are made from then on.
+- A title has up to 80 characters, a name up to 40 with no `>`, and a decision's reason up to 200.
+  Each has to show something. Two names can't differ only in case, extra spaces or invisible
+  characters. Nobody can be called "Exhausted" or "Ran out of choices".
+- A file that breaks one of these rules is refused, and the page says why. An earlier version let
+  such titles, names and reasons in. If the browser holds a contest that has one, it's kept and
+  counted as it was, under a warning, and can't be downloaded until it's corrected. So a decision
+  with an empty reason still settles its tie.
 
 **Settling ties by first choices**
 
@@ -128,31 +134,55 @@ Where it's silent, the page decides as follows.
 
 ## Limits
 
+### Size and speed
+
 - A contest has up to 10 candidates, a ballot has up to 10 ranks, and up to 10,000,000 ballots can
   be marked the same way.
-- A title has up to 80 characters, a name up to 40 with no `>`, and a decision's reason up to 200.
-  Each has to show something. Two names can't differ only in case, extra spaces or invisible
-  characters. Nobody can be called "Exhausted" or "Ran out of choices".
-- Names that only look alike aren't refused. A Latin and a Cyrillic "Ann" can both run, and a name
-  or a reason can be made of a blank Braille cell or control characters.
-- A file that breaks one of these rules is refused, and the page says why. An earlier version let
-  such titles, names and reasons in. If the browser holds a contest that has one, it's kept and
-  counted as it was, under a warning, and can't be downloaded until it's corrected. So a decision
-  with an empty reason still settles its tie.
-- A real note that has both a line break and the sheet's separator is refused too, so take out one
-  of them. Two stray quote marks with only one of those between them, such as two ditto marks in one
-  row, are still read as the ends of one cell. That can move or lose a row's marks with no message.
-  In a CSV file, write a ditto mark as `""""`.
-- The page doesn't guess what a column means. One called "Votes" or "Rank #2" is ignored, and the
-  rows are added without it. So read the message, and if need be, undo and rename the column.
-- If two tabs save within about 5 ms of each other, one change can be lost, since a browser has no
-  lock on this storage.
 - A browser has room for about 180,000 ballots of ten ranks that are all marked differently. Past
-  that, the page says that it couldn't save, and goes on counting. 100,000 such rows take about
-  three seconds to import, and about one for each later change. A press that settles eight ties
-  among them takes about three.
+  that, the page says that it couldn't save, and goes on counting.
+- With 100,000 such ballots, an import takes about three seconds, and each later change about one.
+  A press that settles eight ties takes about three. Pasting them as lines, or listing all of a
+  large bundle's rankings, can take more than ten.
+
+### Entering ballots
+
+- A double click on "Add as blank" adds one more blank ballot than you asked for.
+- Changing the title clears the ballot paper. If you go straight from typing a title to the paper,
+  your first pick is lost, so press Enter first.
+- A German or French browser refuses both "1,200" and "1.200" in a field for a number of ballots.
+  Type "1200".
+- The page doesn't show which names it matched by one word, so "none" is a vote for "None of these".
+- Names that only look alike aren't refused. "O'Neil" and "O’Neil" can both run, as can a Latin and
+  a Cyrillic "Ann". A name or a reason can be made of a blank Braille cell or control characters.
 - Unfinished entries aren't saved. A half-marked ballot or a half-typed reason goes when its screen
   is left, and text that's waiting to be added goes at a reload.
+- If two tabs save within about 5 ms of each other, one change can be lost with no message, since a
+  browser has no lock on this storage.
+
+### Importing a sheet
+
+- The page doesn't guess what a column means. One called "Votes" or "Rank #2" is ignored, and the
+  rows are added without it. So read the message, and if need be, undo and rename the column.
+- Check the totals after an import. A file that's imported twice counts twice, and a last row such
+  as `Total,18,` adds 18 blank ballots. A file that's cut off in a row loses that row's later ranks.
+  In a sheet of one column, blank ballots are dropped as empty lines.
+- Pasted CSV rows with a tab anywhere in them are read as rows with tabs, and so can be refused for
+  having no Rank column.
+- A real note that has both a line break and the sheet's separator is refused, so take out one of
+  them. Two stray quote marks with only one of those between them, such as two ditto marks in one
+  row, are still read as the ends of one cell. That can move or lose a row's marks with no message.
+  In a CSV file, write a ditto mark as `""""`.
+
+### Explaining a result
+
+- A winner with 5,000 of 10,001 valid ballots is given "50.0%" of them.
+- "Took the lead" gives only the last time that the winner did, so it can leave out an earlier lead.
+  It's also said of a winner who was never behind, but was level in one round.
+- A candidate can be called "Total", like the table's last row.
+- Where two ribbons cross, a click on the dark one often follows the pale one. The panel names the
+  bundle that was followed.
+- The log of decisions isn't an audit trail. A decision can be withdrawn or undone with no trace, so
+  lots can be drawn until they suit.
 
 ## What's proved
 
