@@ -1,10 +1,9 @@
-import json
 import random
 import test_tabs { css, open_tab, role }
 import ./rules/ballots { Id }
 import ./rules/contest { Contest }
 import ./rules/marks { ranked }
-import ./steps { choose, paste, start_contest }
+import ./steps { choose, open_saved, paste, saved_in, start_contest }
 
 with test_tabs
 
@@ -68,7 +67,7 @@ test "every field saves all of a text that's at its limit, and refuses one that'
   tab.paste(field, ferry.repeat(limit + extra))
   tab.press("enter")
 
-  saved = tab.stored(:unsent, "contest") else panic("the contest is saved")
+  saved = saved_in(tab)
   expect saved.split_text(ferry).list().size - 1 == if extra == 0 { limit } else { 0 }
   expect tab.screen().contains("to {limit} characters.") == (extra > 0)
 }
@@ -109,9 +108,7 @@ test "a full field with thousands of rankings adds up in every round" {
   set_time_limit(2m)
   contest = large_contest(5000)
   valid = contest.stacks().sum(stack => Int(stack.ballots)).with_commas()
-  tab = open_tab("/")
-  tab.store(:unsent, "contest", json.encode(contest))
-  tab.reload()
+  tab = open_saved(contest)
   expect tab.texts(css(".figures .total")) == List.filled(9, valid)
   tab.click(css(".terms li:first-child button"))
   expect tab.count(css(".marked b")) == 6
@@ -126,9 +123,7 @@ const boxes_with_figures: List<Text> = [
 
 test "with long names and millions of ballots, no figure is cut off or runs into the next" {
   set_time_limit(2m)
-  tab = open_tab("/")
-  tab.store(:unsent, "contest", json.encode(large_contest(200, most_alike: 1_000_000)))
-  tab.reload()
+  tab = open_saved(large_contest(200, most_alike: 1_000_000))
   tab.resize(each(1280, 375), 800)
   for step in [
     ".chip:first-child",

@@ -1,5 +1,7 @@
 // Steps that the page tests share.
-import test_tabs { BrowserTab, css }
+import json
+import test_tabs { BrowserTab, css, open_tab, wait }
+import ./rules/contest { Contest }
 
 pub fn choose(tab: BrowserTab, item: Str) {
   tab.click("Contests")
@@ -43,4 +45,37 @@ pub fn rows(tab: BrowserTab) -> List<Text> {
     .chunks(columns)
     .list()
     .map(cells => cells.join(" | "))
+}
+
+// The contest as the browser has saved it.
+pub fn saved_in(tab: BrowserTab) -> Text {
+  tab.stored(:unsent, "contest") else panic("the contest is saved")
+}
+
+// Saves over the contest, as another tab would.
+pub fn overwrite(tab: BrowserTab, saved: Str, is_heard: Bool = true) {
+  tab.store(:unsent, "contest", saved, is_heard: is_heard)
+}
+
+pub fn open_saved(contest: Contest) -> BrowserTab {
+  tab = open_tab("/")
+  overwrite(tab, json.encode(contest))
+  tab.reload()
+  tab
+}
+
+// The tab has to be on the screen for entering ballots.
+pub fn open_file(tab: BrowserTab, file: [u8]) {
+  tab.add_file("contest.json", "application/json", file)
+  tab.type(css("input[type=file]"), "contest.json")
+  wait(1s)
+}
+
+// Opens a contest's file in another browser, and goes to its count.
+pub fn open_elsewhere(file: [u8]) -> BrowserTab {
+  tab = open_tab("/", browser: "other")
+  tab.click("Enter ballots")
+  open_file(tab, file)
+  tab.click("See the count")
+  tab
 }

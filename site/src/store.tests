@@ -1,5 +1,5 @@
 import test_tabs { BrowserTab, css, open_tab, wait }
-import ./steps { choose, headline, paste, start_contest }
+import ./steps { choose, headline, overwrite, paste, saved_in, start_contest }
 
 with test_tabs
 
@@ -14,7 +14,7 @@ test "a contest lasts through a reload" {
 test "a contest is kept where a crash of the browser can't take it" {
   tab = open_tab("/")
   choose(tab, "A crowded field")
-  expect (tab.stored(:unsent, "contest") else "").contains("Millrace Ward")
+  expect saved_in(tab).contains("Millrace Ward")
 }
 
 test "a contest that an earlier version saved is carried on with" {
@@ -23,7 +23,7 @@ test "a contest that an earlier version saved is carried on with" {
   paste(old_tab, "3: Ann")
 
   tab = open_tab("/")
-  tab.store(:local, "contest", old_tab.stored(:unsent, "contest"))
+  tab.store(:local, "contest", saved_in(old_tab))
   tab.reload()
   tab.click("Enter ballots")
   paste(tab, "4: Ann")
@@ -140,20 +140,20 @@ fn enter(tab: BrowserTab, field: Str, text: Str) {
 test "no kind of work is replaced without asking, even by a tab that hasn't heard of it" {
   tab = open_tab("/")
   choose(tab, "A tie that decides it")
-  untouched = tab.stored(:unsent, "contest")
+  untouched = saved_in(tab)
   Work.all[each(0..Work.all.size)].do_in(tab)
-  changed = tab.stored(:unsent, "contest")
+  changed = saved_in(tab)
   expect changed != untouched
 
   for is_heard in [true, false] {
-    tab.store(:unsent, "contest", untouched)
+    overwrite(tab, untouched)
     wait(1s)
-    tab.store(:unsent, "contest", changed, is_heard: is_heard)
+    overwrite(tab, changed, is_heard: is_heard)
     wait(1s)
     choose(tab, "A crowded field")
     expect tab.count(css("dialog")) == 1
     tab.click("Cancel")
-    expect tab.stored(:unsent, "contest") == changed
+    expect saved_in(tab) == changed
   }
 }
 
@@ -204,8 +204,8 @@ fn open_out_of_date_tab() -> BrowserTab {
   start_contest(tab, ["Ann", "Bo"])
   for lines in ["1: Ann", "8: Ann"] { paste(tab, lines) }
   tab.click("Undo")
-  text = tab.stored(:unsent, "contest") else panic("the contest is saved")
-  tab.store(:unsent, "contest", text.replace("[[0],1]", "[[0],1],[[1],2]"), is_heard: false)
+  text = saved_in(tab)
+  overwrite(tab, text.replace("[[0],1]", "[[0],1],[[1],2]"), is_heard: false)
   tab
 }
 

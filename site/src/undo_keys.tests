@@ -1,7 +1,7 @@
 // A browser has an Undo of its own for typing, and these tests press its keys in Chromium.
 import random
 import test_tabs { BrowserTab, css, open_tab }
-import ./steps { headline, paste, start_contest }
+import ./steps { headline, paste, saved_in, start_contest }
 
 with test_tabs
 
@@ -65,10 +65,6 @@ test "Ctrl+Z in a field doesn't take back an earlier title" {
   expect tab.is_visible("ferry") and piles(tab) == ["21 Bo", "10 Ann"]
 }
 
-fn saved(tab: BrowserTab) -> Text {
-  tab.stored(:unsent, "contest") else panic("it has been saved")
-}
-
 const fields: List<Text> = [
   "Contest",
   "Ballots marked Bo",
@@ -118,10 +114,10 @@ test "whatever was entered, Undo and Redo step through those entries or do nothi
   set_time_limit(2m)
   var rng = random.new(each(0..6))
   tab = open_ann_and_bo()
-  var versions: List<(Text, List<Text>)> = [(saved(tab), typed(tab))]
+  var versions: List<(Text, List<Text>)> = [(saved_in(tab), typed(tab))]
   for digit in 1..=8 {
     enter(tab, Entry.all[rng.below(5)], digit)
-    versions.push((saved(tab), typed(tab)))
+    versions.push((saved_in(tab), typed(tab)))
     var at = versions.size - 1
     for press in 0..3 {
       place = if press == 0 { Place.same_field } else { Place.all[rng.below(5)] }
@@ -129,7 +125,7 @@ test "whatever was entered, Undo and Redo step through those entries or do nothi
       press_at(tab, place, fields[rng.below(fields.size)], key)
       if place == :button and key == "ctrl+z" and at > 0 { at -= 1 }
       if place == :button and key == "ctrl+shift+z" and at < versions.size - 1 { at += 1 }
-      expect (saved(tab), typed(tab)) == versions[at]
+      expect (saved_in(tab), typed(tab)) == versions[at]
     }
 
     versions.truncate(at + 1)

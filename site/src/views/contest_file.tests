@@ -1,5 +1,5 @@
-import test_tabs { css, open_tab, wait }
-import ../steps { choose, headline, rows }
+import test_tabs { css, open_tab }
+import ../steps { choose, headline, open_file, overwrite, rows, saved_in }
 
 with test_tabs
 
@@ -14,9 +14,7 @@ test "a downloaded contest opens in another browser, with its decision" {
 
   there = open_tab("/", browser: "other")
   there.click("Enter ballots")
-  there.add_file("ferry.json", "application/json", file.body)
-  there.type(css("input[type=file]"), "ferry.json")
-  wait(1s)
+  open_file(there, file.body)
   expect headline(there) == headline(here) and headline(there).ends_with("and won")
 }
 
@@ -31,14 +29,12 @@ const earlier_contest = `{"title":"Naming the new ferry","candidates":[{"id":0,"
 test "an earlier version's save or download counts as it did" {
   tab = open_tab("/")
   if each(true, false) {
-    tab.store(:unsent, "contest", earlier_contest)
+    overwrite(tab, earlier_contest)
     tab.reload()
     tab.click("Enter ballots")
   } else {
     tab.click("Enter ballots")
-    tab.add_file("ferry.json", "application/json", earlier_contest.bytes)
-    tab.type(css("input[type=file]"), "ferry.json")
-    wait(1s)
+    open_file(tab, earlier_contest.bytes)
   }
 
   expect tab.texts(css("#totals")) == ["390 valid ballots, and 3 blank set aside"]
@@ -58,9 +54,7 @@ test "a file that isn't a contest changes nothing" {
   for text in ["", `{"title":"A book","pages":3}`, `{"title":"x","ballots":[[[3],1]]}`] {
     tab = open_tab("/")
     tab.click("Enter ballots")
-    tab.add_file("other.json", "application/json", text.bytes)
-    tab.type(css("input[type=file]"), "other.json")
-    wait(1s)
+    open_file(tab, text.bytes)
     expect tab.has_text(css(".toast"), "nothing has changed") and tab.is_disabled("Undo")
   }
 }
@@ -70,16 +64,14 @@ test "a file with no reason for its decision, or one name twice, is refused and 
   choose(tab, "A tie that decides it")
   tab.click("Draw lots")
   tab.click("Enter ballots")
-  saved = tab.stored(:unsent, "contest") else panic("the contest is saved")
+  saved = saved_in(tab)
   for (good, bad, why) in [
     ("Lots drawn at random by this page", "", "Each decision has to have a reason"),
     ("Dauntless", "cormorant", "Two candidates have the same name."),
   ] {
-    tab.add_file("edited.json", "application/json", saved.replace(good, bad).bytes)
-    tab.type(css("input[type=file]"), "edited.json")
-    wait(1s)
+    open_file(tab, saved.replace(good, bad).bytes)
     expect tab.texts(css(".toast")).any(it => it.contains("nothing has changed. {why}"))
-    expect tab.stored(:unsent, "contest") == saved and tab.count(css("dialog")) == 0
+    expect saved_in(tab) == saved and tab.count(css("dialog")) == 0
   }
 }
 
@@ -106,9 +98,9 @@ test "a decision from any year can be shown" {
   tab = open_tab("/")
   choose(tab, "A tie that decides it")
   tab.click("Draw lots")
-  saved = tab.stored(:unsent, "contest") else panic("the contest is saved")
+  saved = saved_in(tab)
   expect saved.contains("2027-")
-  tab.store(:unsent, "contest", saved.replace("2027-", each("0000-", "9999-")))
+  overwrite(tab, saved.replace("2027-", each("0000-", "9999-")))
   tab.reload()
   expect tab.texts(css(".log .reason")) == ["Lots drawn at random by this page"]
 }

@@ -1,11 +1,10 @@
-import json
 import random
-import test_tabs { BrowserTab, css, open_tab, role }
+import test_tabs { BrowserTab, css, role }
 import ../by_hand { HandCount, ran_out }
 import ../rules/ballot_text { add_lines }
 import ../rules/contest { Contest }
 import ../rules/marks { Settings, every_setting }
-import ../steps { headline }
+import ../steps { headline, open_saved }
 
 with test_tabs
 
@@ -34,10 +33,7 @@ fn open_random_contest(edit rng: random.Rng, settings: Settings?) -> (BrowserTab
     hand.add([])
   }
 
-  tab = open_tab("/")
-  tab.store(:unsent, "contest", json.encode(contest))
-  tab.reload()
-  (tab, hand)
+  (open_saved(contest), hand)
 }
 
 fn add_slips(edit paper: List<Text>, edit rng: random.Rng) {

@@ -1,5 +1,5 @@
 import test_tabs { css, open_tab }
-import ../steps { choose, headline, paste, rows, start_contest }
+import ../steps { choose, headline, overwrite, paste, rows, saved_in, start_contest }
 
 with test_tabs
 
@@ -26,8 +26,8 @@ test "a setting recounts at once, is saved, and can be undone" {
 test "two tabs that each change a setting at the same time keep both changes" {
   tab = open_tab("/")
   start_contest(tab, ["Ann"])
-  saved = tab.stored(:unsent, "contest") else panic("the contest is saved")
-  tab.store(:unsent, "contest", saved.replace("pass_over", "two_stop"), is_heard: false)
+  saved = saved_in(tab)
+  overwrite(tab, saved.replace("pass_over", "two_stop"), is_heard: false)
   tab.type("An overvote", "Is passed over")
   expect (tab.value("An overvote"), tab.value("Skipped ranks")) == ("pass_over", "two_stop")
 }

@@ -1,5 +1,5 @@
 import test_tabs { BrowserTab, css, open_tab, role, wait }
-import ../steps { headline, rows, start_contest }
+import ../steps { headline, open_elsewhere, overwrite, rows, saved_in, start_contest }
 
 with test_tabs
 
@@ -49,11 +49,11 @@ fn import_precincts() -> BrowserTab {
 
 test "new names are listed, and a sheet is added as one step only if they're agreed to" {
   tab = open_importer([])
-  empty = tab.stored(:unsent, "contest")
+  empty = saved_in(tab)
   choose_file(tab, precincts)
   expect tab.has_text(css("dialog.confirm"), "“Ann”, “Bo”, “Cy” and “Di”")
   tab.click("Cancel")
-  expect tab.stored(:unsent, "contest") == empty
+  expect saved_in(tab) == empty
 
   choose_file(tab, precincts)
   tab.click("Add and import")
@@ -63,7 +63,7 @@ test "new names are listed, and a sheet is added as one step only if they're agr
   tab.click("See the count")
   expect rows(tab) == by_default and headline(tab) == "Bo started second and won"
   tab.click("Undo")
-  expect tab.stored(:unsent, "contest") == empty
+  expect saved_in(tab) == empty
 }
 
 test "the same rows with tabs give the same count, and are added only once" {
@@ -100,12 +100,7 @@ test "with overvotes passed over the other candidate wins, here and wherever it'
   expect rows(here) == passed_over
   expect here.texts(css("#totals")) == ["104 valid ballots, and 2 blank set aside"]
 
-  there = open_tab("/", browser: "other")
-  there.click("Enter ballots")
-  there.add_file("contest.json", "application/json", file.body)
-  there.type(css("input[type=file]"), "contest.json")
-  wait(1s)
-  there.click("See the count")
+  there = open_elsewhere(file.body)
   expect rows(there) == passed_over
   there.click("Enter ballots")
   there.type("An overvote", "Stops the ballot")
@@ -148,7 +143,7 @@ test "with two skips stopping a ballot there's a tie, whose decision lapses and 
 
 test "a mistake is shown and adds nothing, and a sheet with no new name isn't asked about" {
   tab = open_importer(["Ann Lee, Jr.", "Bo Lee"])
-  before = tab.stored(:unsent, "contest")
+  before = saved_in(tab)
   good = "rank 2,RANK 1\nbo,\"Ann Lee, Jr.\""
   for (bytes, message) in [
     ("{good}\nLee,bo".bytes.list(), "Row 3, under Rank 2: “Lee” could be Ann Lee, Jr. or Bo Lee."),
@@ -158,8 +153,7 @@ test "a mistake is shown and adds nothing, and a sheet with no new name isn't as
     ),
   ] {
     choose_file(tab, bytes)
-    expect tab.is_visible("{message} Nothing was added.")
-      and tab.stored(:unsent, "contest") == before
+    expect tab.is_visible("{message} Nothing was added.") and saved_in(tab) == before
   }
 
   choose_file(tab, good)
@@ -168,13 +162,13 @@ test "a mistake is shown and adds nothing, and a sheet with no new name isn't as
 
 test "an empty Count refuses the sheet, but an empty row doesn't" {
   tab = open_importer(["Ann", "Bo"])
-  before = tab.stored(:unsent, "contest")
+  before = saved_in(tab)
   good = "Ward,Count,Rank 1\nNorth,5,Ann"
   choose_file(tab, "{good}\n{each("South,,Bo", "South,,")}")
   expect tab.is_visible(
     "Row 3, under Count: Say how many ballots this row stands for. Nothing was added."
   )
-  expect tab.stored(:unsent, "contest") == before
+  expect saved_in(tab) == before
 
   choose_file(tab, "{good}\n,,")
   expect tab.is_visible("Added 5 ballots. Ignored column: “Ward”.")
@@ -198,12 +192,12 @@ fn stray_quote_in(row: Int, separator: Str) -> Text {
 
 test "ditto marks refuse a sheet, unless they're written as a CSV file should have them" {
   tab = open_importer(["Ann", "Bo"])
-  before = tab.stored(:unsent, "contest")
+  before = saved_in(tab)
   dittos = "Ward,Count,Rank 1\nNorth,10,Ann\n\",8,Bo\n\",3,Bo"
   paste_rows(tab, dittos.replace(",", "\t"))
-  expect tab.is_visible(stray_quote_in(3, "tab")) and tab.stored(:unsent, "contest") == before
+  expect tab.is_visible(stray_quote_in(3, "tab")) and saved_in(tab) == before
   choose_file(tab, dittos)
-  expect tab.is_visible(stray_quote_in(3, "comma")) and tab.stored(:unsent, "contest") == before
+  expect tab.is_visible(stray_quote_in(3, "comma")) and saved_in(tab) == before
 
   choose_file(tab, dittos.replace("\"", "\"".repeat(4)))
   expect piles(tab) == ["11 Bo", "10 Ann"]
@@ -211,9 +205,9 @@ test "ditto marks refuse a sheet, unless they're written as a CSV file should ha
 
 test "quote marks in two rows' notes refuse a sheet, but a note on two lines doesn't" {
   tab = open_importer(["Ann", "Bo"])
-  before = tab.stored(:unsent, "contest")
+  before = saved_in(tab)
   paste_rows(tab, "Count\tRank 1\tNote\n10\tAnn\t\"torn\n8\tBo\tok\n3\tBo\tfold 2\"")
-  expect tab.is_visible(stray_quote_in(2, "tab")) and tab.stored(:unsent, "contest") == before
+  expect tab.is_visible(stray_quote_in(2, "tab")) and saved_in(tab) == before
 
   tab.type("Or paste a spreadsheet's rows", "")
   paste_rows(tab, "Count\tRank 1\tNote\n10\tAnn\t\"torn\nat the fold\"\n8\tBo\tok\n3\tBo")
@@ -222,12 +216,12 @@ test "quote marks in two rows' notes refuse a sheet, but a note on two lines doe
 
 test "a dash in a rank is asked about, and isn't a vote for a name that has a dash in it" {
   tab = open_importer(["Library", "Park", "Pool - indoor"])
-  before = tab.stored(:unsent, "contest")
+  before = saved_in(tab)
   dashes = "Count,Rank 1,Rank 2\n10,Library,-\n8,Pool,-\n5,Park,-"
   choose_file(tab, dashes)
   expect tab.is_visible("Nobody who is running fits “-”.")
   tab.click("Cancel")
-  expect tab.stored(:unsent, "contest") == before
+  expect saved_in(tab) == before
 
   choose_file(tab, dashes.replace("-", ""))
   tab.click("See the count")
@@ -351,8 +345,8 @@ test "if another tab removes a candidate while staff are asked, they're asked ag
   tab = open_importer(["Ann"])
   choose_file(tab, "Rank 1\nAnn\nBo")
   expect tab.is_visible("Add 1 new candidate?")
-  saved = tab.stored(:unsent, "contest") else panic("the contest is saved")
-  tab.store(:unsent, "contest", saved.replace("Ann", "Cy"), is_heard: false)
+  saved = saved_in(tab)
+  overwrite(tab, saved.replace("Ann", "Cy"), is_heard: false)
   tab.click("Add and import")
   expect tab.has_text(css("dialog.confirm"), "“Ann” and “Bo”")
   wait(1s)

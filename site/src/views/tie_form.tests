@@ -1,9 +1,10 @@
-import json
 import random
 import test_tabs { BrowserTab, css, open_tab, role, wait }
 import ../rules/first_choices { random_contest }
 import ../rules/labels { listed }
-import ../steps { choose, headline, paste, rows, start_contest }
+import ../steps {
+  choose, headline, open_elsewhere, open_saved, overwrite, paste, rows, saved_in, start_contest,
+}
 
 with test_tabs
 
@@ -151,17 +152,17 @@ test "whoever is chosen goes out, and the next tie starts with nobody chosen" {
 
 test "two tabs can't both decide one tie" {
   here = open_tie()
-  paused = here.stored(:unsent, "contest")
+  paused = saved_in(here)
   decide(here, "Cormorant")
-  decided = here.stored(:unsent, "contest")
+  decided = saved_in(here)
 
   // The other tab's decision is saved just before this one's, which hasn't heard of it yet.
-  here.store(:unsent, "contest", paused)
+  overwrite(here, paused)
   wait(1s)
-  here.store(:unsent, "contest", decided, is_heard: false)
+  overwrite(here, decided, is_heard: false)
   decide(here, "Dauntless")
   expect here.is_visible("That tie is no longer waiting for a decision.")
-  expect here.stored(:unsent, "contest") == decided
+  expect saved_in(here) == decided
 }
 
 const settle = "Settle by first choices"
@@ -180,16 +181,6 @@ fn log_of(tab: BrowserTab) -> List<Text> { tab.texts(css(".log :is(b, .reason, .
 
 fn piles_in(tab: BrowserTab, round: Int) -> List<Text> {
   tab.texts(css(".pile-label[data-round='{round}']"))
-}
-
-fn open_elsewhere(file: [u8]) -> BrowserTab {
-  tab = open_tab("/", browser: "other")
-  tab.click("Enter ballots")
-  tab.add_file("contest.json", "application/json", file)
-  tab.type(css("input[type=file]"), "contest.json")
-  wait(1s)
-  tab.click("See the count")
-  tab
 }
 
 test "first choices settle a tie whatever is in the form, and that's saved and downloaded" {
@@ -218,13 +209,13 @@ test "one press settles two ties, as one step to undo and redo" {
   ]
 
   tab = open_pasted(two_ties)
-  before = tab.stored(:unsent, "contest")
+  before = saved_in(tab)
   tab.click(settle)
   expect tab.is_visible("Settled 2 ties by first choices.") and log_of(tab) == both
   expect piles_in(tab, 4) == ["8,000 Ann", "10,000 Exhausted"]
   tab.click("Undo")
   expect log_of(tab) == [] and tab.is_visible("Who is eliminated in round 2?")
-  expect tab.stored(:unsent, "contest") == before
+  expect saved_in(tab) == before
   tab.click("Redo")
   expect log_of(tab) == both and headline(tab) == "Ann started first and won"
 
@@ -306,19 +297,19 @@ test "a press says why it stopped, and one that settles nothing leaves nothing t
 test "a press is refused if another tab has just decided its tie" {
   tab = open_pasted(two_ties)
   decide(tab, "Cy")
-  decided = tab.stored(:unsent, "contest")
+  decided = saved_in(tab)
   tab.click("Undo")
-  tab.store(:unsent, "contest", decided, is_heard: false)
+  overwrite(tab, decided, is_heard: false)
   tab.click(settle)
   expect tab.is_visible("That tie is no longer waiting for a decision.")
-  expect tab.stored(:unsent, "contest") == decided
+  expect saved_in(tab) == decided
 }
 
 test "a press goes by the first choices that another tab has just saved" {
   tab = open_pasted(two_ties)
-  saved = tab.stored(:unsent, "contest") else panic("the contest is saved")
+  saved = saved_in(tab)
   corrected = saved.replace("3000", "4000").replace("2000", "1000")
-  tab.store(:unsent, "contest", corrected, is_heard: false)
+  overwrite(tab, corrected, is_heard: false)
   tab.click(settle)
   expect log_of(tab) == ["Round 2: Cy eliminated.", "Fewest first choices: 4,000, against 5,000"]
 }
@@ -413,9 +404,7 @@ test "whoever goes out for the fewest first choices has fewer than the others, o
   seed = each(0..40)
   var (contest, hand) = random_contest(seed)
   var rng = random.new(seed), expected = List<Text>()
-  tab = open_tab("/")
-  tab.store(:unsent, "contest", json.encode(contest))
-  tab.reload()
+  tab = open_saved(contest)
   while hand.winner() is none {
     last = hand.last_placed(hand.out.size)
     loser = last[rng.below(last.size)]
