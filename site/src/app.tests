@@ -3,7 +3,7 @@ import test_tabs { css, open_tab, role }
 import ./rules/ballots { Id }
 import ./rules/contest { Contest }
 import ./rules/marks { ranked }
-import ./steps { choose, open_saved, paste, saved_in, start_contest }
+import ./steps { choose, open_saved, paste, piles, saved_in, start_contest }
 
 with test_tabs
 
@@ -77,7 +77,7 @@ test "the smallest contests can be explored" {
   start_contest(tab, ["Ann", "Bo"])
   paste(tab, "Ann")
   tab.click("See the count")
-  expect tab.texts(css(".pile-label")) == ["1 Ann", "0 Bo"] and tab.is_disabled("Replay")
+  expect piles(tab) == ["1 Ann", "0 Bo"] and tab.is_disabled("Replay")
   for name in ["Bo", "Exhausted"] {
     tab.click(name)
     expect tab.is_visible("No ballots came here.")

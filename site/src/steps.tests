@@ -1,6 +1,6 @@
 // Steps that the page tests share.
 import json
-import test_tabs { BrowserTab, css, open_tab, wait }
+import test_tabs { BrowserTab, css, open_tab, role, wait }
 import ./rules/contest { Contest }
 
 pub fn choose(tab: BrowserTab, item: Str) {
@@ -9,6 +9,11 @@ pub fn choose(tab: BrowserTab, item: Str) {
 }
 
 pub fn headline(tab: BrowserTab) -> Text { tab.texts(css("h1")).join("") }
+
+pub fn enter(tab: BrowserTab, field: Str, text: Str) {
+  tab.type(field, text)
+  tab.press("enter")
+}
 
 // Leaves the tab on the screen for entering ballots.
 pub fn start_contest(tab: BrowserTab, names: [Str]) {
@@ -29,6 +34,19 @@ pub fn paste(tab: BrowserTab, lines: Str) {
   tab.click("Paste ballots")
   tab.type("One ranking on each line", lines)
   tab.click("Add these ballots")
+}
+
+pub fn decide(tab: BrowserTab, loser: Str, reason: Str = "Coin toss") {
+  tab.click(role(:radio, loser))
+  tab.type("How it was decided", reason)
+  tab.click("Record decision")
+}
+
+// The labels on the chart, a round at a time.
+pub fn piles(tab: BrowserTab) -> List<Text> { tab.texts(css(".pile-label")) }
+
+pub fn piles_in(tab: BrowserTab, round: Int) -> List<Text> {
+  tab.texts(css(".pile-label[data-round='{round}']"))
 }
 
 // Whether some lengths on the screen are in the same proportions as these numbers, to a pixel.

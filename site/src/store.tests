@@ -1,5 +1,5 @@
 import test_tabs { BrowserTab, css, open_tab, wait }
-import ./steps { choose, headline, overwrite, paste, saved_in, start_contest }
+import ./steps { choose, enter, headline, overwrite, paste, saved_in, start_contest }
 
 with test_tabs
 
@@ -80,8 +80,7 @@ test "a save that the forms would refuse is kept, with a warning until it's corr
   expect tab.texts(css(".alert"))
     == ["This contest needs correcting. Two candidates have the same name."]
   tab.click("Enter ballots")
-  tab.type("Name of ANN", "Bo")
-  tab.press("enter")
+  enter(tab, "Name of ANN", "Bo")
   expect tab.count(css(".alert")) == 0 and headline(tab) == "Bo won on first choices alone"
 }
 
@@ -132,11 +131,6 @@ fn Work.do_in(self, tab: BrowserTab) {
   }
 }
 
-fn enter(tab: BrowserTab, field: Str, text: Str) {
-  tab.type(field, text)
-  tab.press("enter")
-}
-
 test "no kind of work is replaced without asking, even by a tab that hasn't heard of it" {
   tab = open_tab("/")
   choose(tab, "A tie that decides it")
@@ -184,8 +178,7 @@ test "Undo goes back a change at a time, and leaves out one that changed nothing
   tab = open_tab("/")
   start_contest(tab, ["Ann", "Bo"])
   for lines in ["1: Ann", "2: Bo"] { paste(tab, lines) }
-  tab.type("Name of Bo", "Bo ")
-  tab.press("enter")
+  enter(tab, "Name of Bo", "Bo ")
   for (step, total) in [
     ("Undo", "1 valid ballot"), ("Undo", "0 valid ballots"), ("Redo", "1 valid ballot"),
   ] {

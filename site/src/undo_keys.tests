@@ -1,7 +1,7 @@
 // A browser has an Undo of its own for typing, and these tests press its keys in Chromium.
 import random
 import test_tabs { BrowserTab, css, open_tab }
-import ./steps { headline, paste, saved_in, start_contest }
+import ./steps { headline, paste, piles, saved_in, start_contest }
 
 with test_tabs
 
@@ -28,8 +28,6 @@ fn add_one_for(tab: BrowserTab, name: Str) {
   tab.click("Ballots marked this way")
   tab.press("enter")
 }
-
-fn piles(tab: BrowserTab) -> List<Text> { tab.texts(css(".pile-label")) }
 
 test "Ctrl+Z makes up no ballots, wherever the focus is" {
   (place, left) =
@@ -76,9 +74,9 @@ const fields: List<Text> = [
 // Each of these makes one change to the contest.
 type Entry = title | name | correction | ballots | candidate
 
-fn enter(tab: BrowserTab, entry: Entry, digit: Int) {
+fn Entry.type_in(self, tab: BrowserTab, digit: Int) {
   keys: List<Text> = ["backspace", "3", "{digit}"]
-  match entry {
+  match self {
     :title => type_over(tab, "Contest", keys)
     :name => type_over(tab, css(".pane li.color-0 input"), ["backspace", "n", "{digit}"])
     :correction => type_over(tab, "Ballots marked Bo", ["backspace", "{digit}", "0", "0"])
@@ -116,7 +114,7 @@ test "whatever was entered, Undo and Redo step through those entries or do nothi
   tab = open_ann_and_bo()
   var versions: List<(Text, List<Text>)> = [(saved_in(tab), typed(tab))]
   for digit in 1..=8 {
-    enter(tab, Entry.all[rng.below(5)], digit)
+    Entry.all[rng.below(5)].type_in(tab, digit)
     versions.push((saved_in(tab), typed(tab)))
     var at = versions.size - 1
     for press in 0..3 {

@@ -1,5 +1,5 @@
 import test_tabs { css, open_tab }
-import ../steps { headline, paste, start_contest }
+import ../steps { enter, headline, paste, start_contest }
 
 with test_tabs
 
@@ -31,11 +31,9 @@ test "no candidate can be mistaken for the exhausted pile" {
 test "a candidate can be renamed, but not to nothing" {
   tab = open_tab("/")
   tab.click("Enter ballots")
-  tab.type("Name of Imani Okafor", "Imani Cole")
-  tab.press("enter")
+  enter(tab, "Name of Imani Okafor", "Imani Cole")
   expect headline(tab) == "Imani Cole started second and won"
-  tab.type("Name of Imani Cole", " ")
-  tab.press("enter")
+  enter(tab, "Name of Imani Cole", " ")
   expect tab.is_visible("Give the candidate a name.")
     and tab.value("Name of Imani Cole") == "Imani Cole"
 }
@@ -43,10 +41,7 @@ test "a candidate can be renamed, but not to nothing" {
 test "the contest can be given another title, but not an empty one" {
   tab = open_tab("/")
   tab.click("Enter ballots")
-  for title in [" Harbor master ", " "] {
-    tab.type("Contest", title)
-    tab.press("enter")
-  }
+  for title in [" Harbor master ", " "] { enter(tab, "Contest", title) }
 
   expect tab.is_visible("Give the contest a title.")
   tab.click("See the count")

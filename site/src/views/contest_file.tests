@@ -1,5 +1,5 @@
 import test_tabs { css, open_tab }
-import ../steps { choose, headline, open_file, overwrite, rows, saved_in }
+import ../steps { choose, enter, headline, open_file, overwrite, rows, saved_in }
 
 with test_tabs
 
@@ -88,8 +88,7 @@ test "a contest that needs correcting isn't downloaded until its file could be o
   tab.click("Download")
   expect tab.downloads().is_empty()
   expect tab.has_text(css(".toast"), "Two candidates have the same name.")
-  tab.type("Name of ANN", "Bo")
-  tab.press("enter")
+  enter(tab, "Name of ANN", "Bo")
   tab.click("Download")
   expect tab.downloads().size == 1
 }

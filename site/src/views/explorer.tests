@@ -1,10 +1,10 @@
 import random
-import test_tabs { BrowserTab, css, role }
+import test_tabs { BrowserTab, css }
 import ../by_hand { HandCount, ran_out }
 import ../rules/ballot_text { add_lines }
 import ../rules/contest { Contest }
 import ../rules/marks { Settings, every_setting }
-import ../steps { headline, open_saved }
+import ../steps { decide, headline, open_saved, piles_in }
 
 with test_tabs
 
@@ -58,9 +58,7 @@ fn count_to_the_end(tab: BrowserTab, edit hand: HandCount, edit rng: random.Rng)
       expect headline(tab) == "The count is paused on a tie"
       expect tab.texts(css("fieldset label")).sorted() == last
       expect tab.texts(css(".pile-label:has([aria-label=Tied]) .name")).sorted() == last
-      tab.click(role(:radio, loser))
-      tab.type("How it was decided", "Toss in round {hand.out.size + 1}")
-      tab.click("Record decision")
+      decide(tab, loser, reason: "Toss in round {hand.out.size + 1}")
       expect tab.texts(css(".toast")).any(it => it.contains("Recorded: {loser} is eliminated."))
       log.push("Round {hand.out.size + 1}: {loser} eliminated.")
     }
@@ -76,7 +74,7 @@ fn expect_piles(tab: BrowserTab, hand: HandCount, round: Int) {
   (valid, exhausted) = (hand.papers.size, hand.pile(ran_out, round).size)
   var labels = hand.standing(round).map(name => "{hand.pile(name, round).size} {name}")
   if exhausted > 0 { labels.push("{exhausted} {ran_out}") }
-  expect tab.texts(css(".pile-label[data-round='{round + 1}']")).sorted() == labels.sorted()
+  expect piles_in(tab, round + 1).sorted() == labels.sorted()
   expect tab.texts(css(".ledger dd")) == ["{valid - exhausted}", "+ {exhausted}", "= {valid}"]
 }
 

@@ -1,5 +1,5 @@
 import test_tabs { css, open_tab }
-import ../steps { choose, headline, overwrite, paste, rows, saved_in, start_contest }
+import ../steps { choose, headline, overwrite, paste, piles_in, rows, saved_in, start_contest }
 
 with test_tabs
 
@@ -68,7 +68,7 @@ test "only two skips in a row stop a ballot, and removing a candidate doesn't jo
   tab.click("Remove Di")
   tab.reload()
   expect tab.texts(css("#totals")) == ["28 valid ballots, and 1 spoiled set aside"]
-  expect tab.texts(css(".pile-label[data-round='1']")) == ["11 Bo", "10 Ann", "7 Cy"]
+  expect piles_in(tab, 1) == ["11 Bo", "10 Ann", "7 Cy"]
   tab.click("Enter ballots")
   expect tab.value("Ballots marked skipped rank > removed > skipped rank > Bo") == "2"
 }

@@ -1,5 +1,7 @@
 import test_tabs { BrowserTab, css, open_tab, role, wait }
-import ../steps { headline, open_elsewhere, overwrite, rows, saved_in, start_contest }
+import ../steps {
+  decide, headline, open_elsewhere, overwrite, piles, piles_in, rows, saved_in, start_contest,
+}
 
 with test_tabs
 
@@ -127,9 +129,7 @@ test "with two skips stopping a ballot there's a tie, whose decision lapses and 
   tab.press_in("17 first choices for Cy", "enter")
   expect tab.texts(css(".finishes span:not(.dot), .finishes b"))
     == ["Stopped at an overvote", "6", "Stopped at skipped ranks", "5", "Bo", "6"]
-  tab.click(role(:radio, "Bo"))
-  tab.type("How it was decided", "Coin toss")
-  tab.click("Record decision")
+  decide(tab, "Bo")
   expect headline(tab) == "Ann started first and won"
 
   tab.click("Enter ballots")
@@ -180,11 +180,6 @@ fn paste_rows(tab: BrowserTab, text: Str) {
   tab.click("Import these rows")
 }
 
-fn piles(tab: BrowserTab) -> List<Text> {
-  tab.click("See the count")
-  tab.texts(css(".pile-label"))
-}
-
 fn stray_quote_in(row: Int, separator: Str) -> Text {
   "Row {row} begins a cell that holds both a line break and a {separator}, so it may have "
     + "swallowed other rows. A stray quote mark may be the cause. Nothing was added."
@@ -200,6 +195,7 @@ test "ditto marks refuse a sheet, unless they're written as a CSV file should ha
   expect tab.is_visible(stray_quote_in(3, "comma")) and saved_in(tab) == before
 
   choose_file(tab, dittos.replace("\"", "\"".repeat(4)))
+  tab.click("See the count")
   expect piles(tab) == ["11 Bo", "10 Ann"]
 }
 
@@ -211,6 +207,7 @@ test "quote marks in two rows' notes refuse a sheet, but a note on two lines doe
 
   tab.type("Or paste a spreadsheet's rows", "")
   paste_rows(tab, "Count\tRank 1\tNote\n10\tAnn\t\"torn\nat the fold\"\n8\tBo\tok\n3\tBo")
+  tab.click("See the count")
   expect piles(tab) == ["11 Bo", "10 Ann"]
 }
 
@@ -225,8 +222,7 @@ test "a dash in a rank is asked about, and isn't a vote for a name that has a da
 
   choose_file(tab, dashes.replace("-", ""))
   tab.click("See the count")
-  expect tab.texts(css(".pile-label[data-round='2']"))
-    == ["10 Library", "8 Pool - indoor", "5 Exhausted"]
+  expect piles_in(tab, 2) == ["10 Library", "8 Pool - indoor", "5 Exhausted"]
 }
 
 fn messages(tab: BrowserTab) -> List<Text> {
@@ -260,7 +256,9 @@ test "an import that ignores nothing says only what it added, and briefly" {
   choose_file(tab, "Count,Rank 1,Rank 2\n10,Ann,\n8,Bo,\n5,Cy,Bo")
   expect tab.is_visible("Added 23 ballots.") and messages(tab).size == 1
   wait(10s)
-  expect messages(tab) == [] and piles(tab).last_items(2) == ["13 Bo", "10 Ann"]
+  expect messages(tab) == []
+  tab.click("See the count")
+  expect piles(tab).last_items(2) == ["13 Bo", "10 Ann"]
 }
 
 test "a message that names 40 columns can be read and dismissed on a phone" {

@@ -1,13 +1,12 @@
-import test_tabs { BrowserTab, css, open_tab, role }
-import ../steps { choose, headline, paste, start_contest }
+import test_tabs { BrowserTab, css, open_tab }
+import ../steps { choose, decide, enter, headline, paste, start_contest }
 
 with test_tabs
 
 test "correcting or removing a stack recounts at once" {
   tab = open_tab("/")
   tab.click("Enter ballots")
-  tab.type("Ballots marked Victor Hale", "2468")
-  tab.press("enter")
+  enter(tab, "Ballots marked Victor Hale", "2468")
   expect headline(tab) == "Victor Hale started first and won"
   tab.click("Remove ballots marked Erik Lind > Victor Hale")
   expect tab.texts(css("#totals")) == ["11,808 valid ballots, and 46 blank set aside"]
@@ -17,8 +16,7 @@ test "correcting or removing a stack recounts at once" {
 test "a correction that isn't a number changes nothing" {
   tab = open_tab("/")
   tab.click("Enter ballots")
-  tab.type("Ballots marked Victor Hale", "0")
-  tab.press("enter")
+  enter(tab, "Ballots marked Victor Hale", "0")
   expect tab.is_disabled("Undo")
 }
 
@@ -28,8 +26,7 @@ test "a decision lapses when its tie changes, and is asked for again" {
   tab.click("Draw lots")
   tab.click("Enter ballots")
   for (marked, ballots) in [("Dauntless", "10"), ("Cormorant > Bluebell", "21")] {
-    tab.type("Ballots marked {marked}", ballots)
-    tab.press("enter")
+    enter(tab, "Ballots marked {marked}", ballots)
   }
 
   tab.click("See the count")
@@ -47,7 +44,7 @@ test "a decision lapses when its tie changes, and is asked for again" {
   }
 }
 
-fn listed(tab: BrowserTab) -> List<Text> {
+fn ballots_entered(tab: BrowserTab) -> List<Text> {
   List.filled_by(tab.count(css("tbody tr")), row => {
     tab.texts(css("tbody tr:nth-child({row + 1}) li")).join(" > ")
   })
@@ -57,9 +54,9 @@ test "ballots are listed as marked, with what was passed over and where they sto
   tab = open_tab("/")
   start_contest(tab, ["Ann", "Bo", "Cy"])
   paste(tab, "overvote > Ann")
-  expect listed(tab) == ["overvote stopped here > Ann > spoiled, and set aside"]
+  expect ballots_entered(tab) == ["overvote stopped here > Ann > spoiled, and set aside"]
   paste(tab, "9: Ann > overvote > Bo\n7: Bo\nCy > Cy > skipped > Bo\nCy > overvote > Ann\nCy")
-  expect listed(tab) == [
+  expect ballots_entered(tab) == [
     "Ann > overvote would stop here > Bo",
     "Bo",
     "Cy > ran out",
@@ -75,8 +72,7 @@ test "ballots that count alike but are marked differently are corrected separate
   tab = open_tab("/")
   start_contest(tab, ["Ann"])
   paste(tab, "1: Ann\n2: Ann > Ann\n4: skipped > Ann")
-  tab.type("Ballots marked Ann > Ann", "20")
-  tab.press("enter")
+  enter(tab, "Ballots marked Ann > Ann", "20")
   tab.click("Remove ballots marked skipped rank > Ann")
   expect tab.texts(css("#totals")) == ["21 valid ballots"]
 }
@@ -102,9 +98,7 @@ test "whichever way a tie goes, it makes nothing untrue that was called final" {
   at_pause = verdicts.map(words => choices_marked(tab, words))
 
   tab.click("See the count")
-  tab.click(role(:radio, each("Cormorant", "Dauntless")))
-  tab.type("How it was decided", "Coin toss")
-  tab.click("Record decision")
+  decide(tab, each("Cormorant", "Dauntless"))
   tab.click("Enter ballots")
   at_end = verdicts.map(words => choices_marked(tab, words))
   expect not at_end[0].is_empty() and not at_end[1].is_empty()

@@ -3,7 +3,8 @@ import test_tabs { BrowserTab, css, open_tab, role, wait }
 import ../rules/first_choices { random_contest }
 import ../rules/labels { listed }
 import ../steps {
-  choose, headline, open_elsewhere, open_saved, overwrite, paste, rows, saved_in, start_contest,
+  choose, decide, enter, headline, open_elsewhere, open_saved, overwrite, paste, piles_in, rows,
+  saved_in, start_contest,
 }
 
 with test_tabs
@@ -12,12 +13,6 @@ fn open_tie() -> BrowserTab {
   tab = open_tab("/")
   choose(tab, "A tie that decides it")
   tab
-}
-
-fn decide(tab: BrowserTab, loser: Str, reason: Str = "Coin toss") {
-  tab.click(role(:radio, loser))
-  tab.type("How it was decided", reason)
-  tab.click("Record decision")
 }
 
 test "a tie pauses the count, with nobody chosen" {
@@ -179,10 +174,6 @@ fn open_pasted(lines: Str) -> BrowserTab {
 
 fn log_of(tab: BrowserTab) -> List<Text> { tab.texts(css(".log :is(b, .reason, .badge)")) }
 
-fn piles_in(tab: BrowserTab, round: Int) -> List<Text> {
-  tab.texts(css(".pile-label[data-round='{round}']"))
-}
-
 test "first choices settle a tie whatever is in the form, and that's saved and downloaded" {
   here = open_pasted(one_tie)
   expect here.has_text(css("#explanation"), "Bo and Cy are tied for last in round 2, with 5 votes")
@@ -315,8 +306,7 @@ test "a press goes by the first choices that another tab has just saved" {
 }
 
 fn correct(tab: BrowserTab, marked: Str, ballots: Int) {
-  tab.type("Ballots marked {marked}", "{ballots}")
-  tab.press("enter")
+  enter(tab, "Ballots marked {marked}", "{ballots}")
 }
 
 fn warning(round: Int, loser: Str, firsts: Str) -> Text {

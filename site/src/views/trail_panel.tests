@@ -1,5 +1,5 @@
 import test_tabs { css, open_tab }
-import ../steps { choose, paste, rows, start_contest }
+import ../steps { choose, paste, piles, piles_in, rows, start_contest }
 
 with test_tabs
 
@@ -10,7 +10,7 @@ test "following a bundle keeps just its ballots in view, to where they finished 
   tab = open_tab("/")
   tab.press_in(lind_to_reyes, "enter")
   expect tab.texts(css(".panel h2")) == [lind_to_reyes]
-  expect tab.texts(css(".pile-label")) == [
+  expect piles(tab) == [
     "433 Erik Lind", "167 Mae Brandt", "600 Erik Lind", "600 Erik Lind", "600 Sofia Reyes",
     "433 Imani Okafor", "167 Exhausted",
   ]
@@ -34,7 +34,7 @@ test "a trail can be narrowed, and retraced" {
   tab.click("Erik Lind → Sofia Reyes")
   expect tab.texts(css(".finishes b")) == ["433", "167"]
   tab.click("Stop following")
-  expect tab.texts(css(".pile-label")).has("5,710 Imani Okafor") and tab.is_focused(css("#toolbar"))
+  expect piles(tab).has("5,710 Imani Okafor") and tab.is_focused(css("#toolbar"))
 }
 
 test "a part of the winner's total is followed whole, whatever was being followed" {
@@ -49,8 +49,7 @@ test "a bundle from an early round is shown to the end, and the round is kept" {
   tab = open_tab("/")
   tab.click("Round 2")
   tab.click("Follow {tanaka_to_reyes}")
-  expect tab.count(css(".later")) == 0
-    and tab.texts(css(".pile-label")).last() == "288 Imani Okafor"
+  expect tab.count(css(".later")) == 0 and piles(tab).last() == "288 Imani Okafor"
   tab.click("Stop following")
   expect tab.count(css(".later")) > 0 and tab.is_visible("Jun Tanaka is eliminated")
 }
@@ -94,7 +93,7 @@ test "exhausted ballots are one pile with its reasons, and stopped ones never ra
   start_contest(tab, ["Ann", "Bo", "Cy", "Di"])
   paste(tab, "10: Ann\n9: Bo\n3: Cy > overvote > Bo\n2: Cy\n1: Di > overvote")
   tab.click("See the count")
-  expect tab.texts(css(".pile-label[data-round='3']")) == ["10 Ann", "9 Bo", "6 Exhausted"]
+  expect piles_in(tab, 3) == ["10 Ann", "9 Bo", "6 Exhausted"]
   expect rows(tab).last_items(4) == [
     "Exhausted | 0 | +1 1 | +5 6",
     "by overvote | 0 | +1 1 | +3 4",
