@@ -1,16 +1,10 @@
 import json
-import ./marks { marked }
-
-pub fn contest_of(names: [Str]) -> Contest {
-  var contest = Contest("Test")
-  for name in names { contest.add_candidate(name) }
-  contest
-}
+import ./samples { contest_of, marked }
 
 fn field() -> Contest { contest_of(["Ann Lee", "Bo Lee", "Ann", "Cy Núñez"]) }
 
 // What a line adds to a contest that has no ballots, or none if it's refused.
-fn pasted(take contest: Contest, line: Str) -> (Int, List<Id>)? {
+fn added_by(take contest: Contest, line: Str) -> (Int, List<Id>)? {
   _ = add_lines(edit contest, line) catch _ { return none }
   stack = contest.stacks()[0]
   (Int(stack.ballots), stack.ranking)
@@ -36,7 +30,7 @@ test "a line can have overvotes, skips and repeats, in up to ten ranks" {
     expect contest.ballots.keys() == [marked(marks)]
   }
 
-  expect pasted(field(), "Bo{" > skipped".repeat(10)}") is none
+  expect added_by(field(), "Bo{" > skipped".repeat(10)}") is none
 }
 
 test "a word for a mark is refused if it also fits a candidate" {
@@ -48,8 +42,8 @@ test "a word for a mark is refused if it also fits a candidate" {
     expect add_lines(edit contest, line) fails BadLine { number: 1, message }
   }
 
-  expect pasted(contest, "2:undervote") is none
-  expect pasted(contest, "undervote > Skipped Stone") == (1, [1])
+  expect added_by(contest, "2:undervote") is none
+  expect added_by(contest, "undervote > Skipped Stone") == (1, [1])
 }
 
 test "a name goes to that candidate, whatever their place in the list" {
@@ -62,10 +56,10 @@ test "a name goes to that candidate, whatever their place in the list" {
 }
 
 test "a name is matched as it looks, and never given to a rival" {
-  expect pasted(contest_of(["Ann\u{200b}", "Ann Lee"]), "5: Ann") == (5, [0])
-  expect pasted(contest_of(["Ann  Lee", "Bo"]), "5: Ann Lee") == (5, [0])
-  expect pasted(contest_of(["Ann\u{a0}Lee", "Bo Lee"]), "5: Lee") is none
-  expect pasted(contest_of(["Ann Lee, Jr.", "Bo Lee"]), "5: Lee") is none
+  expect added_by(contest_of(["Ann\u{200b}", "Ann Lee"]), "5: Ann") == (5, [0])
+  expect added_by(contest_of(["Ann  Lee", "Bo"]), "5: Ann Lee") == (5, [0])
+  expect added_by(contest_of(["Ann\u{a0}Lee", "Bo Lee"]), "5: Lee") is none
+  expect added_by(contest_of(["Ann Lee, Jr.", "Bo Lee"]), "5: Lee") is none
 }
 
 test "a dash or an ampersand isn't a word of a name" {
@@ -75,13 +69,13 @@ test "a dash or an ampersand isn't a word of a name" {
     expect add_lines(edit contest, "5: Park > {sign}") fails BadLine { number: 1, message }
   }
 
-  for name in ["Pool", "indoor", "Pool - indoor"] { expect pasted(contest, name) == (1, [1]) }
-  expect pasted(contest_of(["Pool - indoor", "-"]), "-") == (1, [1])
+  for name in ["Pool", "indoor", "Pool - indoor"] { expect added_by(contest, name) == (1, [1]) }
+  expect added_by(contest_of(["Pool - indoor", "-"]), "-") == (1, [1])
 }
 
 test "where an earlier version let two share a name, the first in the list doesn't get the ballots" {
   saved = json.encode(contest_of(["Ann", "Bo"])).replace("Bo", "ANN")
-  expect pasted(json.decode<Contest>(saved), "5: ANN") is none
+  expect added_by(json.decode<Contest>(saved), "5: ANN") is none
 }
 
 type Word = ann | bo | lee | roy
@@ -121,7 +115,8 @@ test "a pasted name goes to whoever a reader would take it for" (
     else => none
   }
 
-  expect pasted(contest, typed.spelling.of(typed.words())) == meant.map(at => (1, [Id(at)].list()))
+  expect added_by(contest, typed.spelling.of(typed.words()))
+    == meant.map(at => (1, [Id(at)].list()))
 }
 
 table Part  | text: Str           | is_word: Bool {
@@ -150,7 +145,7 @@ test "a part of a name fits it only if it has a letter or a digit, or is all of 
   contest = contest_of(["Ann", parts.map(part => part.text).join(" ")])
   for typed in Part.all {
     fits = parts == [typed] or (typed.is_word and parts.has(typed))
-    expect pasted(contest, "5: {typed.text}") == if fits { (5, [1]) } else { none }
+    expect added_by(contest, "5: {typed.text}") == if fits { (5, [1]) } else { none }
   }
 }
 
@@ -159,14 +154,14 @@ test "a number in a name isn't taken for a number of ballots" {
   message = "“2001” could be a number of ballots or part of a name. For one ballot, begin with "
     + "“1: 2001: Odyssey”."
   expect add_lines(edit films, "2001: Odyssey > Alien") fails BadLine { number: 1, message }
-  expect pasted(films, "1: 2001: Odyssey > Alien") == (1, [0, 1])
-  expect pasted(films, "3: 2001: Odyssey > Alien") == (3, [0, 1])
-  expect pasted(films, "Alien > 2001: Odyssey") == (1, [1, 0])
-  expect pasted(contest_of(["9:30", "10:30"]), "9:30 > 10:30") == (1, [0, 1])
+  expect added_by(films, "1: 2001: Odyssey > Alien") == (1, [0, 1])
+  expect added_by(films, "3: 2001: Odyssey > Alien") == (3, [0, 1])
+  expect added_by(films, "Alien > 2001: Odyssey") == (1, [1, 0])
+  expect added_by(contest_of(["9:30", "10:30"]), "9:30 > 10:30") == (1, [0, 1])
 
   options = contest_of(["Option 1: Park", "Option 2: Pool"])
-  expect pasted(options, "Option 2: Pool") == (1, [1])
-  expect pasted(options, "2: Park") == (2, [0]) and pasted(options, "2:") == (2, [])
+  expect added_by(options, "Option 2: Pool") == (1, [1])
+  expect added_by(options, "2: Park") == (2, [0]) and added_by(options, "2:") == (2, [])
 }
 
 // Names that are made of these are easily mistaken for the start of a line.
@@ -195,8 +190,8 @@ test "a line adds the ballots that it was written for, whatever the names" (
 
   // A line may be refused as unclear, but not if its number is one that no name has.
   line = if size is some(number) { "{number}: {choices}" } else { choices }
-  if pasted(contest, line) is some(added) { expect added == (Int(size else 1), ids) }
-  expect pasted(contest, "3: {choices}") == (3, ids)
+  if added_by(contest, line) is some(added) { expect added == (Int(size else 1), ids) }
+  expect added_by(contest, "3: {choices}") == (3, ids)
 }
 
 test "one bad line is named, and nothing is added" {

@@ -1,6 +1,6 @@
-import ./marks { Settings, marked }
+import ./marks { Settings }
 import ./outcome { Decision }
-import ./samples { FewBallots, FewId, comeback, plain, stacks_from }
+import ./samples { FewBallots, FewId, coin_toss, comeback, marked, plain, stacks_from }
 
 fn comeback_count() -> Count {
   Count.of([0, 1, 2, 3], comeback, []) else panic("there are ballots")
@@ -55,12 +55,7 @@ fn count_through_ties(stacks: [Stack]) -> Count? {
   loop {
     count = try Count.of([0, 1, 2, 3, 4], stacks, decisions)
     tie = count.open_tie() else return count
-    decisions.push(Decision {
-      tie,
-      eliminated: tie.candidates[0],
-      reason: "Test",
-      recorded_at: Clock.now(),
-    })
+    decisions.push(coin_toss(tie, tie.candidates[0]))
   }
 }
 

@@ -1,21 +1,15 @@
-import ../by_hand { HandCount }
 import ./ballots { Reason, pile_for, total }
-import ./marks { every_marking, every_setting, marked, ranked }
-import ./samples { FewBallots, FewId }
+import ./marks { ranked }
+import ./samples {
+  FewBallots, FewId, coin_toss, contest_of, every_marking, every_setting, hand_count_for, marked,
+  waiting_in,
+}
 
 fn three_way() -> Contest {
-  var contest = Contest("Test")
-  for name in ["Ann", "Bo", "Cy"] { contest.add_candidate(name) }
-  contest.add_ballots(ranked([0]), 5)
-  contest.add_ballots(ranked([1, 2]), 3)
-  contest.add_ballots(ranked([2]), 3)
-  contest
+  contest_of(["Ann", "Bo", "Cy"], lines: "5: Ann\n3: Bo > Cy\n3: Cy")
 }
 
-fn against(id: Id, contest: Contest) -> Decision {
-  tie = contest.count()?.open_tie() else panic("there's a tie")
-  Decision { tie, eliminated: id, reason: "Coin toss", recorded_at: Clock.now() }
-}
+fn against(id: Id, contest: Contest) -> Decision { coin_toss(waiting_in(contest), id) }
 
 test "names are trimmed, and have to differ" {
   var contest = three_way()
@@ -106,15 +100,8 @@ table as_told_by_hand(reason: Reason) -> Str {
 
 test "every way of marking five ranks is read as it would be by hand" {
   settings = every_setting[each(0..4)]
-  var contest = Contest("Test")
-  var hand = HandCount {
-    names: ["0", "1"],
-    out: ["0", "1"],
-    passes_overvotes: settings.overvotes == :pass_over,
-    two_skips_stop: settings.skips == :two_stop,
-  }
-
-  for name in hand.names { contest.add_candidate(name) }
+  var contest = contest_of(["0", "1"]), hand = hand_count_for(["0", "1"], settings)
+  hand.out = ["0", "1"]
   contest.set_settings(settings)
   for marks in every_marking(5) { contest.add_ballots(marks, 1) }
   for stack in contest.stacks() {

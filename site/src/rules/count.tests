@@ -1,5 +1,5 @@
 import ./ballots { max_candidates }
-import ./samples { FewBallots, FewId, comeback, plain, stacks_from }
+import ./samples { FewBallots, FewId, coin_toss, comeback, plain, stacks_from }
 
 test "a candidate who starts second can win" {
   count = Count.of([0, 1, 2, 3], comeback, []) else panic("there are ballots")
@@ -20,8 +20,7 @@ test "a count waits at a tie, and goes on as the decision says" (loser: Bool) {
 
   tie = paused.open_tie() else panic("1 and 2 are tied")
   eliminated: Id = if loser { 1 } else { 2 }
-  decision = Decision { tie, eliminated, reason: "Coin toss", recorded_at: Clock.now() }
-  expect Count.of([0, 1, 2], stacks, [decision])?.winner() == 3 - eliminated
+  expect Count.of([0, 1, 2], stacks, [coin_toss(tie, eliminated)])?.winner() == 3 - eliminated
 }
 
 // Counts as people would at a table: every paper is separate, and a loser is struck off each one.

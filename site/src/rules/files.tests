@@ -1,12 +1,9 @@
-import ./marks { Settings, marked, ranked }
-import ./outcome { Decision }
+import ./marks { Settings }
+import ./samples { coin_toss, contest_of, marked, waiting_in }
 
 fn decided() -> Contest {
-  var contest = Contest("Test")
-  for name in ["Ann Lee", "Bo", "Cy"] { contest.add_candidate(name) }
-  for (id, ballots) in [(0, 5), (1, 3), (2, 3)] { contest.add_ballots(ranked([id]), ballots) }
-  tie = contest.count()?.open_tie() else panic("Bo and Cy are tied")
-  contest.record(Decision { tie, eliminated: 1, reason: "Coin toss", recorded_at: Clock.now() })
+  var contest = contest_of(["Ann Lee", "Bo", "Cy"], lines: "5: Ann Lee\n3: Bo\n3: Cy")
+  contest.record(coin_toss(waiting_in(contest), 1))
   contest
 }
 

@@ -1,15 +1,5 @@
-import random
-import ../by_hand { HandCount }
-import ./ballot_text { add_lines, contest_of }
-import ./marks { every_setting }
-
-fn pasted(names: [Str], lines: Str) -> Contest {
-  var contest = contest_of(names)
-  _ = add_lines(edit contest, lines)
-  contest
-}
-
-fn waiting_in(contest: Contest) -> Tie { contest.count()?.open_tie() else panic("there's a tie") }
+import ./ballot_text { add_lines }
+import ./samples { coin_toss, contest_of, random_contest, waiting_in }
 
 fn press(edit contest: Contest) -> Int {
   tie = waiting_in(contest)
@@ -21,13 +11,14 @@ fn log_of(contest: Contest) -> List<Text> {
 }
 
 test "a tie in round 1 is never settled, even one on no votes" {
-  var contest = pasted(["Ann", "Bo", "Cy", "Di"], each("3: Ann\n3: Bo\nCy\nDi", "Ann\nBo"))
+  var contest =
+    contest_of(["Ann", "Bo", "Cy", "Di"], lines: each("3: Ann\n3: Bo\nCy\nDi", "Ann\nBo"))
   expect press(edit contest) == 0 and contest.decisions.is_empty()
 }
 
 test "a press stops where the fewest first choices are shared, however the names are listed" {
   names = each(["Ann", "Bo", "Cy", "Di"], ["Di", "Cy", "Bo", "Ann"])
-  var contest = pasted(names + ["Ed"], "8: Ann\n8: Bo\n5: Cy\n3: Di\n2: Ed > Di")
+  var contest = contest_of(names + ["Ed"], lines: "8: Ann\n8: Bo\n5: Cy\n3: Di\n2: Ed > Di")
   expect press(edit contest) == 1
   expect log_of(contest) == ["2 Di. Fewest first choices: 3, against 5"]
   expect waiting_in(contest).round == 3 and press(edit contest) == 0
@@ -35,16 +26,16 @@ test "a press stops where the fewest first choices are shared, however the names
 
 test "of three who are tied, only the two with the fewest have to differ" {
   names = ["Ann", "Bo", "Cy", "Di", "Ed"]
-  var contest = pasted(names, "9: Ann\n5: Bo\n4: Cy\n4: Di\nEd > Cy\nEd > Di")
+  var contest = contest_of(names, lines: "9: Ann\n5: Bo\n4: Cy\n4: Di\nEd > Cy\nEd > Di")
   expect waiting_in(contest).candidates == [1, 2, 3] and press(edit contest) == 0
 
-  contest = pasted(names, "9: Ann\n5: Bo\n4: Cy\n5: Di\nEd > Cy")
+  contest = contest_of(names, lines: "9: Ann\n5: Bo\n4: Cy\n5: Di\nEd > Cy")
   expect press(edit contest) == 1
   expect log_of(contest) == ["2 Cy. Fewest first choices: 4, against 5 and 5"]
 }
 
 test "nine who are tied on millions are settled in one press" {
-  var contest = pasted(["A", "B", "C", "D", "E", "F", "G", "H", "I", "Z"], "10000000: A")
+  var contest = contest_of(["A", "B", "C", "D", "E", "F", "G", "H", "I", "Z"], lines: "10000000: A")
   for at, name in ["B", "C", "D", "E", "F", "G", "H", "I"] {
     _ = add_lines(edit contest, "{9_999_999 - at}: {name}\n{at + 1}: Z > {name}")
   }
@@ -56,36 +47,15 @@ test "nine who are tied on millions are settled in one press" {
 }
 
 test "a press is refused unless its tie is the one that's waiting" {
-  var contest = pasted(["Ann", "Bo", "Cy", "Di"], "8: Ann\n5: Bo\n3: Cy > Bo\n2: Di > Cy")
+  var contest =
+    contest_of(["Ann", "Bo", "Cy", "Di"], lines: "8: Ann\n5: Bo\n3: Cy > Bo\n2: Di > Cy")
   tie = waiting_in(contest)
-  contest.record(Decision { tie, eliminated: 2, reason: "Coin toss", recorded_at: Clock.now() })
+  contest.record(coin_toss(tie, 2))
   expect settle_ties(edit contest, tie, Clock.now()) fails :tie_not_open
   expect log_of(contest) == ["2 Cy. Coin toss"] and waiting_in(contest).round == 2
 
   contest = Contest("Empty")
   expect settle_ties(edit contest, tie, Clock.now()) fails :tie_not_open
-}
-
-// So few ballots make ties common.
-pub fn random_contest(seed: Int) -> (Contest, HandCount) {
-  settings = every_setting[seed % 4]
-  var rng = random.new(seed), contest = Contest("Random")
-  var hand = HandCount {
-    names: ["Ann", "Bo", "Cy", "Di", "Ed"],
-    passes_overvotes: settings.overvotes == :pass_over,
-    two_skips_stop: settings.skips == :two_stop,
-  }
-
-  contest.set_settings(settings)
-  for name in hand.names { contest.add_candidate(name) }
-  var marks = hand.names + ["overvote", "skipped", "skipped"]
-  for _ in 0..20 {
-    rng.shuffle(edit marks)
-    _ = add_lines(edit contest, marks[..5].join(" > "))
-    hand.add(marks[..5])
-  }
-
-  (contest, hand)
 }
 
 test "presses agree with a count by hand, with a coin tossed wherever they stop" {
@@ -106,12 +76,7 @@ test "presses agree with a count by hand, with a coin tossed wherever they stop"
   while contest.count()?.winner() is none {
     _ = press(edit contest)
     tie = contest.count()?.open_tie() else break
-    contest.record(Decision {
-      tie,
-      eliminated: tie.candidates[0],
-      reason: "Coin toss",
-      recorded_at: Clock.now(),
-    })
+    contest.record(coin_toss(tie, tie.candidates[0]))
   }
 
   expect log_of(contest) == log

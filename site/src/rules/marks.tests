@@ -1,25 +1,4 @@
-// A digit is a candidate, "o" an overvote, "-" a skip and "x" a removed candidate.
-pub fn marked(text: Str) -> List<Mark> {
-  text.bytes.map(byte => match byte {
-    'o' => Mark.overvote
-    '-' => :skipped
-    'x' => :removed
-    else => :candidate(Id(byte - '0'))
-  })
-}
-
-pub const every_setting: List<Settings> = [
-  Settings {},
-  Settings { overvotes: :pass_over },
-  Settings { skips: :two_stop },
-  Settings { overvotes: :pass_over, skips: :two_stop },
-]
-
-// Every way of marking so many ranks, among two candidates.
-pub fn every_marking(ranks: Int) -> List<List<Mark>> {
-  if ranks == 0 { return [[]] }
-  every_marking(ranks - 1).flat_map(start => marked("01o-").map(mark => start + [mark]))
-}
+import ./samples { every_marking, every_setting, marked }
 
 fn stops(text: Str) -> List<Int> { every_setting.map(it => Int(it.find_stop(marked(text)))) }
 

@@ -1,3 +1,4 @@
+import ./samples { coin_toss }
 import ./tally { Reasons }
 
 fn tally_of(standing: [Id], votes: [Int], exhausted: Int = 0) -> Tally {
@@ -7,10 +8,6 @@ fn tally_of(standing: [Id], votes: [Int], exhausted: Int = 0) -> Tally {
     exhausted,
     reasons: Reasons { no_choice_left: exhausted },
   }
-}
-
-fn decision_for(tie: Tie, eliminated: Id) -> Decision {
-  Decision { tie, eliminated, reason: "Coin toss", recorded_at: Clock.now() }
 }
 
 test "winning takes more than half of the ballots in play" {
@@ -34,7 +31,7 @@ test "a tie for last doesn't hold up a majority" {
 }
 
 test "a decision settles its own tie and no other" {
-  decision = decision_for(Tie { round: 0, candidates: [0, 2], votes: 3 }, 2)
+  decision = coin_toss(Tie { round: 0, candidates: [0, 2], votes: 3 }, 2)
   expect Outcome.of(0, tally_of([0, 1, 2], [3, 5, 3]), [decision]) == :decided(decision)
   expect Outcome.of(1, tally_of([0, 1, 2], [3, 5, 3]), [decision]) is :paused(_)
   expect Outcome.of(0, tally_of([0, 1, 2], [4, 5, 4]), [decision]) is :paused(_)

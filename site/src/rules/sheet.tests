@@ -1,5 +1,4 @@
-import ./ballot_text { contest_of }
-import ./marks { marked }
+import ./samples { contest_of, marked }
 
 // Agrees to any new names.
 fn add_agreeing(edit contest: Contest, sheet: Sheet) -> Int {

@@ -1,5 +1,5 @@
-import ./marks { Settings, marked }
-import ./samples { plain }
+import ./marks { Settings }
+import ./samples { marked, plain }
 
 test "every ballot lands in exactly one pile" {
   stacks = [plain([0, 1], 5), plain([2, 3, 1], 3), plain([3, 2], 2), plain([1], 4)]

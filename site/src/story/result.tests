@@ -1,15 +1,11 @@
 import ../rules/ballot_text
 import ../rules/marks { Settings, ranked }
-import ../rules/outcome { Decision, Tie }
+import ../rules/samples { coin_toss, contest_of, waiting_in }
 
 fn told(lines: Str, settings: Settings = Settings {}) -> (Text, Text) {
-  var contest = Contest("Test")
-  for name in ["Ann", "Bo", "Cy", "Di", "Ed", "Flo"] {
-    if lines.contains(name) { contest.add_candidate(name) }
-  }
-
+  names = ["Ann", "Bo", "Cy", "Di", "Ed", "Flo"].filter(name => lines.contains(name))
+  var contest = contest_of(names, lines: lines)
   contest.set_settings(settings)
-  _ = ballot_text.add_lines(edit contest, lines)
   count = contest.count() else panic("there are ballots")
   (headline(contest, count), explanation(contest, count))
 }
@@ -97,26 +93,21 @@ test "it says how overvotes and skipped ranks were treated, if there are any, ho
       + "before a later mark stopped a ballot."
 }
 
-fn decide(edit contest: Contest, tie: Tie) {
-  contest.record(Decision {
-    tie,
-    eliminated: tie.candidates[0],
-    reason: "Coin toss",
-    recorded_at: Clock.now(),
-  })
+fn toss_against_first(edit contest: Contest) {
+  tie = waiting_in(contest)
+  contest.record(coin_toss(tie, tie.candidates[0]))
 }
 
 // Ann has two votes, and wins once all but one of her rivals, who have one each, are decided
 // against. There's one more round before those, and a decision that has lapsed, so neither the
 // number of eliminations nor the size of the log is the number of ties.
 fn told_after_ties(ties: Int) -> Text {
-  var contest = Contest("Test")
-  for name in ["Ann", "Nil"] { contest.add_candidate(name) }
+  var contest = contest_of(["Ann", "Nil"])
   for rival in 0..=ties { contest.add_candidate("Rival {rival}") }
   _ = ballot_text.add_lines(edit contest, "2: Ann\n2: Rival 0")
-  decide(edit contest, contest.count()?.open_tie() else panic("those with no votes are tied"))
+  toss_against_first(edit contest)
   for rival in 0..=ties { contest.set_ballots(ranked([2 + rival]), 1) }
-  while contest.count()?.open_tie() is some(tie) { decide(edit contest, tie) }
+  while contest.count()?.open_tie() is not none { toss_against_first(edit contest) }
   explanation(contest, contest.count() else panic("there are ballots"))
 }
 

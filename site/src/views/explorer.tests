@@ -3,7 +3,8 @@ import test_tabs { BrowserTab, css }
 import ../by_hand { HandCount, ran_out }
 import ../rules/ballot_text { add_lines }
 import ../rules/contest { Contest }
-import ../rules/marks { Settings, every_setting }
+import ../rules/marks { Settings }
+import ../rules/samples { every_setting, hand_count_for }
 import ../steps { decide, headline, open_saved, piles_in }
 
 with test_tabs
@@ -12,12 +13,9 @@ with test_tabs
 // Id isn't their place in the list. With `settings`, the voters make slips.
 fn open_random_contest(edit rng: random.Rng, settings: Settings?) -> (BrowserTab, HandCount) {
   var names: List<Text> = ["Ann", "Bo", "Cy", "Di", "Ed", "Flo"]
-  var contest = Contest("Random"), hand = HandCount { names }
-  if settings is some(chosen) {
-    contest.set_settings(chosen)
-    hand.passes_overvotes = chosen.overvotes == :pass_over
-    hand.two_skips_stop = chosen.skips == :two_stop
-  }
+  var contest = Contest("Random")
+  var hand = hand_count_for(names.map(name => name[..]), settings else Settings {})
+  if settings is some(chosen) { contest.set_settings(chosen) }
 
   rng.shuffle(edit names)
   for name in names { contest.add_candidate(name) }

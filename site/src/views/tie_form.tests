@@ -1,7 +1,7 @@
 import random
 import test_tabs { BrowserTab, css, open_tab, role, wait }
-import ../rules/first_choices { random_contest }
 import ../rules/labels { listed }
+import ../rules/samples { random_contest }
 import ../steps {
   choose, decide, enter, headline, open_elsewhere, open_saved, overwrite, paste, piles_in, rows,
   saved_in, start_contest,
