@@ -36,11 +36,25 @@ pub fn paste(tab: BrowserTab, lines: Str) {
   tab.click("Add these ballots")
 }
 
+// Shows the count of these ballots, between those of Ann, Bo, Cy, Di and Ed who are on them.
+pub fn open_pasted(lines: Str) -> BrowserTab {
+  tab = open_tab("/")
+  start_contest(tab, ["Ann", "Bo", "Cy", "Di", "Ed"].filter(name => lines.contains(name)))
+  paste(tab, lines)
+  tab.click("See the count")
+  tab
+}
+
 pub fn decide(tab: BrowserTab, loser: Str, reason: Str = "Coin toss") {
   tab.click(role(:radio, loser))
   tab.type("How it was decided", reason)
   tab.click("Record decision")
 }
+
+pub fn settle(tab: BrowserTab) { tab.click("Settle by first choices") }
+
+// The log of decisions, without its dates or warnings.
+pub fn log_entries(tab: BrowserTab) -> List<Text> { tab.texts(css(".log :is(b, .reason, .badge)")) }
 
 // The labels on the chart, a round at a time.
 pub fn piles(tab: BrowserTab) -> List<Text> { tab.texts(css(".pile-label")) }

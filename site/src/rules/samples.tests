@@ -61,6 +61,9 @@ pub fn contest_of(names: [Str], lines: Str = "") -> Contest {
   contest
 }
 
+// Bo and Cy are tied in round 2, and Cy has fewer first choices.
+pub const one_tie = "8: Ann\n5: Bo\n3: Cy > Bo\n2: Di > Cy > Bo"
+
 pub fn waiting_in(contest: Contest) -> Tie {
   contest.count()?.open_tie() else panic("there's a tie")
 }
