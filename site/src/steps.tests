@@ -111,3 +111,17 @@ pub fn open_elsewhere(file: [u8]) -> BrowserTab {
   tab.click("See the count")
   tab
 }
+
+pub fn open_importer(names: [Str]) -> BrowserTab {
+  tab = open_tab("/")
+  start_contest(tab, names)
+  tab.click("Import a sheet")
+  tab
+}
+
+// The dialog for sheets has to be open.
+pub fn choose_file(tab: BrowserTab, bytes: [u8]) {
+  tab.add_file("ballots.csv", "text/csv", bytes)
+  tab.type(css("dialog input[type=file]"), "ballots.csv")
+  wait(1s)
+}

@@ -1,53 +1,8 @@
-import test_tabs { BrowserTab, css, open_tab, role, wait }
-import ../steps {
-  decide, headline, open_elsewhere, overwrite, piles, piles_in, rows, saved_in, start_contest,
-}
+import test_tabs { BrowserTab, css, role, wait }
+import ../steps { choose_file, headline, open_importer, overwrite, piles, piles_in, rows, saved_in }
+import ./precincts { by_default, precincts }
 
 with test_tabs
-
-const precincts = """
-  Precinct,Count,Rank 1,Rank 2,Rank 3,Rank 4
-  "Mill, East",44,Ann,,,
-  North,35,Bo,,,
-  North,6,Cy,Bo,,
-  North,6,Cy,overvote,Ann,
-  South,5,Cy,skipped,undervote,Bo
-  South,3,Di,Di,Cy,Bo
-  South,2,Di,,,
-  South,3,OVERVOTE,Ann,,
-  South,2,,,,
-  """
-
-const by_default: List<Text> = [
-  "Bo | 35 | 35 | +14 49",
-  "Ann | 44 | 44 | 44",
-  "Cy | 17 | +3 20 | out",
-  "Di | 5 | out | out",
-  "Exhausted | 0 | +2 2 | +6 8",
-  "by overvote | 0 | 0 | +6 6",
-  "with no choice left | 0 | +2 2 | 2",
-  "Total | 101 | 101 | 101",
-]
-
-fn choose_file(tab: BrowserTab, bytes: [u8]) {
-  tab.add_file("ballots.csv", "text/csv", bytes)
-  tab.type(css("dialog input[type=file]"), "ballots.csv")
-  wait(1s)
-}
-
-fn open_importer(names: [Str]) -> BrowserTab {
-  tab = open_tab("/")
-  start_contest(tab, names)
-  tab.click("Import a sheet")
-  tab
-}
-
-fn import_precincts() -> BrowserTab {
-  tab = open_importer([])
-  choose_file(tab, precincts)
-  tab.click("Add and import")
-  tab
-}
 
 test "new names are listed, and a sheet is added as one step only if they're agreed to" {
   tab = open_importer([])
@@ -81,64 +36,6 @@ test "the same rows with tabs give the same count, and are added only once" {
   tab.click("Close")
   tab.click("See the count")
   expect rows(tab) == by_default
-}
-
-test "with overvotes passed over the other candidate wins, here and wherever it's opened" {
-  passed_over: List<Text> = [
-    "Ann | 47 | 47 | +6 53",
-    "Bo | 35 | 35 | +14 49",
-    "Cy | 17 | +3 20 | out",
-    "Di | 5 | out | out",
-    "Exhausted | 0 | +2 2 | 2",
-    "with no choice left | 0 | +2 2 | 2",
-    "Total | 104 | 104 | 104",
-  ]
-
-  here = import_precincts()
-  here.type("An overvote", "Is passed over")
-  here.click("Download")
-  file = here.downloads()[0]
-  here.reload()
-  expect rows(here) == passed_over
-  expect here.texts(css("#totals")) == ["104 valid ballots, and 2 blank set aside"]
-
-  there = open_elsewhere(file.body)
-  expect rows(there) == passed_over
-  there.click("Enter ballots")
-  there.type("An overvote", "Stops the ballot")
-  there.click("See the count")
-  expect rows(there) == by_default
-}
-
-test "with two skips stopping a ballot there's a tie, whose decision lapses and returns" {
-  tab = import_precincts()
-  tab.type("Skipped ranks", "Two in a row stop the ballot")
-  tab.click("See the count")
-  expect tab.has_text(
-    css("#explanation"),
-    "Ann and Bo are tied for last in round 3, with 44 votes each.",
-  )
-  expect rows(tab).last_items(5) == [
-    "Exhausted | 0 | +2 2 | +11 13",
-    "by overvote | 0 | 0 | +6 6",
-    "by skipped ranks | 0 | 0 | +5 5",
-    "with no choice left | 0 | +2 2 | 2",
-    "Total | 101 | 101 | 101",
-  ]
-
-  tab.press_in("17 first choices for Cy", "enter")
-  expect tab.texts(css(".finishes span:not(.dot), .finishes b"))
-    == ["Stopped at an overvote", "6", "Stopped at skipped ranks", "5", "Bo", "6"]
-  decide(tab, "Bo")
-  expect headline(tab) == "Ann started first and won"
-
-  tab.click("Enter ballots")
-  tab.type("Skipped ranks", "Are passed over")
-  tab.click("See the count")
-  expect rows(tab) == by_default and tab.texts(css(".log .badge")) == ["No longer applies"]
-  tab.click("Enter ballots")
-  tab.type("Skipped ranks", "Two in a row stop the ballot")
-  expect headline(tab) == "Ann started first and won"
 }
 
 test "a mistake is shown and adds nothing, and a sheet with no new name isn't asked about" {
