@@ -3,7 +3,7 @@ import test_tabs { css, open_tab, role }
 import ./rules/ballots { Id }
 import ./rules/contest { Contest }
 import ./rules/marks { ranked }
-import ./steps { choose, open_saved, paste, piles, saved_in, start_contest }
+import ./steps { choose, headline, open_saved, paste, piles, piles_in, saved_in, start_contest }
 
 with test_tabs
 
@@ -136,4 +136,27 @@ test "with long names and millions of ballots, no figure is cut off or runs into
       box => tab.count(css(box)) > 0 and tab.overflows_horizontally(css(box))
     ) == []
   }
+}
+
+test "README.md's example runs as it's shown" {
+  tab = open_tab("/")
+  start_contest(tab, ["Ann", "Bo", "Cy", "Di"])
+  paste(tab, "40: Ann\n35: Bo\n12: Cy > Di > Bo\n5: Cy\n8: Di > Bo")
+  tab.click("See the count")
+  expect headline(tab) == "Bo started second and won"
+  expect tab.texts(css("#explanation")) == [
+    "Bo began with 35 first choices, 5 behind Ann. Over 2 eliminations, transfers added 20 votes, "
+      + "while Ann gained 0. Bo took the lead in round 2, and won with 55 of the 95 ballots still in "
+      + "play (57.9%, or 55.0% of all valid ballots).",
+  ]
+
+  expect tab.texts(css(".bundle :is(.name, b, small)"))
+    == ["First choices", "35", "From Di", "8", "From Cy", "12", "12 skipped Di, already out"]
+  tab.click(css(".bundle .name", text: "From Cy"))
+  expect tab.texts(css(".panel h2")) == ["12 ballots from Cy to Bo"]
+  expect piles(tab) == ["12 Cy", "12 Cy", "12 Bo"]
+  expect tab.is_visible("Where they finished")
+  expect tab.texts(css(".finishes :is(span:not(.dot), small, b)")) == ["Bo", "100.0%", "12"]
+  tab.click("Stop following")
+  expect piles_in(tab, 3) == ["55 Bo", "40 Ann", "5 Exhausted"]
 }

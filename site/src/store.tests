@@ -1,5 +1,5 @@
 import test_tabs { BrowserTab, css, open_tab, wait }
-import ./steps { choose, enter, headline, overwrite, paste, saved_in, start_contest }
+import ./steps { cast, choose, enter, headline, overwrite, paste, saved_in, start_contest }
 
 with test_tabs
 
@@ -235,4 +235,13 @@ test "changes that couldn't be saved can still be undone and redone" {
     tab.click(step)
     expect tab.texts(css("#totals")) == [total]
   }
+}
+
+test "Undo goes back 100 changes" {
+  set_time_limit(2m)
+  tab = open_tab("/")
+  start_contest(tab, ["Ann"])
+  for _ in 0..101 { cast(tab, 1, ["Ann"]) }
+  for _ in 0..100 { tab.click("Undo") }
+  expect tab.is_disabled("Undo") and tab.texts(css("#totals")) == ["1 valid ballot"]
 }

@@ -59,3 +59,19 @@ test "removing the centered candidate recounts without them" {
   expect tab.texts(css(".pile-label[data-round='1'] b"))
     == ["4,528", "3,863", "1,377", "1,290", "680"]
 }
+
+test "a name that's too long and has a “>” is refused for its length" {
+  tab = open_tab("/")
+  start_contest(tab, ["{"x".repeat(40)}>"])
+  expect tab.is_visible("Keep the name to 40 characters.") and tab.count(css(".line")) == 0
+}
+
+test "a candidate isn't removed if too many ballots would then be marked the same way" {
+  tab = open_tab("/")
+  start_contest(tab, ["Ann", "Bo"])
+  paste(tab, "10000000: Ann\n1: Bo > Ann")
+  tab.click("Remove Bo")
+  expect tab.is_visible("No more than 10,000,000 ballots can be marked the same way.")
+  expect tab.texts(css(".line")) == ["Ann", "Bo"]
+  expect tab.texts(css("#totals")) == ["10,000,001 valid ballots"]
+}

@@ -1,5 +1,5 @@
 import test_tabs { css, open_tab }
-import ../steps { choose, enter, headline, open_file, overwrite, rows, saved_in }
+import ../steps { choose, enter, headline, open_file, overwrite, rows, saved_in, start_contest }
 
 with test_tabs
 
@@ -102,4 +102,20 @@ test "a decision from any year can be shown" {
   overwrite(tab, saved.replace("2027-", each("0000-", "9999-")))
   tab.reload()
   expect tab.texts(css(".log .reason")) == ["Lots drawn at random by this page"]
+}
+
+test "a file with several flaws is refused for the first, from its title down" {
+  (title, first, second, why) = each(
+    ("Test", "Ann", "Exhausted", "Two candidates have the same name."),
+    ("Test", "Exhausted", "Ann", "No candidate can be called “Exhausted” or “Ran out of choices”."),
+    (" ", "Exhausted", "Ann", "The title has to have from 1 to 80 characters."),
+  )
+
+  tab = open_tab("/")
+  start_contest(tab, ["One", "Two", "ANN"])
+  saved = saved_in(tab)
+  edited = saved.replace("Untitled contest", title).replace("One", first).replace("Two", second)
+  open_file(tab, edited.bytes)
+  expect tab.is_visible("That file can't be opened, so nothing has changed. {why}")
+  expect saved_in(tab) == saved
 }

@@ -1,5 +1,8 @@
-import test_tabs { BrowserTab, css, role, wait }
-import ../steps { choose_file, headline, open_importer, overwrite, piles, piles_in, rows, saved_in }
+import test_tabs { BrowserTab, css, open_tab, role, wait }
+import ../steps {
+  choose_file, headline, open_importer, overwrite, paste, piles, piles_in, rows, saved_in,
+  start_contest,
+}
 import ./precincts { by_default, precincts }
 
 with test_tabs
@@ -262,4 +265,54 @@ test "100,000 pasted rows aren't laid out in the field, and are all imported" {
   expect tab.has_text(css("#pasted"), "Pasted 100,001 lines") and tab.count(css("textarea")) == 0
   tab.click("Import these rows")
   expect tab.texts(css("#totals")) == ["75,000 valid ballots, and 25,000 spoiled set aside"]
+}
+
+test "a row's width is checked before its Count, and both before any name is matched or asked about" {
+  tab = open_importer(["Ann Lee", "Bo Lee"])
+  before = saved_in(tab)
+  for (row, message) in [
+    ("0,Bo", "Row 3, under Count: “0” isn't a whole number from 1 to 10,000,000."),
+    ("0,Bo,x", "Row 3 has more cells than the sheet has columns."),
+    ("2,Cy", "Row 2, under Rank 1: “Lee” could be Ann Lee or Bo Lee."),
+  ] {
+    choose_file(tab, "Count,Rank 1\n1,Lee\n{row}")
+    expect tab.is_visible("{message} Nothing was added.") and saved_in(tab) == before
+    expect tab.count(css("dialog.confirm")) == 0
+  }
+}
+
+test "a column that's ignored twice is named twice, in a message that outlasts later ones" {
+  tab = open_importer(["Ann", "Bo"])
+  choose_file(tab, "Ward,Count,,Rank 1, Ward ,\nN,2,,Ann,x,\nS,3,,Bo,,y")
+  message = "Added 5 ballots. Ignored columns: “Ward”, “Ward” and column 6 (no name)."
+  expect messages(tab) == [message]
+  for _ in 0..6 { paste(tab, "Ann") }
+  expect tab.is_visible(message) and tab.texts(css("#totals")) == ["11 valid ballots"]
+}
+
+test "a sheet with only its first row adds no ballots, and says so" {
+  tab = open_importer(["Ann", "Bo"])
+  choose_file(tab, "Count,Rank 1")
+  expect messages(tab) == ["Added 0 ballots."]
+}
+
+test "each dialog keeps its own waiting text, even when a file is imported" {
+  tab = open_tab("/")
+  start_contest(tab, ["Ann", "Bo"])
+  tab.click("Paste ballots")
+  tab.type("One ranking on each line", "3: Ann")
+  tab.click("Cancel")
+  tab.click("Import a sheet")
+  expect tab.value(css("textarea")) == ""
+  tab.paste(css("textarea"), "Rank 1\nAnn")
+  tab.click("Close")
+
+  tab.click("Import a sheet")
+  choose_file(tab, "Rank 1\nBo")
+  expect tab.texts(css("#totals")) == ["1 valid ballot"]
+  for (button, text) in [("Paste ballots", "3: Ann"), ("Import a sheet", "Rank 1\nAnn")] {
+    tab.click(button)
+    expect tab.value(css("textarea")) == text
+    tab.press("escape")
+  }
 }

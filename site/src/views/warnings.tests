@@ -119,3 +119,15 @@ test "whoever goes out for the fewest first choices has fewer than the others, o
     expect warnings_in(tab) == expected
   }
 }
+
+test "a reason that's typed by hand is warned of too, but not in the text that's copied" {
+  tab = open_pasted("8: Ann\n5: Bo\n3: Cy > Bo\n2: Di > Cy")
+  decide(tab, "Bo", reason: "Fewest first choices: by hand")
+  expect warnings_in(tab) == [warning(2, "Bo", "5 for Bo and 3 for Cy")]
+  tab.click("Copy the explanation")
+  expect tab.copied()
+    == "Untitled contest: Ann started first and won\n\nAnn began with 8 first choices, ahead but "
+      + "short of a majority. Over 2 eliminations, transfers added 0 votes. A recorded decision "
+      + "settled a tie on the way. Ann led in every round, and won with 8 of the 13 ballots still in "
+      + "play (61.5%, or 44.4% of all valid ballots)."
+}
