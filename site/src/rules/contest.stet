@@ -4,8 +4,8 @@ import unicode
 import ./ballots { Id, Stack, StackSize, ballots_of, max_candidates, max_stack, pile_for }
 import ./count { Count }
 import ./labels {
-  is_label, look_of, looks_like_exhausted, max_name_length, max_reason_length, max_title_length,
-  shows_nothing,
+  fault_in, is_label, look_of, looks_like_exhausted, max_name_length, max_reason_length,
+  max_title_length,
 }
 import ./marks { Mark, Settings, are_blank, max_ranks, struck }
 import ./outcome { Decision, Tie }
@@ -44,14 +44,15 @@ pub type Contest {
   claim every method except [set_settings] { @settings == old @settings }
   // No change makes a contest that would be refused as a file.
   claim every method {
-    if old @is_as_forms_ask() { @is_as_forms_ask() }
+    if old @has_good_labels_and_ties() { @has_good_labels_and_ties() }
   }
 
 pub Contest is Json
 
-// This isn't a claim on the type, since a browser may hold a contest that was opened before files
-// were held to it. That one would then be unreadable, and its ballots lost.
-pub spec fn Contest.is_as_forms_ask(self) -> Bool {
+// Whether the forms would take its title, names and reasons, and a count could have each of its
+// ties. This isn't a claim on the type, since a browser may hold a contest that was opened before
+// files were held to it. That one would then be unreadable, and its ballots lost.
+pub spec fn Contest.has_good_labels_and_ties(self) -> Bool {
   is_label(@title, max_title_length)
     and (every a in @candidates {
       is_label(a.name, max_name_length)
@@ -79,6 +80,34 @@ pub table Refusal | message: Str {
   tie_not_open    | "That tie is no longer waiting for a decision."
   no_reason       | "Say how it was decided, for the record."
   long_reason     | "Keep the reason to 200 characters."
+}
+
+// These three say why a label would be refused, for the forms and for files alike.
+pub fn title_refusal(title: Str) -> Refusal? {
+  match try fault_in(title, max_title_length) {
+    :blank => :no_title
+    :too_long => :long_title
+  }
+}
+
+pub fn reason_refusal(reason: Str) -> Refusal? {
+  match try fault_in(reason, max_reason_length) {
+    :blank => :no_reason
+    :too_long => :long_reason
+  }
+}
+
+// `id` is whose name it would be, so it may look like the one that they have.
+pub fn Contest.name_refusal(self, id: Id, name: Str) -> Refusal? {
+  if fault_in(name, max_name_length) is some(fault) {
+    return if fault == :blank { :no_name } else { :long_name }
+  }
+
+  if name.has('>') { return :reserved_mark }
+  if looks_like_exhausted(name) { return :reserved_name }
+  look = look_of(name)
+  is_taken = @candidates.any(other => other.id != id and look_of(other.name) == look)
+  if is_taken { :name_taken } else { none }
 }
 
 fn are_known(ids: [Id], candidates: [Candidate]) -> Bool {
@@ -202,22 +231,13 @@ pub fn Contest.set_title(edit self, typed: Str) {
   claim if fails { @title == old @title } else { @title == unicode.trim(typed) }
 
   title = unicode.trim(typed)
-  if shows_nothing(title) { fail Refusal.no_title }
-  if title.char_count() > max_title_length { fail Refusal.long_title }
+  if title_refusal(title) is some(refusal) { fail refusal }
   @title = title
 }
 
 fn Contest.checked_name(self, id: Id, typed: Str) -> Name {
-  name = Name.of(unicode.trim(typed)) else fail Refusal.no_name
-  if shows_nothing(name) { fail Refusal.no_name }
-  if name.char_count() > max_name_length { fail Refusal.long_name }
-  if name.has('>') { fail Refusal.reserved_mark }
-  if looks_like_exhausted(name) { fail Refusal.reserved_name }
-  look = look_of(name)
-  if @candidates.any(other => other.id != id and look_of(other.name) == look) {
-    fail Refusal.name_taken
-  }
-
+  name = unicode.trim(typed)
+  if @name_refusal(id, name) is some(refusal) { fail refusal }
   name
 }
 
@@ -334,8 +354,7 @@ pub fn Contest.record(edit self, decision: Decision) {
     == (old @count()?.open_tie() == decision.tie and is_label(decision.reason, max_reason_length))
   claim identical(self, Contest { ..old self, decisions: @decisions })
 
-  if shows_nothing(decision.reason) { fail Refusal.no_reason }
-  if decision.reason.char_count() > max_reason_length { fail Refusal.long_reason }
+  if reason_refusal(decision.reason) is some(refusal) { fail refusal }
   count = @count() else fail Refusal.tie_not_open
   if count.open_tie() != decision.tie { fail Refusal.tie_not_open }
   prove every id in decision.tie.candidates {

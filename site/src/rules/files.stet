@@ -1,9 +1,7 @@
 // Writing a contest to a file, and reading one from a file that anyone may have edited.
 import json
-import ./contest { Contest }
-import ./labels {
-  is_label, look_of, looks_like_exhausted, max_name_length, max_reason_length, max_title_length,
-}
+import ./contest { Contest, reason_refusal, title_refusal }
+import ./labels { looks_like_exhausted }
 import ./outcome { Tie }
 
 pub table Flaw | message: Str {
@@ -18,38 +16,38 @@ pub table Flaw | message: Str {
 
 pub fn write_contest(contest: Contest) -> Text fails Flaw {
   // Nobody is given a file that has a flaw for which it would be refused, or denied any other.
-  claim succeeds == contest.is_as_forms_ask()
+  claim succeeds == contest.has_good_labels_and_ties()
 
   if flaw_in(contest) is some(flaw) { fail flaw }
   json.encode(contest)
 }
 
 pub fn read_contest(text: Str) -> Contest {
-  claim if succeeds { result.is_as_forms_ask() }
+  claim if succeeds { result.has_good_labels_and_ties() }
 
   contest = json.decode_strict<Contest>(text) catch _ { fail Flaw.unreadable }
   if flaw_in(contest) is some(flaw) { fail flaw }
   contest
 }
 
-// Finds something that the forms would have refused.
+// Finds the first thing that the forms would have refused.
 pub fn flaw_in(contest: Contest) -> Flaw? {
-  claim (result is none) == contest.is_as_forms_ask()
+  claim (result is none) == contest.has_good_labels_and_ties()
 
-  if not is_label(contest.title, max_title_length) { return :bad_title }
+  if title_refusal(contest.title) is not none { return :bad_title }
   for at, candidate in contest.candidates {
     invariant every checked in contest.candidates[..at] { not looks_like_exhausted(checked.name) }
 
-    if not is_label(candidate.name, max_name_length) or candidate.name.has('>') { return :bad_name }
-    if looks_like_exhausted(candidate.name) { return :pile_name }
-    look = look_of(candidate.name)
-    if contest.candidates.any(other => other.id != candidate.id and look_of(other.name) == look) {
-      return :same_names
+    refusal = contest.name_refusal(candidate.id, candidate.name) else continue
+    return match refusal {
+      :reserved_name => :pile_name
+      :name_taken => :same_names
+      else => :bad_name
     }
   }
 
   for decision in contest.decisions {
-    if not is_label(decision.reason, max_reason_length) { return :bad_reason }
+    if reason_refusal(decision.reason) is not none { return :bad_reason }
     if not could_happen(decision.tie) { return :bad_tie }
   }
 

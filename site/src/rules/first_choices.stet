@@ -82,7 +82,7 @@ pub fn settle_ties(edit contest: Contest, waiting: Tie, now: Moment) -> Int {
   }
 
   // What could be downloaded before still can.
-  claim if old contest.is_as_forms_ask() { contest.is_as_forms_ask() }
+  claim if old contest.has_good_labels_and_ties() { contest.has_good_labels_and_ties() }
 
   count = contest.count() else fail Refusal.tie_not_open
   if count.open_tie() != waiting { fail Refusal.tie_not_open }

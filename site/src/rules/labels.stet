@@ -1,4 +1,4 @@
-// What the page asks of the text that people type: a title, a name or the reason for a decision.
+// What the page asks of a label, which is a title, a name or the reason for a decision.
 import unicode
 
 pub const max_title_length = 80
@@ -35,10 +35,20 @@ pub fn looks_like_exhausted(name: Str) -> Bool {
 }
 
 // Whether it shows something, and has no more than that many characters.
-pub fn is_label(text: Str, max_length: Int) -> Bool {
+pub spec fn is_label(text: Str, max_length: Int) -> Bool {
   claim if result { not text.is_blank() and text.char_count() <= max_length }
 
   not shows_nothing(text) and text.char_count() <= max_length
+}
+
+pub type Fault = blank | too_long
+
+pub fn fault_in(text: Str, max_length: Int) -> Fault? {
+  claim (result is none) == is_label(text, max_length)
+
+  if shows_nothing(text) { return :blank }
+  if text.char_count() > max_length { return :too_long }
+  none
 }
 
 // As in "4, 5 and 6", for a reason or a sentence that the page writes.
@@ -55,12 +65,12 @@ test look_of {
   "AnnLee"                => "annlee"
 }
 
-test is_label {
-  "Toss", 4            => true
-  "Tossed", 4          => false
-  "éééé", 4            => true
-  "", 4                => false
-  " \u{a0}", 4         => false
-  "\u{200b}", 4        => false
-  "\u{200e} \u{ad}", 4 => false
+test fault_in {
+  "Toss", 4            => none
+  "Tossed", 4          => :too_long
+  "éééé", 4            => none
+  "", 4                => :blank
+  " \u{a0}", 4         => :blank
+  "\u{200b}", 4        => :blank
+  "\u{200e} \u{ad}", 4 => :blank
 }

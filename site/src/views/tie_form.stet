@@ -4,9 +4,7 @@ import icons { Icon }
 import unicode
 import widgets/toasts
 import ../rules/ballots { Id }
-import ../rules/contest { Refusal }
 import ../rules/first_choices { settle_ties, with_fewest }
-import ../rules/labels { shows_nothing }
 import ../rules/outcome { Decision, Tie }
 import ../store
 import ../story/words { counted, names }
@@ -22,16 +20,25 @@ pub view TieForm(tie: Tie) {
       return
     }
 
-    if shows_nothing(@reason) {
-      @problem = Refusal.no_reason.message
+    record(loser, unicode.trim(@reason))
+  }
+
+  fn draw_lots() { record(tie.draw_lots(), "Lots drawn at random by this page") }
+
+  fn record(eliminated: Id, why: Str) {
+    decision = Decision { tie, eliminated, reason: why, recorded_at: Clock.now() }
+    store.change(it => it.record(decision)) catch refusal {
+      // What's still to be filled in is said on the form, as a missing choice is.
+      if refusal == :no_reason {
+        @problem = refusal.message
+      } else {
+        toasts.show(refusal.message, kind: :error)
+      }
+
       return
     }
 
-    record(tie, loser, unicode.trim(@reason))
-  }
-
-  fn draw_lots() {
-    record(tie, tie.draw_lots(), "Lots drawn at random by this page")
+    toasts.show("Recorded: {store.contest.name_of(eliminated)} is eliminated.")
   }
 
   <form class="sheet" aria-label="Decide the tie" on.submit={submit()} on.input={@problem = ""}>
@@ -68,16 +75,6 @@ pub view TieForm(tie: Tie) {
     </div>
     if @problem != "" { <p class="danger" role="alert">{@problem}</p> }
   </form>
-}
-
-fn record(tie: Tie, eliminated: Id, reason: Str) {
-  decision = Decision { tie, eliminated, reason, recorded_at: Clock.now() }
-  store.change(it => it.record(decision)) catch refusal {
-    toasts.show(refusal.message, kind: :error)
-    return
-  }
-
-  toasts.show("Recorded: {store.contest.name_of(eliminated)} is eliminated.")
 }
 
 fn settle_by_first_choices(tie: Tie) {

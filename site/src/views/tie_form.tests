@@ -62,7 +62,7 @@ test "a decision needs a candidate and a reason" {
   for reason in ["  ", "\u{200b}"] {
     tab.type("How it was decided", reason)
     tab.click("Record decision")
-    expect tab.is_visible("Say how it was decided, for the record.")
+    expect tab.texts(css("form [role=alert]")) == ["Say how it was decided, for the record."]
     expect headline(tab) == "The count is paused on a tie"
   }
 }
@@ -74,7 +74,7 @@ test "a reason that's too long is refused and kept in its field, and isn't recor
   tab.paste("How it was decided", reason)
   tab.click("Record decision")
   expect tab.texts(css(".log .reason")) == []
-  expect tab.screen().contains("Keep the reason to 200 characters.")
+  expect tab.texts(css(".toast")).any(it => it.contains("Keep the reason to 200 characters."))
   expect tab.value("How it was decided") == reason
 }
 
