@@ -1,6 +1,6 @@
 // Ballots as people type or paste them, with a line such as "120: Okafor > Reyes" for each stack.
 import unicode
-import ./ballots { Id, StackSize }
+import ./ballots { Id, StackSize, max_stack }
 import ./contest { Candidate, Contest, Refusal }
 import ./labels { has_letter_or_digit, look_of }
 import ./marks { Mark, max_ranks, without_end_skips }
@@ -71,7 +71,9 @@ fn split_size(roll: [Entry], line: Str) -> (StackSize, Str) {
   fail Problem { message: not_a_size(written) }
 }
 
-pub fn not_a_size(written: Str) -> Text { "“{written}” isn't a whole number from 1 to 10,000,000." }
+pub fn not_a_size(written: Str) -> Text {
+  "“{written}” isn't a whole number from 1 to {max_stack.with_commas()}."
+}
 
 pub fn read_size(written: Str) -> StackSize? {
   number = try written.replace(",", "").to_int()

@@ -8,6 +8,7 @@ pub const max_stack = 10_000_000
 // A candidate's number. It says nothing about their place in any list.
 pub type Id = Int where 0 <= it < max_candidates
 
+// A condition's message can't use a constant, so this one has to be changed along with max_stack.
 pub type StackSize = Int where 1 <= it <= max_stack, "Enter a whole number from 1 to 10,000,000."
 
 // Ballots that are all marked the same way, as one contest's settings read them. `stop` is the rank

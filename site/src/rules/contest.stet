@@ -67,19 +67,19 @@ pub spec fn Contest.has_good_labels_and_ties(self) -> Bool {
 
 pub table Refusal | message: Str {
   no_title        | "Give the contest a title."
-  long_title      | "Keep the title to 80 characters."
+  long_title      | "Keep the title to {max_title_length} characters."
   no_name         | "Give the candidate a name."
-  long_name       | "Keep the name to 40 characters."
+  long_name       | "Keep the name to {max_name_length} characters."
   reserved_mark   | "A name can't have “>” in it, since that separates the choices on a ballot."
   reserved_name   | "That name is kept for the ballots that are exhausted."
   name_taken      | "Another candidate already has that name."
-  field_full      | "A contest can have up to 10 candidates."
+  field_full      | "A contest can have up to {max_candidates} candidates."
   no_such_person  | "That candidate is no longer in the contest."
-  too_many_ranks  | "A ballot can have up to 10 ranks."
-  stack_too_large | "No more than 10,000,000 ballots can be marked the same way."
+  too_many_ranks  | "A ballot can have up to {max_ranks} ranks."
+  stack_too_large | "No more than {max_stack.with_commas()} ballots can be marked the same way."
   tie_not_open    | "That tie is no longer waiting for a decision."
   no_reason       | "Say how it was decided, for the record."
-  long_reason     | "Keep the reason to 200 characters."
+  long_reason     | "Keep the reason to {max_reason_length} characters."
 }
 
 // These three say why a label would be refused, for the forms and for files alike.

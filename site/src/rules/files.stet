@@ -1,16 +1,19 @@
 // Writing a contest to a file, and reading one from a file that anyone may have edited.
 import json
 import ./contest { Contest, reason_refusal, title_refusal }
-import ./labels { looks_like_exhausted }
+import ./labels {
+  exhausted_name, looks_like_exhausted, max_name_length, max_reason_length, max_title_length,
+  ran_out_name,
+}
 import ./outcome { Tie }
 
 pub table Flaw | message: Str {
   unreadable   | "It isn't a contest from this page."
-  bad_title    | "The title has to have from 1 to 80 characters."
-  bad_name     | "Each name has to have from 1 to 40 characters, and no “>”."
-  pile_name    | "No candidate can be called “Exhausted” or “Ran out of choices”."
+  bad_title    | "The title has to have from 1 to {max_title_length} characters."
+  bad_name     | "Each name has to have from 1 to {max_name_length} characters, and no “>”."
+  pile_name    | "No candidate can be called “{exhausted_name}” or “{ran_out_name}”."
   same_names   | "Two candidates have the same name."
-  bad_reason   | "Each decision has to have a reason, of up to 200 characters."
+  bad_reason   | "Each decision has to have a reason, of up to {max_reason_length} characters."
   bad_tie      | "A decision is for a tie that no count could have."
 }
 

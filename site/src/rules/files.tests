@@ -60,3 +60,9 @@ test "a file is held to what the forms ask for" {
     expect read_contest(file.replace(good, bad)) fails flaw
   }
 }
+
+test "a flaw's message gives the limit" {
+  expect Flaw.bad_title.message == "The title has to have from 1 to 80 characters."
+  expect Flaw.bad_name.message == "Each name has to have from 1 to 40 characters, and no “>”."
+  expect Flaw.bad_reason.message == "Each decision has to have a reason, of up to 200 characters."
+}

@@ -128,8 +128,9 @@ fn Columns.of(names: [Text], row: Int) -> Columns {
 
     digits = look.strip_prefix("rank")?.trim() else continue
     if digits.is_empty() or not digits.bytes.all(byte => byte.is_digit()) { continue }
-    rank = read_rank(digits)
-      else fail BadSheet { message: "Row {row} has Rank {digits}, but ranks go from 1 to 10." }
+    rank = read_rank(digits) else fail BadSheet {
+      message: "Row {row} has Rank {digits}, but ranks go from 1 to {max_ranks}.",
+    }
 
     if ranks.has(rank) {
       fail BadSheet { message: "Row {row} has Rank {rank} twice." }

@@ -5,6 +5,7 @@ import uploads
 import widgets/dialog
 import widgets/toasts
 import ../rules/labels { listed }
+import ../rules/marks { max_ranks }
 import ../rules/sheet { BadSheet, NewNames, Sheet, add_sheet }
 import ../store
 import ../story/words { counted }
@@ -44,8 +45,8 @@ view SheetDialog(on.close) {
     <form on.submit={submit(none)}>
       <h2>"Import a sheet"</h2>
       <p class="muted">
-        "The first row names the columns “Rank 1” up to at most “Rank 10”, and perhaps “Count”. A rank "
-        "holds a name, “overvote”, or a skip: nothing, “skipped” or “undervote”."
+        "The first row names the columns “Rank 1” up to at most “Rank {max_ranks}”, and perhaps "
+        "“Count”. A rank holds a name, “overvote”, or a skip: nothing, “skipped” or “undervote”."
       </p>
       <div class="row">
         <uploads.FileButton
