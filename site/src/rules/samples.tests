@@ -61,6 +61,13 @@ pub fn contest_of(names: [Str], lines: Str = "") -> Contest {
   contest
 }
 
+// What a line adds to a contest that has no ballots, or none if it's refused.
+pub fn added_by(take contest: Contest, line: Str) -> (Int, List<Id>)? {
+  _ = add_lines(edit contest, line) catch _ { return none }
+  stack = contest.stacks()[0]
+  (Int(stack.ballots), stack.ranking)
+}
+
 // Bo and Cy are tied in round 2, and Cy has fewer first choices.
 pub const one_tie = "8: Ann\n5: Bo\n3: Cy > Bo\n2: Di > Cy > Bo"
 

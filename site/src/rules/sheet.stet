@@ -1,11 +1,12 @@
 // Ballots from a spreadsheet, with a column for each rank and a row for each ballot or stack.
 import csv
 import unicode
-import ./ballot_text { Entry, is_known, not_a_size, read_mark, read_size }
 import ./ballots { StackSize }
 import ./contest { Contest }
 import ./labels { look_of, shows_nothing }
 import ./marks { Mark, max_ranks, without_end_skips }
+import ./roll { Entry, is_known, read_mark }
+import ./sizes { not_a_size, read_size }
 
 // The message says where the mistake is.
 pub data BadSheet { message: Text }
