@@ -15,19 +15,19 @@ pub data BadSheet { message: Text }
 pub data NewNames { names: List<Text> }
 
 // A text that's under some rank, and the first place where it is. `rank` counts from 0.
-data Cell { text: Text, row: Int, rank: Int }
+data RankText { text: Text, row: Int, rank: Int }
 
-// `cells` has a position in the sheet's `cells` for each rank.
-data Row { number: Int, size: StackSize, cells: List<Size> }
+// `positions` says where each rank's text is in the sheet's `texts`.
+data Row { number: Int, size: StackSize, positions: List<Size> }
 
 // A column that's neither a rank nor the Count. `number` counts from 1.
 pub type Ignored = named(Text) | nameless(number: Int)
 
-// Each text is in `cells` once, so that 100,000 rows take only a few names to be matched.
+// Each text is in `texts` once, so that 100,000 rows take only a few names to be matched.
 pub type Sheet {
-  cells: List<Cell> = [],
-  rows: List<Row> = [],
-  pub readonly ignored: List<Ignored> = [],
+  texts: List<RankText>,
+  rows: List<Row>,
+  pub readonly ignored: List<Ignored>,
   pub readonly has_count: Bool,
 }
 
@@ -43,48 +43,26 @@ pub fn Sheet.from_paste(text: Str) -> Sheet {
 fn read_rows(text: Str, separator: csv.Separator) -> Sheet {
   var reader = csv.reader(text, separator)
   if not next_row(edit reader, separator) { fail BadSheet { message: "The sheet is empty." } }
-  names = copy reader.row
-  columns = Columns.of(names, reader.row_number)
 
-  var sheet = Sheet { has_count: columns.count is not none }, positions = Map<Text, Size>()
-  var is_empty = names.map(name => shows_nothing(name))
+  var columns = Columns.of(reader.row, reader.row_number), pool = TextPool {}, rows = List<Row>()
   while next_row(edit reader, separator) {
-    (row, number) = (reader.row, reader.row_number)
-    if row.size > columns.width {
-      fail BadSheet { message: "Row {number} has more cells than the sheet has columns." }
-    }
-
-    for column, cell in row {
-      if is_empty[column] and not shows_nothing(cell) { is_empty[column] = false }
-    }
-
-    // With no Count column, a row of empty cells is the only way to give a blank ballot.
-    if columns.count is not none and row.all(cell => cell.is_blank()) { continue }
-
-    var cells = List<Size>()
-    for rank, column in columns.ranks {
-      written = cell_at(row, column)
-      if not positions.has(written) {
-        positions[written] = sheet.cells.size
-        sheet.cells.push(Cell { text: unicode.words(written).join(" "), row: number, rank })
-      }
-
-      cells.push(positions.get(written) else panic("it has just been added"))
-    }
-
-    sheet.rows.push(Row { number, size: columns.size_of(row, number), cells })
+    (cells, number) = (reader.row, reader.row_number)
+    size = columns.size_of(cells, number) else continue
+    columns.note_use(cells)
+    rows.push(Row { number, size, positions: pool.add_row(cells, number, columns.ranks) })
   }
 
-  for column, name in names {
-    if is_empty[column] or columns.ranks.has(column) or columns.count == column { continue }
-    written = unicode.trim(name)
-    sheet.ignored.push(if shows_nothing(name) { :nameless(column + 1) } else { :named(written) })
+  Sheet {
+    texts: pool.texts,
+    rows,
+    ignored: columns.ignored(),
+    has_count: columns.count is not none,
   }
-
-  sheet
 }
 
-// The reader passes over lines that have nothing on them, and this those that have only spaces.
+// Moves to the next row, and returns false if there's none. It refuses a row that can't be read, or
+// that stray quote marks may have made out of several. The reader passes over lines that have
+// nothing on them, and this passes over those that have only spaces.
 fn next_row(edit reader: csv.Reader, separator: csv.Separator) -> Bool {
   loop {
     has_row = reader.next() catch error {
@@ -111,12 +89,32 @@ fn could_be_rows(cell: Str, separator: csv.Separator) -> Bool {
 }
 
 // A row may leave off its last cells.
-fn cell_at(row: [Text], column: Size) -> Str {
-  if column < row.size { row[column] } else { "" }
+fn cell_at(cells: [Text], column: Size) -> Str {
+  if column < cells.size { cells[column] } else { "" }
 }
 
-// Where the ranks are, first rank first, and the Count.
-data Columns { width: Size, ranks: List<Size>, count: Size? }
+// Collects a sheet's `texts`. `positions` finds each one by how it was written.
+data TextPool { texts: List<RankText> = [], positions: Map<Text, Size> = Map() }
+
+// Returns the position of each rank's text.
+fn TextPool.add_row(edit self, cells: [Text], row: Int, rank_columns: [Size]) -> List<Size> {
+  var found = List<Size>()
+  for rank, column in rank_columns {
+    written = cell_at(cells, column)
+    if not @positions.has(written) {
+      @positions[written] = @texts.size
+      @texts.push(RankText { text: unicode.words(written).join(" "), row, rank })
+    }
+
+    found.push(@positions.get(written) else panic("it has just been added"))
+  }
+
+  found
+}
+
+// What the first row calls each column, and where the ranks and the Count are, first rank first. A
+// column is in use once its name, or any cell that has been noted under it, shows something.
+data Columns { names: List<Text>, ranks: List<Size>, count: Size?, is_in_use: List<Bool> }
 
 fn Columns.of(names: [Text], row: Int) -> Columns {
   var ranks = Map<Int, Size>(), count: Size? = none
@@ -150,7 +148,7 @@ fn Columns.of(names: [Text], row: Int) -> Columns {
     in_order.push(column)
   }
 
-  Columns { width: names.size, ranks: in_order, count }
+  Columns { names, ranks: in_order, count, is_in_use: names.map(name => not shows_nothing(name)) }
 }
 
 fn read_rank(digits: Str) -> Int? {
@@ -158,16 +156,43 @@ fn read_rank(digits: Str) -> Int? {
   if 1 <= rank <= max_ranks { rank } else { none }
 }
 
-fn Columns.size_of(self, row: [Text], number: Int) -> StackSize {
-  written = unicode.trim(cell_at(row, @count else return 1))
+// How many ballots a row stands for, or none if it's to be passed over. It refuses a row that
+// doesn't fit these columns.
+fn Columns.size_of(self, cells: [Text], number: Int) -> StackSize? {
+  if cells.size > @names.size {
+    fail BadSheet { message: "Row {number} has more cells than the sheet has columns." }
+  }
+
+  // With no Count column, even a row of empty cells counts, as the only way to give a blank ballot.
+  count_column = @count else return 1
+  if cells.all(cell => cell.is_blank()) { return none }
+
+  written = unicode.trim(cell_at(cells, count_column))
   if written.is_empty() {
     fail BadSheet {
       message: "Row {number}, under Count: Say how many ballots this row stands for.",
     }
   }
 
-  read_size(written)
-    else fail BadSheet { message: "Row {number}, under Count: {not_a_size(written)}" }
+  if read_size(written) is some(size) { return size }
+  fail BadSheet { message: "Row {number}, under Count: {not_a_size(written)}" }
+}
+
+fn Columns.note_use(edit self, cells: [Text]) {
+  for column, cell in cells {
+    if not @is_in_use[column] and not shows_nothing(cell) { @is_in_use[column] = true }
+  }
+}
+
+// The columns that are in use, but aren't read.
+fn Columns.ignored(self) -> List<Ignored> {
+  var found = List<Ignored>()
+  for column, name in @names {
+    if not @is_in_use[column] or @ranks.has(column) or @count == column { continue }
+    found.push(if shows_nothing(name) { :nameless(column + 1) } else { :named(unicode.trim(name)) })
+  }
+
+  found
 }
 
 // Adds every row's ballots and returns how many there were. It fails with NewNames only if nothing
@@ -194,14 +219,14 @@ pub fn add_sheet(edit contest: Contest, sheet: Sheet, agreed: [Text]) -> Int {
   claim every newcomer in contest.candidates[running..] { agreed.has(newcomer.name) }
 
   var updated = contest, added = 0
-  add_newcomers(edit updated, sheet.cells)
+  add_newcomers(edit updated, sheet.texts)
 
   // The newcomers are on this roll, so a text that fits one of them and something else is refused.
   roll = updated.candidates.map(Entry.of)
-  meanings = sheet.cells.map(cell => cell.mark(roll))
+  meanings = sheet.texts.map(text => text.mark(roll))
   for row in sheet.rows {
     updated.add_ballots(
-      without_end_skips(row.cells.map(at => meanings[at])),
+      without_end_skips(row.positions.map(at => meanings[at])),
       row.size,
     ) catch refusal {
       fail BadSheet { message: "Row {row.number}: {refusal.message}" }
@@ -218,25 +243,25 @@ pub fn add_sheet(edit contest: Contest, sheet: Sheet, agreed: [Text]) -> Int {
 
 // Only those who were already running are matched by one word of their name. Otherwise "Ann" and
 // "Ann Lee" would be one person or two, depending on which row came first.
-fn add_newcomers(edit contest: Contest, cells: [Cell]) {
+fn add_newcomers(edit contest: Contest, texts: [RankText]) {
   roll = contest.candidates.map(Entry.of)
   var looks = Set<Text>()
-  for cell in cells {
-    look = look_of(cell.text)
-    if shows_nothing(cell.text) or is_known(roll, cell.text) or looks.has(look) { continue }
-    contest.add_candidate(cell.text) catch refusal {
-      fail cell.mistake("“{cell.text}” can't become a candidate. {refusal.message}")
+  for written in texts {
+    look = look_of(written.text)
+    if shows_nothing(written.text) or is_known(roll, written.text) or looks.has(look) { continue }
+    contest.add_candidate(written.text) catch refusal {
+      fail written.mistake("“{written.text}” can't become a candidate. {refusal.message}")
     }
 
     looks.add(look)
   }
 }
 
-fn Cell.mark(self, roll: [Entry]) -> Mark {
+fn RankText.mark(self, roll: [Entry]) -> Mark {
   if shows_nothing(@text) { return :skipped }
   read_mark(roll, @text) catch problem { fail @mistake(problem.message) }
 }
 
-fn Cell.mistake(self, message: Str) -> BadSheet {
+fn RankText.mistake(self, message: Str) -> BadSheet {
   BadSheet { message: "Row {@row}, under Rank {@rank + 1}: {message}" }
 }
