@@ -72,3 +72,17 @@ test "Help explains every tooltip that the focus can't reach, on each screen" {
     .sum(words => tab.count(css("main {mouse_only_tips}[data-tip=\"{words}\"]")))
   expect tab.count(css("main {mouse_only_tips}")) == explained and explained > 0
 }
+
+test "Help has one line for each way that a mark is shown" {
+  tab = open_tab("/")
+  tab.click("Help")
+  expect tab.texts(css(".key li")) == [
+    "Name", "Name skipped", "Name", "Name", "overvote passed over", "overvote stopped here",
+    "overvote would stop here", "Name",
+  ]
+
+  expect tab.texts(css(".key dd")).map(words => words.words().list()[..2].join(" ")) == [
+    "Counted here", "Already out", "Counted here", "Never needed", "Passed over:", "The ballot",
+    "The ballot", "Can't count,",
+  ]
+}

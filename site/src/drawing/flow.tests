@@ -1,9 +1,9 @@
-import ../rules/samples { FewBallots, FewId, comeback, stacks_from }
+import ../rules/samples { FewBallots, FewId, comeback_count, stacks_from }
 
 fn is_near(a: F64, b: F64) -> Bool { (a - b).abs() < 0.001 }
 
 test "a transfer runs from the loser's pile to the foot of the receiver's" {
-  count = Count.of([0, 1, 2, 3], comeback, []) else panic("there are ballots")
+  count = comeback_count()
 
   // At a pixel to a ballot, round 2 has piles of 40, 40 and 20, and then 1 takes the lead on 52.
   flow = Flow.of(count, count.stacks, 100.0, true)

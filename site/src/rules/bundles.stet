@@ -3,7 +3,6 @@
 // being followed. Either way, they move as they did in the full count.
 import ./ballots { Id, Pile, Reason, Stack, ballots_in, ballots_of, pile_for, total }
 import ./count { Count }
-import ./marks { Mark }
 
 // Names a bundle by the pile that it joins, and the first round in which it's counted there.
 pub data Route { round: Size, to: Pile }
@@ -268,78 +267,6 @@ proof fn one_moves_on(count: Count, stack: Stack, round: Size, loser: Id, piles:
   if piles.size > 0 {
     one_moves_on(count, stack, round, loser, piles[..piles.size - 1])
   }
-}
-
-// What one mark on a ballot came to. A choice is `skipped` if that candidate had already gone when
-// the ballot reached them. The last four are for marks that aren't among a ballot's choices.
-pub type Fate = held | skipped | final | unused | passed_over | stopped | would_stop | cut_off
-
-// There's one for each choice in the stack's ranking.
-pub fn fates(count: Count, stack: Stack) -> List<Fate> {
-  // A choice is said to have counted only if it did, and to be skipped only if it never did.
-  spec standing = count.rounds[count.rounds.size - 1].tally.standing
-  claim result.size == stack.ranking.size
-  claim every rank, id in stack.ranking {
-    has_counted = any round in count.rounds {
-      pile_for(stack.ranking, round.tally.standing) == :candidate(id)
-    }
-
-    is_reached = every higher in 0..rank { not standing.has(stack.ranking[higher]) }
-    match result[rank] {
-      :held => is_reached and has_counted and not standing.has(id)
-      :skipped => is_reached and not has_counted and not standing.has(id)
-      :final => is_reached and standing.has(id)
-      :unused => not is_reached
-      else => false
-    }
-  }
-
-  visited = List.filled_by(count.rounds.size, round => pile_in(count, round, stack))
-  resting = visited[count.last_round()]
-  reached = stack.ranking.find_where(id => resting == :candidate(id)) else stack.ranking.size
-  List.filled_by(stack.ranking.size, rank => {
-    if rank > reached { return Fate.unused }
-    if rank == reached { return Fate.final }
-    if visited.has(:candidate(stack.ranking[rank])) { Fate.held } else { Fate.skipped }
-  })
-}
-
-// There's one for each mark. `of_choices` is from `fates`, and is empty for a spoiled ballot.
-pub fn mark_fates(stack: Stack, of_choices: [Fate]) -> List<Fate> {
-  require of_choices.size == stack.ranking.size
-  require of_choices.all(fate => fate is :held | :skipped | :final | :unused)
-  claim result.size == stack.marks.size
-
-  // A ballot is said to have stopped only at its stop, and only if it counts for nobody.
-  claim every rank, fate in result {
-    (fate == :cut_off) == (rank > stack.stop)
-      and (fate == :stopped) == (rank == stack.stop and not of_choices.has(:final))
-  }
-
-  // A name's first mark says what became of that choice, and no other mark is said to have counted.
-  claim every rank, mark in stack.marks {
-    if rank < stack.stop and mark is :candidate(id) and not stack.marks[..rank].has(mark) {
-      any at, choice in stack.ranking { choice == id and result[rank] == of_choices[at] }
-    } else {
-      result[rank] is not :held | :skipped | :final
-    }
-  }
-
-  // A ballot that still counts for someone hasn't got past their first mark.
-  resting = of_choices.find(:final).map(at => Mark.candidate(stack.ranking[at]))
-  List.filled_by(stack.marks.size, rank => {
-    (mark, before) = (stack.marks[rank], stack.marks[..rank])
-    if rank > stack.stop { return Fate.cut_off }
-    if rank == stack.stop {
-      return if resting is none { Fate.stopped } else { Fate.would_stop }
-    }
-
-    if mark is :candidate(id) and not before.has(mark) {
-      return of_choices[stack.ranking.find(id) else panic("a name before the stop is a choice")]
-    }
-
-    if resting is some(holder) and before.has(holder) { Fate.unused } else { Fate.passed_over }
-  })
 }
 
 // The choices that a ballot passed over on its way into a bundle that carries it.

@@ -1,10 +1,5 @@
-import ./marks { Settings }
 import ./outcome { Decision }
-import ./samples { FewBallots, FewId, coin_toss, comeback, marked, plain, stacks_from }
-
-fn comeback_count() -> Count {
-  Count.of([0, 1, 2, 3], comeback, []) else panic("there are ballots")
-}
+import ./samples { FewBallots, FewId, coin_toss, comeback_count, plain, stacks_from }
 
 test "the winner's total is their first choices and the bundles that came after" {
   count = comeback_count()
@@ -29,24 +24,7 @@ test "a followed bundle goes on by itself, without the pile that it joined" {
 test "a choice who went out earlier is skipped" {
   count = comeback_count()
   stack = plain([2, 3, 1, 0], 1)
-  expect fates(count, stack) == [:held, :skipped, :final, :unused]
-  expect fates(count, plain([3, 2], 1)) == [:held, :held]
   expect bundle_on(count, [stack], Route { round: 2, to: :candidate(1) }).skipped_by(stack) == [3]
-}
-
-// 3 goes out, and then 2.
-test "each mark is told apart: counted, passed over, the stop, or after it" {
-  for (marks, told) in [
-    ("33-21", "held passed_over passed_over held final"),
-    ("2-3o1", "held passed_over skipped stopped cut_off"),
-    ("2---1", "held passed_over stopped cut_off cut_off"),
-    ("3-x-1", "held passed_over passed_over passed_over final"),
-    ("-1-10o2", "passed_over final unused unused unused would_stop cut_off"),
-    ("o1", "stopped cut_off"),
-  ] {
-    stack = Stack.of(marked(marks), 1, Settings { skips: :two_stop })
-    expect mark_fates(stack, fates(comeback_count(), stack)).map(it => it.name).join(" ") == told
-  }
 }
 
 // Settles each tie as it comes, so that generated counts run to their end.

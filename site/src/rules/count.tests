@@ -1,8 +1,8 @@
 import ./ballots { max_candidates }
-import ./samples { FewBallots, FewId, coin_toss, comeback, plain, stacks_from }
+import ./samples { FewBallots, FewId, coin_toss, comeback_count, plain, stacks_from }
 
 test "a candidate who starts second can win" {
-  count = Count.of([0, 1, 2, 3], comeback, []) else panic("there are ballots")
+  count = comeback_count()
   expect count.valid_ballots() == 100
   expect count.rounds.map(round => round.tally.votes[..4].list())
     == [[40, 35, 17, 8], [40, 40, 20, 0], [43, 52, 0, 0]]

@@ -4,6 +4,7 @@ import ../by_hand { HandCount }
 import ./ballot_text { add_lines }
 import ./ballots { Id, Stack, StackSize }
 import ./contest { Contest }
+import ./count { Count }
 import ./marks { Mark, Settings, ranked }
 import ./outcome { Decision, Tie }
 
@@ -35,7 +36,7 @@ pub fn plain(ranking: [Id], ballots: StackSize) -> Stack {
   Stack.of(ranked(ranking), ballots, Settings {})
 }
 
-pub const comeback: List<Stack> = [
+const comeback: List<Stack> = [
   plain([0], 40),
   plain([1], 35),
   plain([2, 3, 1], 12),
@@ -44,6 +45,11 @@ pub const comeback: List<Stack> = [
   plain([3, 1], 5),
   plain([], 7),
 ]
+
+// 3 goes out, and then 2, and 1 wins.
+pub fn comeback_count() -> Count {
+  Count.of([0, 1, 2, 3], comeback, []) else panic("there are ballots")
+}
 
 // Few candidates and small stacks make ties and skipped choices common.
 pub type FewId = Int where 0 <= it < 5

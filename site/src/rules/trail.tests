@@ -1,7 +1,7 @@
-import ./samples { comeback }
+import ./samples { comeback_count }
 
 test "a trail narrows at each bundle, and is dropped if it leads nowhere" {
-  count = Count.of([0, 1, 2, 3], comeback, []) else panic("there are ballots")
+  count = comeback_count()
   first_choices = Route { round: 0, to: :candidate(3) }
   trail = Trail.of(count, [first_choices, Route { round: 2, to: :candidate(0) }])
   expect trail?.bundles.map(bundle => bundle.ballots) == [8, 3]
