@@ -151,3 +151,8 @@ pub fn Count.last_round_of(self, pile: Pile) -> Size {
   :candidate(id) = pile else return @last_round()
   @elimination_of(id) else @last_round()
 }
+
+// The votes that transfers added to a candidate, by the last round that they were in.
+pub fn Count.gain_of(self, id: Id) -> Int {
+  @rounds[@last_round_of(:candidate(id))].tally.votes[id] - @rounds[0].tally.votes[id]
+}

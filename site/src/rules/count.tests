@@ -8,6 +8,7 @@ test "a candidate who starts second can win" {
     == [[40, 35, 17, 8], [40, 40, 20, 0], [43, 52, 0, 0]]
   expect count.rounds.map(round => round.tally.exhausted) == [0, 0, 5]
   expect count.winner() == 1 and count.elimination_of(2) == 1
+  expect List.filled_by(4, id => count.gain_of(id)) == [3, 17, 3, 0]
 }
 
 test "blank ballots alone make no count" { expect Count.of([0, 1], [plain([], 7)], []) is none }

@@ -1,8 +1,8 @@
 // Settling ties by looking back: whoever had the fewest votes in round 1 goes out.
+import ../story/lists { listed }
 import ./ballots { Id }
 import ./contest { Contest, Refusal }
 import ./count { Count }
-import ./labels { listed }
 import ./outcome { Decision, Tie }
 import ./tally { Tally }
 

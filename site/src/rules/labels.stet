@@ -51,12 +51,6 @@ pub fn fault_in(text: Str, max_length: Int) -> Fault? {
   none
 }
 
-// As in "4, 5 and 6", for a reason or a sentence that the page writes.
-pub fn listed(all: [Text]) -> Text {
-  if all.size < 2 { return all.join("") }
-  "{all[..all.size - 1].join(", ")} and {all[all.size - 1]}"
-}
-
 test look_of {
   "Ann Lee"               => "ann lee"
   " ANN \u{a0} Lee\n"     => "ann lee"

@@ -2,15 +2,14 @@
 import ../rules/ballots { Pile }
 import ../rules/contest { Contest }
 import ../rules/count { Count }
-import ../rules/labels { listed }
+import ./lists { listed }
 import ./words { counted, percent, place, reason_phrase, reasons_in }
 
 pub fn pile_story(contest: Contest, count: Count, pile: Pile) -> Text {
   :candidate(id) = pile else return exhausted_story(count)
   first = count.rounds[0].tally
-  gained = count.rounds[count.last_round_of(pile)].tally.votes[id] - first.votes[id]
   "{contest.name_of(id)} started {place(first, id)} with {counted(first.votes[id], "first choice")}, "
-    + "and gained {counted(gained, "vote")} from transfers."
+    + "and gained {counted(count.gain_of(id), "vote")} from transfers."
 }
 
 fn exhausted_story(count: Count) -> Text {

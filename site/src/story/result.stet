@@ -2,8 +2,6 @@
 import ../rules/ballots { Id }
 import ../rules/contest { Contest }
 import ../rules/count { Count }
-import ../rules/labels { listed }
-import ../rules/outcome { Decision }
 import ../rules/tally { Tally }
 import ./words { counted, names, percent, place }
 
@@ -16,15 +14,6 @@ pub fn headline(contest: Contest, count: Count) -> Text {
 
 pub fn explanation(contest: Contest, count: Count) -> Text {
   "{the_result(contest, count)}{the_overvotes(contest)}{the_skips(contest)}"
-}
-
-pub fn outdated_warning(contest: Contest, count: Count, decision: Decision) -> Text {
-  votes = count.rounds[0].tally.votes
-  firsts = decision.tie.candidates.map(id => "{votes[id].with_commas()} for {contest.name_of(id)}")
-  "{contest.name_of(decision.eliminated)} goes out in round {decision.tie.round + 1} for having the "
-    + "fewest first choices, but doesn't now have fewer than everyone else in that tie. First "
-    + "choices are now {listed(firsts)}. The decision still applies, and can be withdrawn under "
-    + "“Decisions on ties”."
 }
 
 fn the_overvotes(contest: Contest) -> Str {
@@ -71,14 +60,9 @@ fn the_start(contest: Contest, count: Count, winner: Id) -> Text {
   "{began}, {if gap == 0 { "level with" } else { "{gap.with_commas()} behind" }} {names(contest, rivals)}."
 }
 
-fn gain(count: Count, id: Id) -> Int {
-  last = count.last_round_of(:candidate(id))
-  count.rounds[last].tally.votes[id] - count.rounds[0].tally.votes[id]
-}
-
 fn the_transfers(contest: Contest, count: Count, winner: Id) -> Text {
   span = counted(count.last_round(), "elimination")
-  added = "Over {span}, transfers added {counted(gain(count, winner), "vote")}"
+  added = "Over {span}, transfers added {counted(count.gain_of(winner), "vote")}"
   [rival] = leaders(count.rounds[0].tally).filter(id => id != winner)[..] else return "{added}."
   ending = if count.elimination_of(rival) is some(round) {
     " and went out in round {round + 1}"
@@ -86,7 +70,7 @@ fn the_transfers(contest: Contest, count: Count, winner: Id) -> Text {
     ""
   }
 
-  "{added}, while {contest.name_of(rival)} gained {gain(count, rival).with_commas()}{ending}."
+  "{added}, while {contest.name_of(rival)} gained {count.gain_of(rival).with_commas()}{ending}."
 }
 
 fn the_ties(count: Count) -> Text {

@@ -2,9 +2,10 @@
 import ../rules/ballots { Id, Pile, Reason }
 import ../rules/bundles { Bundle }
 import ../rules/contest { Contest }
-import ../rules/labels { exhausted_name, listed, ran_out_name }
+import ../rules/labels { exhausted_name, ran_out_name }
 import ../rules/marks { Mark }
 import ../rules/tally { Reasons, Tally }
+import ./lists { listed }
 
 pub fn counted(number: Int, noun: Str) -> Text {
   "{number.with_commas()} {noun}{if number == 1 { "" } else { "s" }}"

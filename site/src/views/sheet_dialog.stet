@@ -4,10 +4,10 @@ import icons { Icon }
 import uploads
 import widgets/dialog
 import widgets/toasts
-import ../rules/labels { listed }
 import ../rules/marks { max_ranks }
 import ../rules/sheet { BadSheet, NewNames, Sheet, add_sheet }
 import ../store
+import ../story/lists { listed }
 import ../story/words { counted }
 
 // The rows outlast the dialog, so that someone can close it to rename a candidate.

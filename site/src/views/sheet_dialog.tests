@@ -3,6 +3,7 @@ import ../steps {
   choose_file, headline, open_importer, overwrite, paste, piles, piles_in, rows, saved_in,
   start_contest,
 }
+import ../story/lists { listed }
 import ./precincts { by_default, precincts }
 
 with test_tabs

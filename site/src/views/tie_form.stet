@@ -4,10 +4,10 @@ import icons { Icon }
 import unicode
 import widgets/toasts
 import ../rules/ballots { Id }
-import ../rules/first_choices { settle_ties, with_fewest }
+import ../rules/first_choices { settle_ties }
 import ../rules/outcome { Decision, Tie }
 import ../store
-import ../story/words { counted, names }
+import ../story/ties { recorded_report, settled_report }
 
 pub view TieForm(tie: Tie) {
   var chosen: Id? = none
@@ -38,7 +38,7 @@ pub view TieForm(tie: Tie) {
       return
     }
 
-    toasts.show("Recorded: {store.contest.name_of(eliminated)} is eliminated.")
+    toasts.show(recorded_report(store.contest, decision))
   }
 
   <form class="sheet" aria-label="Decide the tie" on.submit={submit()} on.input={@problem = ""}>
@@ -84,15 +84,11 @@ fn settle_by_first_choices(tie: Tie) {
     return
   }
 
-  done = "Settled {counted(settled, "tie")} by first choices."
-  if store.count is some(count) and count.open_tie() is some(left) {
-    level = names(store.contest, with_fewest(left, count.rounds[0].tally))
-    toasts.show(
-      "{done} {level} share the fewest, so the tie in round {left.round + 1} still needs a decision.",
-      kind: :warning,
-      duration: 10s,
-    )
+  count = store.count else panic("a contest that had a tie has a count")
+  report = settled_report(store.contest, count, settled)
+  if count.open_tie() is none {
+    toasts.show(report)
   } else {
-    toasts.show(done)
+    toasts.show(report, kind: :warning, duration: 10s)
   }
 }

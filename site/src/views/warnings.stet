@@ -2,7 +2,7 @@
 import ../rules/first_choices { outdated_decisions }
 import ../rules/outcome { Tie }
 import ../store
-import ../story/result { outdated_warning }
+import ../story/ties { outdated_warning }
 
 pub data Warning { key tie: Tie, text: Text }
 

@@ -1,10 +1,10 @@
 import random
 import test_tabs { BrowserTab, css }
-import ../rules/labels { listed }
 import ../rules/samples { one_tie, random_contest }
 import ../steps {
   decide, enter, log_entries, open_elsewhere, open_pasted, open_saved, paste, piles_in, settle,
 }
+import ../story/lists { listed }
 
 with test_tabs
 
