@@ -7,7 +7,7 @@ import widgets/toasts
 import ../rules/marks { max_ranks }
 import ../rules/sheet { BadSheet, NewNames, Sheet, add_sheet }
 import ../store
-import ../story/lists { listed }
+import ../story/sheets { import_report, new_names_question }
 import ../story/words { counted }
 
 // The rows outlast the dialog, so that someone can close it to rename a candidate.
@@ -26,17 +26,19 @@ pub view SheetButton() {
 view SheetDialog(on.close) {
   var problem = ""
 
-  // With no file, it imports the pasted rows.
   action submit(file: File?) {
     skip if running
 
     @problem = ""
-    was_added = await import_from(file) catch bad {
+    {
+      sheet = await read_sheet(file)
+      added = await add_if_agreed(sheet, []) else return
+      announce(sheet, added)
+    } catch bad {
       @problem = "{bad.message} Nothing was added."
       return
     }
 
-    if not was_added { return }
     if file is none { @draft = "" }
     await on.close()
   }
@@ -99,57 +101,33 @@ view PastedRows(on.edit) {
   }
 }
 
-// Returns false if staff didn't agree to the new names.
-fn import_from(file: File?) -> Bool fails BadSheet {
-  sheet = if file is some(chosen) { await read_file(chosen) } else { Sheet.from_paste(@draft) }
-
-  // Another tab may change the candidates while staff are being asked, and they're then asked
-  // again.
-  var answered = List<Text>()
-  loop {
-    agreed = copy answered
-    answered = {
-      report(sheet, store.change(it => add_sheet(edit it, sheet, agreed)))
-      return true
-    } catch NewNames(found) {
-      found.names
-    }
-
-    if not await ask_about(answered) { return false }
-  }
-}
-
-// An ignored column may be a misnamed Count or rank, so a message that names one stays.
-fn report(sheet: Sheet, added: Int) {
-  var message = "Added {counted(added, "ballot")}."
-  if sheet.ignored.is_empty() {
-    toasts.show(message)
-    return
-  }
-
-  if not sheet.has_count {
-    message.add(" There's no Count column, so each row was taken as one ballot.")
-  }
-
-  columns = sheet.ignored.map(column => match column {
-    :named(name) => "“{name}”"
-    :nameless(number) => "column {number} (no name)"
-  })
-
-  message.add(" Ignored column{if columns.size == 1 { "" } else { "s" }}: {listed(columns)}.")
-  toasts.show(message, kind: :warning, duration: 0s)
-}
-
-fn read_file(file: File) -> Sheet {
-  text = await Files.read_text(file)
+// With no file, it reads the pasted rows.
+fn read_sheet(file: File?) -> Sheet fails BadSheet {
+  chosen = file else return Sheet.from_paste(@draft)
+  text = await Files.read_text(chosen)
     else fail BadSheet { message: "That file can't be read as text. Save it as “CSV UTF-8”." }
   Sheet.from_csv(text)
 }
 
+// Returns how many ballots were added, or none if staff didn't agree to the new names. Another tab
+// may change the candidates while staff are being asked, and they're then asked again.
+fn add_if_agreed(sheet: Sheet, agreed: [Text]) -> Int? fails BadSheet {
+  store.change(it => add_sheet(edit it, sheet, agreed)) catch NewNames(found) {
+    if await ask_about(found.names) { await add_if_agreed(sheet, found.names) } else { none }
+  }
+}
+
 fn ask_about(names: [Text]) -> Bool {
-  await dialog.confirm(
-    "Add {counted(names.size, "new candidate")}?",
-    detail: "Nobody who is running fits {listed(names.map(name => "“{name}”"))}.",
-    accept: "Add and import",
-  )
+  (question, detail) = new_names_question(names)
+  await dialog.confirm(question, detail: detail, accept: "Add and import")
+}
+
+// An ignored column may be a misnamed Count or rank, so a message that names one stays.
+fn announce(sheet: Sheet, added: Int) {
+  report = import_report(sheet, added)
+  if sheet.ignored.is_empty() {
+    toasts.show(report)
+  } else {
+    toasts.show(report, kind: :warning, duration: 0s)
+  }
 }
