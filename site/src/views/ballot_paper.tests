@@ -1,5 +1,5 @@
 import test_tabs { css, open_tab }
-import ../steps { cast, headline, start_contest }
+import ../steps { cast, choose, headline, start_contest }
 
 with test_tabs
 
@@ -60,4 +60,13 @@ test "a new candidate doesn't inherit the mark of one who was removed" {
   tab.click("Add candidate")
   tab.click("Add ballots")
   expect tab.is_visible("Added 1 ballot: Bo")
+}
+
+test "a half-marked paper isn't carried over to another contest's candidates" {
+  tab = open_tab("/")
+  tab.click("Enter ballots")
+  tab.click("Rank Victor Hale")
+  expect tab.count(css(".line[aria-pressed='true']")) == 1
+  choose(tab, "A crowded field")
+  expect tab.is_visible("Rank Ada Moss") and tab.count(css(".line[aria-pressed='true']")) == 0
 }

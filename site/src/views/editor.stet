@@ -11,27 +11,17 @@ import ./settings { SettingsPane }
 import ./sheet_dialog { SheetButton }
 import ./stack_table { StackTable }
 import ./totals { Totals }
-import ./warnings { Warning, Warnings }
+import ./warnings { WarningsAbove }
 
 pub view Editor() {
-  var held = List<Warning>()
-
-  // A press enters the field that it leaves. A warning that came or went then would move the panes,
-  // and the click would miss. The time is for a press with no release, as on a select.
-  action hold_warnings() {
-    restart if running
-
-    @held = warnings.current
-    await sleep(1s)
-  }
-
   <Standing/>
-  <Warnings shown={if hold_warnings.running { @held } else { warnings.current }}/>
-  <div class="panes" on.mousedown={hold_warnings()} on.mouseup={hold_warnings.stop()}>
+  <WarningsAbove class="panes">
     <div class="setup"><Candidates/><SettingsPane/></div>
+    // In another contest, the same Ids are other people, so the paper has to start afresh. A contest
+    // has no id of its own, and its title stands in for one.
     <BallotPaper key={store.contest.title}/>
     <StackTable/>
-  </div>
+  </WarningsAbove>
 }
 
 // The result as it stands, which follows every change.

@@ -20,12 +20,7 @@ pub view StackTable() {
     data_table.actions_column("Remove"),
   ]
 
-  live table = data_table.table(
-    @rows,
-    row => "{row.marks.map(mark => "{mark.stand_in()}").join(",")}.",
-    @columns,
-    default_sort: "marked",
-  )
+  live table = data_table.table(@rows, row => key_for(row.marks), @columns, default_sort: "marked")
 
   <section class="sheet pane stacks">
     <header>
@@ -43,6 +38,12 @@ pub view StackTable() {
     <data_table.Footer table={@table}/>
   </section>
 }
+
+// Tells a row from every other, so that it keeps its field and the focus as the table changes. Its
+// words won't do, since a candidate can be renamed, or be called "overvote". So this uses the
+// number that each mark is saved as. The dot is so that ballots with no marks don't get an empty
+// key.
+fn key_for(marks: [Mark]) -> Text { "{marks.map(mark => "{mark.stand_in()}").join(",")}." }
 
 fn row_for(marks: [Mark], ballots: StackSize) -> Row {
   Row { marked: marks_text(store.contest, marks), ballots, marks }
