@@ -7,21 +7,21 @@ import ../store
 import ../story/words { counted, marks_text }
 
 pub view BallotPaper() {
-  var marks = List<Id>()
+  var picked = List<Id>()
   var size: StackSize? = 1
   var problem = ""
   var receipt = ""
-  live ranking = @marks.filter(id => store.contest.has(id))
+  live ranking = @picked.filter(id => store.contest.has(id))
 
   // A removed candidate's Id can go to a new one, who mustn't inherit their mark.
   task forget_removed {
     restart on @ranking
 
-    @marks = @ranking
+    @picked = @ranking
   }
 
   fn toggle(id: Id) {
-    if @marks.has(id) { @marks.retain(other => other != id) } else { @marks.push(id) }
+    if @picked.has(id) { @picked.retain(other => other != id) } else { @picked.push(id) }
     (@problem, @receipt) = ("", "")
   }
 
@@ -37,7 +37,7 @@ pub view BallotPaper() {
     }
 
     @receipt = "Added {counted(ballots, "ballot")}: {marks_text(store.contest, ranked(ranking))}"
-    (@marks, @size, @problem) = ([], 1, "")
+    (@picked, @size, @problem) = ([], 1, "")
   }
 
   <form class="sheet pane" aria-label="Ballot paper" on.submit={add(@ranking)}>
@@ -63,7 +63,7 @@ pub view BallotPaper() {
           name={id => store.contest.name_of(id)}
           label="Order of choices"
           flow={:across}
-          on.move={value.apply(edit @marks, id => id)}
+          on.move={value.apply(edit @picked, id => id)}
         >
           view row(id) { {store.contest.name_of(id)} }
         </Sortable>

@@ -29,7 +29,7 @@ path.later { opacity: 0.1 }
 .pile-label b { font-variant-numeric: tabular-nums }
 .name { overflow: hidden; text-overflow: ellipsis }
 
-.mark {
+.outcome {
   display: grid;
   flex: none;
   place-items: center;
@@ -39,13 +39,13 @@ path.later { opacity: 0.1 }
   background: var(--color);
   color: var(--sheet);
 }
-.mark :global(svg) { width: 0.7rem; height: 0.7rem; stroke-width: 4 }
+.outcome :global(svg) { width: 0.7rem; height: 0.7rem; stroke-width: 4 }
 
 /* In a narrow column, the name goes under the number. */
 @container (max-width: 8.75rem) {
   .pile-label { display: grid; grid-template-columns: auto 1fr; row-gap: 0; text-align: start; font-size: 0.75rem; line-height: 1.2 }
   .name { grid-column: 1 / -1 }
-  .mark { width: 0.85rem; height: 0.85rem }
+  .outcome { width: 0.85rem; height: 0.85rem }
 }
 @container (max-width: 5rem) {
   .rounds button, .rounds span { padding-inline: 0.3rem; font-size: 0.6875rem; letter-spacing: 0 }

@@ -118,7 +118,7 @@ view PileLabel(block: Block, outcome: Outcome, is_later: Bool) {
     tabindex={if block.round == 0 { 0 } else { -1 }}
     on.click={focus.center(block.pile)}
   >
-    if block.pile is :candidate(id) { <Mark id={id} outcome={outcome}/> }
+    if block.pile is :candidate(id) { <OutcomeIcon id={id} outcome={outcome}/> }
     <b>{block.ballots.with_commas()}</b>
     " "
     <span class="name">{@name}</span>
@@ -126,13 +126,13 @@ view PileLabel(block: Block, outcome: Outcome, is_later: Bool) {
 }
 
 // A pile's stripes have their senders' colors, so this shows its own, and how its round ended.
-view Mark(id: Id, outcome: Outcome) {
+view OutcomeIcon(id: Id, outcome: Outcome) {
   if outcome == :won(id) {
-    <span class="mark" role="img" aria-label="Wins"><Icon name={icons.check}/></span>
+    <span class="outcome" role="img" aria-label="Wins"><Icon name={icons.check}/></span>
   } else if outcome.eliminated() == id {
-    <span class="mark" role="img" aria-label="Eliminated"><Icon name={icons.x}/></span>
+    <span class="outcome" role="img" aria-label="Eliminated"><Icon name={icons.x}/></span>
   } else if outcome is :paused(tie) and tie.candidates.has(id) {
-    <span class="mark" role="img" aria-label="Tied"><Icon name={icons.equal}/></span>
+    <span class="outcome" role="img" aria-label="Tied"><Icon name={icons.equal}/></span>
   } else {
     <span class="dot"></span>
   }

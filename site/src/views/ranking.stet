@@ -1,8 +1,9 @@
-import ../rules/ballots { Stack, max_candidates }
+import ../rules/ballots { Stack }
 import ../rules/fates { ChoiceFate, MarkFate, choice_fates, mark_fates }
 import ../rules/marks { Mark }
 import ../store
 import ../story/words { mark_name }
+import ./colors { mark_color }
 
 live is_paused = store.count?.open_tie() is not none
 
@@ -45,9 +46,7 @@ fn sample_for(fate: MarkFate) -> (Mark, Text) {
 }
 
 view Choice(mark: Mark, name: Str, fate: MarkFate) {
-  live color = if mark is :candidate(id) { Int(id) } else { max_candidates }
-
-  <li class="color-{@color} {class_for(fate)}" data-tip={describe(fate, @is_paused)}>
+  <li class="color-{mark_color(mark)} {class_for(fate)}" data-tip={describe(fate, @is_paused)}>
     {name}
     if note_on(mark, fate) is some(note) { <small>" {note}"</small> }
   </li>

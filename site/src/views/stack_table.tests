@@ -66,6 +66,8 @@ test "ballots are listed as marked, with what was passed over and where they sto
   ]
 
   expect tab.texts(css(".cut_off")) == ["Bo", "Ann", "Ann"]
+  expect tab.texts(css("tbody .color-1")) == ["Bo", "Bo", "Bo"]
+  expect tab.texts(css("tbody tr:nth-child(4) .color-10")) == ["skipped rank passed over"]
 }
 
 test "ballots that count alike but are marked differently are corrected separately" {
