@@ -54,15 +54,17 @@ pub Contest is Json
 // files were held to it. That one would then be unreadable, and its ballots lost.
 pub spec fn Contest.has_good_labels_and_ties(self) -> Bool {
   is_label(@title, max_title_length)
-    and (every a in @candidates {
-      is_label(a.name, max_name_length)
-        and not a.name.has('>')
-        and not looks_like_exhausted(a.name)
-        and every b in @candidates { a.id == b.id or look_of(a.name) != look_of(b.name) }
-    })
+    and (every candidate in @candidates { @is_good_name(candidate.id, candidate.name) })
     and every decision in @decisions {
       is_label(decision.reason, max_reason_length) and decision.tie.is_well_formed()
     }
+}
+
+pub spec fn Contest.is_good_name(self, id: Id, name: Str) -> Bool {
+  is_label(name, max_name_length)
+    and not name.has('>')
+    and not looks_like_exhausted(name)
+    and every other in @candidates { other.id == id or look_of(other.name) != look_of(name) }
 }
 
 pub table Refusal | message: Str {
@@ -99,6 +101,8 @@ pub fn reason_refusal(reason: Str) -> Refusal? {
 
 // `id` is whose name it would be, so it may look like the one that they have.
 pub fn Contest.name_refusal(self, id: Id, name: Str) -> Refusal? {
+  claim (result is none) == @is_good_name(id, name)
+
   if fault_in(name, max_name_length) is some(fault) {
     return if fault == :blank { :no_name } else { :long_name }
   }

@@ -39,7 +39,9 @@ pub fn flaw_in(contest: Contest) -> Flaw? {
 
   if title_refusal(contest.title) is not none { return :bad_title }
   for at, candidate in contest.candidates {
-    invariant every checked in contest.candidates[..at] { not looks_like_exhausted(checked.name) }
+    invariant every checked in contest.candidates[..at] {
+      contest.is_good_name(checked.id, checked.name)
+    }
 
     refusal = contest.name_refusal(candidate.id, candidate.name) else continue
     return match refusal {

@@ -17,8 +17,8 @@ pub view Editor() {
   <Standing/>
   <WarningsAbove class="panes">
     <div class="setup"><Candidates/><SettingsPane/></div>
-    // In another contest, the same Ids are other people, so the paper has to start afresh. A contest
-    // has no id of its own, and its title stands in for one.
+    // In another contest, the same Ids are other people, so the paper has to start afresh. A
+    // contest has no id of its own, and its title stands in for one.
     <BallotPaper key={store.contest.title}/>
     <StackTable/>
   </WarningsAbove>
