@@ -1,148 +1,194 @@
 # Where the Votes Went
 
-A ranked ballot explorer for the staff of a results center, who have to explain how a candidate who
-started second came to win. It follows bundles of votes from one eliminated candidate to the next,
-and shows how the winner's total was assembled.
+This page is for the staff of a results center, who have to explain how a candidate who started
+second came to win. In a ranked count, the last candidate is eliminated in each round, and their
+ballots move on to their next choices. The page follows those ballots from one candidate to the
+next, and shows how the winner's total was assembled.
 
-It's a web page with no server, written in Stet. Stet's pages are experimental, and this one has
-been tried only in Chromium. Its contests are invented, and it isn't meant for a real count.
+Its contests are invented, and it isn't meant for a real count. It's written in Stet, and has no
+server. Stet's pages are experimental, and this one has been tried only in Chromium.
 
-    stet run --watch    # serves it at http://127.0.0.1:8080, and needs Node 22.15 or later
-    stet prove          # proves the claims
-    stet test           # runs the tests
-    stet release        # writes the site to site/dist
+## Running it
 
-## Using it
+You need Stet, and Node 22.15 or later. Run this in the project's folder, and then open
+http://127.0.0.1:8080.
 
-- **Read the result.** The top of the page explains it in words that you can copy.
-- **Step through the rounds,** or replay them. Each says who went out, where their ballots went and
-  who was skipped.
-- **Center a candidate** by picking their name, to see the bundles that arrived and left.
-- **Follow a bundle** by picking its ribbon. The chart and the table then have only those ballots,
-  down to where they finished, stopped or ran out of choices. Pick a ribbon there to narrow it.
-- **See why ballots are exhausted** in the table, by centering that pile, or by following a bundle.
-- **Decide a tie.** Record who goes out and how that was decided, or have the page draw lots.
-  Or press "Settle by first choices", to look back to round 1 at this tie and at later ones.
-- **Enter ballots** on a ballot paper, or paste lines such as `120: Okafor > Reyes`. The Contests
-  menu has four examples and an empty contest.
-- **Import a sheet,** as a CSV file or as rows pasted from a spreadsheet.
-- **Choose how overvotes and skipped ranks are read,** under "Reading the marks" on the same screen.
+    stet run --watch
 
-The browser keeps one contest, even through a crash, and you can download it and open it elsewhere.
-The page asks before it replaces a contest that has any of your work in it. Changes can be undone
-until the page is reloaded, or another tab changes the contest. Press `?` for the keys, and for what
-the marks on a ballot mean.
+`stet prove` proves the claims, `stet test` runs the tests, and `stet release` writes the site to
+site/dist.
+
+## An example
+
+1. Open the Contests menu, and choose "New, empty contest".
+2. Type Ann in the field "New candidate", and click "Add". Do the same for Bo, Cy and Di.
+3. Click "Paste ballots", paste these lines, and click "Add these ballots". Each line gives a number
+   of ballots, and then their choices in order.
+
+   ```
+   40: Ann
+   35: Bo
+   12: Cy > Di > Bo
+   5: Cy
+   8: Di > Bo
+   ```
+
+4. Click "See the count". The page says "Bo started second and won", and explains it in words that
+   you can copy:
+
+   > Bo began with 35 first choices, 5 behind Ann. Over 2 eliminations, transfers added 20 votes,
+   > while Ann gained 0. Bo took the lead in round 2, and won with 55 of the 95 ballots still in
+   > play (57.9%, or 55.0% of all valid ballots).
+
+5. Look beside the chart, under "Where those votes came from". Bo's total is 35 first choices, 8
+   from Di and 12 from Cy. The last has the note "12 skipped Di, already out", since Di went out
+   before Cy did.
+6. Click "From Cy" to follow those 12 ballots. The chart now has only them, and "Where they
+   finished" shows that all 12 finished with Bo. "Stop following" brings back the whole count.
+
+## Words that are used here
+
+- An *overvote* is a rank at which a voter marked more than one candidate, and a *skip* is a rank
+  that they left empty.
+- A ballot's *stop* is the overvote, or the second skip in a row, at which the contest's settings
+  end it. Many ballots have none.
+- A ballot is *exhausted* once everyone before its stop, or its end, is out. Until then it's *in
+  play*. The five ballots for Cy alone are exhausted in the example.
+- A *stack* is all the ballots that are marked the same way. The example has five stacks.
+- A *bundle* is the ballots that reach a candidate, or become exhausted, together: as first choices,
+  or from one eliminated candidate. The chart draws it as a ribbon.
+- *A press* is one use of the button "Settle by first choices", which is offered at a tie.
+
+## Explaining a contest of your own
+
+Enter it on the screen "Enter ballots". You can mark a ballot paper, paste lines as above, or import
+a spreadsheet. "Reading the marks" has the two settings, for overvotes and skips. The Contests menu
+also has four examples to start from. Then go to "The count".
+
+- Step through the rounds, or replay them. Each says who went out, where their ballots went and who
+  was skipped.
+- Pick a candidate's name to center them, and see the bundles that arrived and left.
+- Pick a ribbon to follow its bundle. The chart and the table then have only those ballots, down to
+  where they finished, stopped or ran out of choices. Pick a ribbon there to narrow it.
+- To see why ballots are exhausted, read the table, center that pile or follow a bundle.
+- If the count pauses on a tie, record who goes out and how that was decided. Or have the page draw
+  lots, or settle it by first choices.
+
+The `?` key lists the other keys, and says what the marks on a ballot mean.
 
 ## The rules
 
-The brief gives three:
+The first three come from the brief, SPEC.md. The rest were decided where it's silent.
 
-1. In every round, candidates' votes plus exhausted ballots equal the number of valid ballots.
-2. A transfer skips anyone who is already eliminated.
-3. A tie for last place pauses for a recorded decision, and is never settled by list order.
+### The count
 
-Where it's silent, the page decides as follows.
-
+- In every round, candidates' votes plus exhausted ballots equal the number of valid ballots.
+- A transfer skips anyone who is already eliminated.
+- A tie for last place pauses for a recorded decision, and is never settled by list order.
 - A candidate wins with more than half of the ballots still in play. That ends the count, even if
   others are tied for last, since no decision could change the winner.
 - One candidate goes out in each round. So a tie on no votes pauses too, as does a dead heat between
   the last two.
-- A decision settles one exact tie: the same round, candidates and number of votes. If the ballots
-  change so that the count doesn't come to that tie, the decision stays in the log, marked "No
-  longer applies". It applies again if that tie comes back.
-- Removing a candidate strikes them from every ballot, and drops the decisions on their ties. It
-  never makes a skipped rank, or joins two: between two skips, the rank stays, marked "removed".
-- Undo and Redo, by key or button, never leave a number, name or title that nobody entered. In a
-  dialog, their keys take back or restore the text that's waiting there. In any other field they do
-  nothing.
-- Undo and Redo don't erase a change that another tab has saved.
-- A contest that an earlier version saved or downloaded opens with the default settings, and counts
-  as it did. That version may not see, or be able to read, the changes that are made from then on.
+
+### Reading a ballot
+
+- A ballot's marks are kept, and are read in rank order at each count. So changing a setting and
+  then changing it back gives the same count.
+- An overvote stops the ballot (the default), or is passed over. Skips are passed over (the
+  default), or two in a row stop it. It never counts for anyone who is marked only after its stop.
+- Skips after a ballot's last mark aren't kept and never stop it, so `Cy > skipped` is just `Cy`.
+- A repeated name is passed over, and isn't a skip. Nor is an overvote that's passed over.
+- Every ballot is exactly one of valid, blank and spoiled. It's blank if it has only skips, and
+  spoiled if it has marks but can't reach any candidate. Those two are set aside, and are never
+  called exhausted.
+- An exhausted ballot has one reason, the first that it meets: overvote, skipped ranks or no choice
+  left. In every round, the reasons add up to the exhausted ballots.
+
+### Ties
+
+- A decision settles one exact tie: the same round, candidates and number of votes. While the count
+  doesn't come to that tie, the decision stays in the log, marked "No longer applies". It applies
+  again if the tie comes back, and it can be withdrawn.
+- A press records a decision against the tied candidate who had the fewest votes in round 1, and
+  does the same at each later tie that has no decision. It changes nothing else, ignores what's
+  picked or typed in the form, and says how many ties it settled.
+- It goes on until someone wins, or until two or more in a tie share the fewest first choices. That
+  tie waits for a decision by hand or by lots, since a press looks at no other round and draws none.
+- A press is refused if another tab has changed the contest so that the form's tie isn't waiting.
+- A press's reason gives that candidate's first choices and then the others', smallest first, as in
+  "Fewest first choices: 4, against 5 and 6". If the first choices later change, the decision keeps
+  those figures and applies for as long as its tie does. A new tie waits for another press.
+- The page warns if a decision applies, its reason begins "Fewest first choices:", and its candidate
+  doesn't now have fewer than everyone else in the tie. That goes for a reason that was typed by
+  hand, or saved by an earlier version, too.
+- While the warning is true, it's beside the result on both screens and on that entry in the log,
+  but not in the text that's copied. It gives the round and today's first choices for those who were
+  tied, and says that the decision can be withdrawn.
+
+### Candidates, titles and reasons
+
 - A title has up to 80 characters, a name up to 40 with no `>`, and a decision's reason up to 200.
   Each has to show something. Two names can't differ only in case, extra spaces or invisible
   characters. Nobody can be called "Exhausted" or "Ran out of choices".
-- A file that breaks one of these rules is refused, and the page says why. An earlier version let
-  such titles, names and reasons in. If the browser holds a contest that has one, it's kept and
-  counted as it was, under a warning, and can't be downloaded until it's corrected. So a decision
-  with an empty reason still settles its tie.
+- Removing a candidate strikes them from every ballot, and drops the decisions on their ties. It
+  never makes a skip, or joins two: between two skips, the rank stays, marked "removed". It's
+  refused if it would make a stack too large.
 
-**Settling ties by first choices**
+### Pasted lines and sheets
 
-- A press records a decision against the tied candidate who had the fewest votes in round 1, and
-  does the same at each later tie that has no decision. It ignores what's picked or typed in the
-  form, and the page says how many ties it settled.
-- It goes on until someone wins, or until two or more in a tie share the fewest first choices. That
-  tie stays paused, for a decision by hand or by lots. The press doesn't look at later rounds, or
-  draw lots itself.
-- The reason gives that candidate's first choices and then the others', smallest first, as in
-  "Fewest first choices: 4, against 5 and 6". They stay as they were when it was recorded.
-- A press changes no ballot, setting or earlier decision, and is one step to undo. It's refused if
-  another tab has changed the contest so that the form's tie is no longer waiting.
-- These are ordinary decisions, and the button isn't a setting. So one applies for as long as its
-  tie does, even if the first choices change, and a new tie waits for another press.
-- Whoever goes out for "Fewest first choices:" still has fewer than everyone else in their tie, or
-  the page warns. That goes for any decision that applies and whose reason begins with just those
-  words, even if it was typed by hand or saved by an earlier version.
-- The warning is beside the result on both screens, and on that entry in the log. It gives the round
-  and today's first choices for those who were tied, and says that the decision can be withdrawn. It
-  goes once it's no longer true. It isn't part of the explanation that's copied.
-
-**Reading a ballot**
-
-- A ballot's marks are kept, and are read in rank order at each count, by the contest's two
-  settings. An overvote stops the ballot (the default), or is passed over. Skipped ranks are passed
-  over (the default), or two in a row stop the ballot. Skips after its last mark never stop it.
-- Skips after a ballot's last mark aren't kept, so `Cy > skipped` is listed with `Cy`.
-- A repeated name is passed over, and isn't a skipped rank. Nor is an overvote that's passed over.
-- Every ballot is exactly one of valid, blank and spoiled. It's blank if it has only skips, and
-  spoiled if it has marks but can't reach any candidate. Those two are set aside, and are neither
-  valid nor exhausted.
-- A ballot never counts for anyone who is marked only after its stop.
-- A valid ballot is exhausted once everyone before its stop, or its end, is out. Its one reason is
-  the first that it meets: overvote, skipped ranks or no choice left. In every round, the reasons
-  add up to the exhausted ballots.
-- Changing a setting changes no ballot's marks, so changing it back gives the same count.
-
-**Pasted lines and sheets**
-
-- A rank holds a name, "overvote", or a skip: "skipped", "undervote" or, in a sheet, nothing. Such a
-  word is refused if it also fits a candidate.
-- A name is matched by how it looks, to a whole name or else to one word of a name. It's refused if
-  it fits two candidates. So is a line such as `2001: Odyssey`, if that could be either a name, or a
+- Any mistake refuses the whole paste or import, and the page says where it is. A sheet's rows are
+  numbered as a spreadsheet numbers them.
+- A rank holds a name, "overvote", or a skip: "skipped", "undervote" or, in a sheet, nothing.
+- A name is matched by how it looks, to a whole name or else to one word of a name. A word needs a
+  letter or a numeral, in any script, even "Ⅷ". So "-" doesn't fit "Pool - indoor", but only a
+  candidate whose whole name it is.
+- Whatever could be read in two ways is refused: a name that fits two candidates, a word such as
+  "overvote" that also fits one, or a line such as `2001: Odyssey` that could be either a name, or a
   number and a name.
-- Something with no letter or digit, in any script, isn't a word of a name. So "-" doesn't fit
-  "Pool - indoor", but only a candidate whose whole name it is. Otherwise a sheet asks about it, and
-  a pasted line is refused. Any numeral counts as a digit, even "Ⅷ".
+- A name that fits nobody is refused in a pasted line. A sheet lists such names, and they become
+  candidates if you agree, one for each spelling that looks different. The sheet is refused if that
+  would make another cell unclear, as a new "Ann Lee" does to a "Lee" that fitted only Bo Lee.
 - A sheet is a CSV file in UTF-8, or pasted rows, with tabs or else as such a file has them. Its
   first row names the columns "Rank 1" up to at most "Rank 10", in any order or case, with or
   without the space, and with none missing or twice. An optional "Count" says how many ballots a row
   stands for. Other columns and empty lines are ignored.
+- A row may leave off its last cells, but can't have more than the first row.
+- A Count that's empty or left off is a mistake, since it may mean none or many, unless every cell
+  of its row is empty. Such a row is ignored, or is one blank ballot if there's no Count column.
+- A cell can be on several lines, but not if it also holds the sheet's separator, a tab or a comma.
+  Two stray quote marks make such a cell of all the rows between them, so the page refuses it, and
+  gives the row where it begins.
 - The message after an import names every column that was ignored, as written and in order. It gives
   a nameless one by its number, unless that's all empty. If it names any, it stays until it's
   dismissed, and where there's no Count column, it says that each row was taken as one ballot.
-- A Count that's empty or left off is a mistake, since it may mean none or many, unless every cell
-  of its row is empty. Such a row is ignored, or is one blank ballot if there's no Count column.
-- A row may leave off its last cells, but is refused if it has more than the first row. Rows are
-  numbered as a spreadsheet numbers them.
-- A sheet is refused if any cell holds both a line break and the sheet's separator, whether that's a
-  tab or a comma, since two stray quote marks make one such cell of all the rows between them. The
-  page gives the row where it begins. Other cells can be on several lines.
-- Names in a sheet that fit nobody are listed, and become candidates if staff agree. Each spelling
-  that looks different is another candidate. The sheet is refused if a new candidate would make one
-  of its other cells unclear, as a new "Ann Lee" does to a "Lee" that fitted only Bo Lee.
-- A paste or an import is one step to undo. Any mistake refuses all of it, and the page says where.
+
+### Saving and Undo
+
+- The browser keeps one contest, even through a crash, and you can download it and open it
+  elsewhere. The page asks before it replaces a contest that has any of your work in it.
+- Undo goes back 100 changes, and a paste, an import or a press is one change. A reload clears that
+  history. So does a change from another tab, so Undo and Redo never erase one.
+- Undo and Redo never leave a number, name or title that nobody entered. In a dialog, their keys
+  take back or restore the text that's waiting there. In any other field they do nothing.
+- A file is refused if it's past a limit on size, or has a bad title, name or reason. The page says
+  why.
+- A contest from before there were settings opens with the default ones. The version that saved it
+  may not see, or be able to read, the changes that are made from then on.
+- An earlier version let in bad titles, names and reasons. If the browser holds a contest that has
+  one, it's kept and counted under a warning, and can't be downloaded until it's corrected. So a
+  decision with an empty reason still settles its tie.
 
 ## Limits
 
 ### Size and speed
 
-- A contest has up to 10 candidates, a ballot has up to 10 ranks, and up to 10,000,000 ballots can
-  be marked the same way.
+- A contest has up to 10 candidates, a ballot has up to 10 ranks, and a stack has up to 10,000,000
+  ballots.
 - A browser has room for about 180,000 ballots of ten ranks that are all marked differently. Past
   that, the page says that it couldn't save, and goes on counting.
-- With 100,000 such ballots, an import takes about three seconds, and each later change about one.
+- With 100,000 such ballots, an import takes up to three seconds, and each later change about one.
   A press that settles eight ties takes about three. Pasting them as lines, or listing all of a
-  large bundle's rankings, can take more than ten.
+  large bundle's rankings, can take ten seconds or more.
 
 ### Entering ballots
 
@@ -170,8 +216,8 @@ Where it's silent, the page decides as follows.
   having no Rank column.
 - A real note that has both a line break and the sheet's separator is refused, so take out one of
   them. Two stray quote marks with only one of those between them, such as two ditto marks in one
-  row, are still read as the ends of one cell. That can move or lose a row's marks with no message.
-  In a CSV file, write a ditto mark as `""""`.
+  row, are read as the ends of one cell. That can move or lose a row's marks with no message. In a
+  CSV file, write a ditto mark as `""""`.
 
 ### Explaining a result
 
@@ -186,87 +232,57 @@ Where it's silent, the page decides as follows.
 
 ## What's proved
 
-The proofs cover the rules in site/src/rules, and say nothing of a step that crashes or hangs. They
-don't cover how pasted text or a sheet is split into ballots and marks, what's drawn or put into
-words, or that a button calls the right rule. Nor do they cover Undo, Redo or opening another
-contest, which replace the whole contest and aren't called edits below.
+Stet proves what follows for every contest, from the claims in site/src/rules. The proofs say
+nothing of a step that crashes or hangs. They don't cover how pasted text or a sheet is split into
+ballots and marks, what's drawn or put into words, or that a button calls the right rule. Nor do
+they cover Undo, Redo or opening another contest, which replace the whole contest and aren't called
+edits below.
 
-A *stack* is all the ballots that are marked the same way. A ballot's *stop* is the overvote, or the
-second skip in a row, at which the settings end it.
+**Each ballot** counts for whoever is standing and marked highest before its stop, and is exhausted
+only if there's nobody. Its reason is then the first that it meets. It's exactly one of valid, blank
+and spoiled, and those add up to all that were entered. Changing a setting changes nothing else, and
+no other edit changes a setting.
 
-**Reading a ballot**
+**The count** has every candidate and every valid ballot. In every round, votes plus exhausted
+ballots equal the valid ballots, and the exhausted ones are rightly divided among the three reasons.
+Ballots leave only the candidate who has just gone out, and never go to one who is out. Nobody goes
+out once someone has a majority, or while someone with fewer votes stays in. The count always ends,
+either with a majority of the ballots in play for the winner, or at the tie that's waiting.
 
-- It counts for whoever is standing and marked highest, unless an overvote or two skips above them
-  stop it, as the settings say. It never counts for anyone who is marked only after its stop.
-- It's exactly one of valid, blank and spoiled, and those add up to all that were entered.
-- If it's exhausted, the reason given is the first that it meets. That's "no choice left" only if
-  nothing stops it.
-- Changing a setting changes nothing else, so changing it back gives the very same contest. No other
-  edit changes a setting.
+**A tie** for last place, with no majority, pauses the count unless there's a decision for that very
+tie. Then the candidate named there goes out. Reordering a contest's candidates, ballots or
+decisions changes no round's outcome. Drawing lots is one draw, with one lot for each tied
+candidate, though the browser's random numbers are taken on trust.
 
-**The count**
+**A decision** is recorded only for the tie that's waiting, and only with a reason that isn't blank.
+No edit gives one tie two. One is dropped only if it's withdrawn, or someone in its tie is removed.
+Exactly the decisions that the rule on warnings describes are picked out for a warning.
 
-- It has every candidate, and every valid ballot that was entered.
-- In every round, votes plus exhausted ballots equal the valid ballots. The exhausted ballots are
-  rightly divided among the three reasons.
-- Each ballot counts for its highest choice who is still standing, and is exhausted only if it has
-  none before its stop. Ballots leave only the candidate who has just gone out, and never go to one
-  who is out.
-- The winner is whoever has a majority of the ballots in play in the last round, and nobody is
-  eliminated once someone has one. Nobody goes out while someone with fewer votes stays in.
-- It can't go on forever, or run out of candidates or of ballots in play. It stops with a winner, or
-  else with the tie that's waiting for a decision.
+**A press** adds as many decisions as it reports, and changes nothing else. Each is against someone
+who then has fewer first choices than everyone else in that tie, and its reason begins "Fewest first
+choices:". Unless the press is refused, which changes nothing, it leaves the count paused only where
+two or more share the fewest.
 
-**Ties**
+**The bundles** that arrive at a candidate add up to exactly their votes, and so do those that leave
+one who goes out. Each has the right sender and number of ballots, and is listed once. Following or
+narrowing a bundle keeps its ballots, once each, and no others, and each step has the right sender
+and number. A bundle is never said to have skipped someone who was standing, and is given one reason
+for being exhausted only if all of its ballots have it. Each choice on a ballot is rightly marked as
+counted, skipped or not needed so far. A ballot is marked as stopped only at its stop, and only if
+it counts for nobody.
 
-- If nobody has a majority and last place is shared, the count pauses and nobody goes out, unless
-  there's a decision for that very tie. Then it eliminates the candidate named there.
-- Reordering a contest's lists of candidates, ballots or decisions changes no round's outcome.
-  Entering the candidates afresh in another order is only tested.
-- Drawing lots is one draw, in which each tied candidate has one lot. That the browser's random
-  numbers are fair is taken on trust.
-- A decision is recorded only for the tie that's waiting, and only with a reason that isn't blank.
-  No edit gives one tie two decisions.
-- Withdrawing a decision keeps every other. The only other edit that drops any is removing a
-  candidate, which drops just those on their ties.
-- Settling by first choices adds as many decisions as it reports, and changes no ballot, candidate,
-  setting or earlier decision. If it's refused, it changes nothing.
-- Each decision that it adds is against someone who, at the time of the press, has fewer first
-  choices than everyone else in that tie. A later change to the ballots or settings can make that
-  untrue while the decision still applies.
-- Unless it's refused, it leaves the count paused only where two or more share the fewest.
-- The decisions that are picked out for a warning are exactly those that the count uses, whose
-  reason begins "Fewest first choices:", and whose candidate doesn't have fewer than everyone else
-  in the tie. The button's reasons all begin that way. Showing the warning is only tested.
+**An edit** to one stack changes no other, and adding a stack is refused only if it has too many
+ranks, names someone who isn't running, or would be too large. Adding or renaming a candidate
+changes nobody else, and no ballot. Removing one keeps the number of ballots, and each keeps its
+other names and overvotes in order, and gains no skip and no two skips in a row.
 
-**Bundles**
+**A paste or an import** adds as many ballots as it reports, takes none from any stack, and changes
+nothing if it's refused. An import adds no candidate but those that were agreed to. A text that's
+looked up is taken for a candidate only if it looks like their whole name, or like a word of it that
+has a letter or a numeral, with or without the punctuation around it.
 
-- The bundles that arrive at a candidate add up to exactly their votes, and so do those that leave
-  one who goes out. Each has the right sender and number of ballots, and is listed once.
-- Following a bundle keeps the ballots that were in it, once each, and no others. So does narrowing
-  it, and each step has the right sender and number of ballots.
-- Each choice on a ballot is rightly marked as counted, skipped or not needed, in the rounds so far.
-  A bundle is never said to have skipped someone who was still standing.
-- A ballot is marked as stopped only at its stop, and only if it counts for nobody. A bundle is
-  said to be exhausted for one reason only if all of its ballots are.
-
-**Entering a contest**
-
-- Adding, correcting or removing a stack of ballots changes no other. Adding or renaming a candidate
-  changes nobody else, and no ballot.
-- Removing a candidate leaves the number of ballots as it was. Each ballot keeps its other names and
-  overvotes in order, and gains no skip and no two skips in a row. Adding together the stacks that
-  become alike is only tested.
-- Adding one stack is refused only if it has too many ranks, names someone who isn't running, or
-  would make too many marked the same way. Which pastes and sheets are refused is only tested.
-- A paste or an import adds as many ballots as it reports, and takes none from any stack. One that's
-  refused changes nothing. An import adds no candidate but those on the list that was agreed to.
-  It isn't proved that every row is read, or read rightly.
-- A mark that's looked up among the candidates is taken for one only if it looks like their whole
-  name, or like a word of it that has a letter or digit, with or without the punctuation around it.
-  That a good name is found, and that the right text is looked up, are only tested.
-- A file is opened or written only if its title, names and reasons are within the limits above, none
-  is blank, and no name is another's or the exhausted pile's. No edit of such a contest breaks that.
+**A file** is opened or written only if its title, names and reasons are within their limits, none is
+blank, and no name is another's or the exhausted pile's. No edit of such a contest breaks that.
 
 ## What's checked as the page runs
 
@@ -277,30 +293,31 @@ second skip in a row, at which the settings end it.
 
 ## What's only tested
 
-- Which texts show nothing, which names look alike, what's a letter, a digit or punctuation, that
-  the limits on length and number are the ones above, and that a good title, name or reason is
-  taken, or a candidate removed, when asked.
-- That every pasted line and every row of a sheet is read, which ballots it stands for, and which
-  names are new. Random sheets with stray quote marks are refused or keep every row, and random
-  extra columns are all named in the message.
-- That settling by first choices isn't refused when its tie is waiting, that the count then uses
-  each of its decisions, and which figures their reasons give. 200 random contests are compared with
-  a count by hand. So are the warnings that the page shows for 40.
-- That removing a candidate lets no ballot past its stop, for every way of marking six ranks among
-  two candidates.
-- That a bundle's note names everyone it skipped, and which of a ballot's other marks are shown as
-  passed over.
-- Saving, Undo, two tabs, asking before a contest is replaced, and that a file is read back as the
-  contest that was written, or that an earlier version wrote. A crash was tried by hand, and the
-  tests only check where it's saved.
-- That the keys for Undo and Redo leave only what was entered. Random sessions press them in
-  Chromium, in fields, on buttons and in a dialog. The page relies on the browser to say which field
+- Tests cover which texts show nothing, which names look alike, and what's a letter, a numeral or
+  punctuation. They check that the limits are the ones above, and that a good title, name or reason
+  is taken. They check that entering the candidates afresh in another order changes no outcome.
+- They check which pastes and sheets are refused, that every line and row of the others is read
+  rightly, that a good name is found, and which names are new. Random sheets with stray quote marks
+  are refused or keep every row, and random extra columns are all named in the message.
+- They check that a press isn't refused when its tie is waiting, that the count then uses each of
+  its decisions, and which figures their reasons give. For that, 200 random contests are compared
+  with a count by hand. So are the warnings that the page shows for 40.
+- They check that a candidate is removed when asked, and that stacks that become alike are added
+  together. No ballot then gets past its stop, for every way of marking six ranks among two people.
+- They check that a bundle's note names everyone it skipped, and which marks are shown as passed
+  over.
+- They cover saving, Undo, two tabs, asking before a contest is replaced, and reading back a file
+  that this version or an earlier one wrote. A crash was tried by hand, and the tests only check
+  where the contest is saved.
+- Random sessions in Chromium use the keys for Undo and Redo in fields, on buttons and in a dialog,
+  and check that they leave only what was entered. The page relies on the browser to say which field
   its own Undo is about to change.
-- Everything that's drawn or put into words, and what each control does. Page tests read back the
-  figures, and compare them with answers that were worked out separately. Twenty random contests,
-  eight of them with every kind of mark, are taken through their ties on the page, and compared with
-  a count done paper by paper. The largest tests have 10 candidates and a few thousand different
-  rankings, and a sheet of 100,000 rows. 100,000 different ballots were tried by hand.
+- Everything that's drawn or put into words is only tested, as is what each control does. Page tests
+  run the example above, and compare the page's figures with answers that were worked out
+  separately. Twenty random contests, eight of them with every kind of mark, are taken through their
+  ties and compared with a count done paper by paper.
+- The largest tests have 10 candidates and a few thousand different rankings, and a sheet of 100,000
+  rows. 100,000 different ballots were tried by hand.
 
 ## The code
 
@@ -308,9 +325,11 @@ second skip in a row, at which the settings end it.
 |-|-|
 | rules/ | Marks, the count, its bundles, the contest, its files and sheets, with their claims |
 | drawing/ | The geometry of the two drawings |
-| story/ | The sentences |
+| story/ | The sentences that explain a count, a tie or an import |
 | store.stet, focus.stet | What's saved, and what's being looked at |
 | views/ | The screens, each part with its styles and its page tests |
+| steps.tests, rules/samples.tests | The steps and the sample contests that tests share |
+| by_hand.tests | The count by hand that tests compare with, which shares no code with rules/ |
 
 The page uses Stet's look, data tables, sortable list, undo, file button, dialogs, toasts, tabs,
 menus, tooltips, shortcuts and icons. It leaves three parts that might have fitted:
